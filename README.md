@@ -1,0 +1,3 @@
+# trail
+
+Back, forward and last-edit navigation through documents that keep changing.

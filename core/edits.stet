@@ -1,0 +1,79 @@
+// Edits to one document, and where each one leaves a remembered position.
+
+import ./places { Position }
+
+// What was between `start` and `old_end` is now between `start` and `new_end`. An insertion has
+// `old_end == start`, and a deletion has `new_end == start`.
+pub data Replacement { start: Position, old_end: Position, new_end: Position }
+  where start <= old_end and start <= new_end
+
+// What was between `start` and `end` was taken out whole, and now begins at `new_start`, which is a
+// position in the document as it is after the move.
+pub data Move { start: Position, end: Position, new_start: Position } where start <= end
+
+pub type Edit = replacement(Replacement) | move(Move)
+
+pub fn Edit.insert(start: Position, end: Position) -> Edit { Edit.replace(start, start, end) }
+
+pub fn Edit.delete(start: Position, end: Position) -> Edit { Edit.replace(start, end, start) }
+
+pub fn Edit.replace(start: Position, old_end: Position, new_end: Position) -> Edit {
+  :replacement(Replacement { start, old_end, new_end })
+}
+
+pub fn Edit.move_text(start: Position, end: Position, new_start: Position) -> Edit {
+  :move(Move { start, end, new_start })
+}
+
+// Where the person was working: at the end of what they wrote, or the start of what they moved.
+internal fn Edit.site(self) -> Position {
+  match self {
+    :replacement(replacement) => replacement.new_end
+    :move(move) => move.new_start
+  }
+}
+
+// Returns where the content at `position` is after the edit, or none if that's past the largest
+// line or column.
+pub fn Edit.follow(self, position: Position) -> Position? {
+  match self {
+    :replacement(replacement) => replacement.follow(position)
+    :move(move) => move.follow(position)
+  }
+}
+
+fn Replacement.follow(self, position: Position) -> Position? {
+  claim if position < @start { result == position }
+  claim if @start <= position < @old_end { result is some(moved) and @start <= moved <= @new_end }
+  claim if position >= @old_end and result is some(moved) { moved >= @new_end }
+
+  if position < @start { return position }
+  if position >= @old_end { return carried(position, @old_end, @new_end) }
+
+  // The content is gone. Staying on its line keeps stops apart when a formatter replaces a whole
+  // file. Only the line's start is sure to exist.
+  if position.line == @start.line {
+    @start
+  } else {
+    min(Position { line: position.line }, @new_end)
+  }
+}
+
+fn Move.follow(self, position: Position) -> Position? {
+  if @start <= position < @end { return carried(position, @start, @new_start) }
+
+  after_cut = if position < @start { position } else { try carried(position, @end, @start) }
+  if after_cut < @new_start { return after_cut }
+  carried(after_cut, @new_start, try carried(@end, @start, @new_start))
+}
+
+// Returns where `position` ends up when the text that runs to it from `anchor` is put at `target`.
+fn carried(position: Position, anchor: Position, target: Position) -> Position? {
+  require anchor <= position
+
+  if position.line == anchor.line {
+    Position { ..target, column: try Size.of(target.column + (position.column - anchor.column)) }
+  } else {
+    Position { ..position, line: try Size.of(target.line + (position.line - anchor.line)) }
+  }
+}

@@ -1,0 +1,71 @@
+// A row of stops, oldest first, in which no two neighbors are near each other.
+
+import ./places { Nearness, Place }
+
+internal type Stops<Doc: Key + Copy + Owned> {
+  pub readonly nearness: Nearness<Doc>,
+  pub readonly places: List<Place<Doc>> = [],
+  // How many stops come before the forward ones. The last of these is the current stop.
+  pub readonly reached: Size = 0,
+}
+  claim @reached <= @places.size
+  claim are_apart(@places, @nearness)
+
+internal spec fn are_apart<Doc: Key + Copy + Owned>(
+  places: [Place<Doc>],
+  nearness: Nearness<Doc>,
+) -> Bool {
+  every i in 1..places.size { not nearness.joins(places[i - 1], places[i]) }
+}
+
+internal fn Stops.new(take nearness: Nearness<Doc>) -> Stops<Doc> { Stops { nearness } }
+
+// Makes `place` the current stop. If it's near the one that was, it takes that one's place.
+// Otherwise it's a jump, which discards the forward stops.
+internal fn Stops.record(edit self, place: Place<Doc>) {
+  claim @reached > 0 and @places[@reached - 1] == place
+
+  if @is_at(place) { return @move_current(place) }
+  @places.truncate(@reached)
+  @places.push(place)
+  @reached += 1
+}
+
+// Whether `place` is near the current stop.
+internal fn Stops.is_at(self, place: Place<Doc>) -> Bool {
+  @reached > 0 and @nearness.joins(@places[@reached - 1], place)
+}
+
+// Moves the current stop, which absorbs the neighbors that it's then near.
+internal fn Stops.move_current(edit self, place: Place<Doc>) {
+  require @reached > 0
+
+  claim @reached > 0 and @places[@reached - 1] == place
+
+  var first = @reached - 1, last = @reached - 1
+  while first > 0 and @nearness.joins(@places[first - 1], place) { first -= 1 }
+  while last + 1 < @places.size and @nearness.joins(place, @places[last + 1]) { last += 1 }
+  @places[last] = place
+  @places.remove_range(first, last)
+  @reached = first + 1
+}
+
+// Returns the index of the latest reached stop that isn't near what's shown.
+internal fn Stops.find_behind(self, shown: Place<Doc>?) -> Int? {
+  @places[..@reached].find_last_where(stop => @is_elsewhere(stop, shown))
+}
+
+// Returns the index of the first forward stop that isn't near what's shown.
+internal fn Stops.find_ahead(self, shown: Place<Doc>?) -> Int? {
+  @reached + try @places[@reached..].find_where(stop => @is_elsewhere(stop, shown))
+}
+
+fn Stops.is_elsewhere(self, stop: Place<Doc>, shown: Place<Doc>?) -> Bool {
+  not (shown is some(place) and @nearness.joins(stop, place))
+}
+
+internal fn Stops.set_reached(edit self, reached: Size) {
+  require reached <= @places.size
+
+  @reached = reached
+}

@@ -1,9 +1,13 @@
 // Back, forward and last-edit navigation through documents that keep changing.
+//
+// The host tells a Navigator what has happened, by the methods whose names are in the past tense.
+// Those that begin with `go_` return the place that the host should show, and take it as shown.
 
 pub module
 
 import ./core/edits
-import ./core/places
+import ./core/places { Nearness }
+import ./core/trails { Trail }
 
 pub type Position = places.Position
 pub type Place<Doc> = places.Place<Doc>
@@ -11,3 +15,71 @@ pub type Measure<Doc> = places.Measure<Doc>
 pub type Edit = edits.Edit
 pub type Replacement = edits.Replacement
 pub type Move = edits.Move
+
+// A ready-made measure, for which positions are near if they're at most `lines` lines apart.
+pub fn within_lines<Doc>(lines: Size) -> Measure<Doc> { places.within_lines(lines) }
+
+// Doc and Pane are the host's own identifiers. A pane's trail begins when it first shows a place.
+pub type Navigator<Doc: Key + Copy + Owned, Pane: Key + Copy + Owned> {
+  nearness: Nearness<Doc>,
+  trails: Map<Pane, Trail<Doc>> = Map(),
+}
+
+// A pane's stops, oldest first, as a history menu would list them.
+pub data History<Doc> {
+  // These end with the stop that the pane is at, or else the one that it last left.
+  reached: List<Place<Doc>> = [],
+  ahead: List<Place<Doc>> = [],
+}
+
+pub fn Navigator.new(take measure: Measure<Doc>) -> Navigator<Doc, Pane> {
+  Navigator { nearness: Nearness { measure } }
+}
+
+// The person is now at `place`. Report every move of the cursor: one that's near the last only
+// moves the current stop, and any other is a jump, which adds a stop and discards the forward ones.
+pub fn Navigator.visited(edit self, pane: Pane, place: Place<Doc>) { @trail_of(pane).visit(place) }
+
+// The document was closed in this pane, but still exists. Its stops stay, so Back may reopen it.
+pub fn Navigator.closed(edit self, pane: Pane, doc: Doc) {
+  if edit @trails.get(pane) is some(trail) { trail.close(doc) }
+}
+
+// The pane is gone, and so is its trail.
+pub fn Navigator.pane_closed(edit self, pane: Pane) { _ = @trails.swap_remove(pane) }
+
+// Goes to the latest earlier stop that isn't near what the pane shows. If there's none, nothing
+// changes.
+pub fn Navigator.go_back(edit self, pane: Pane) -> Place<Doc>? {
+  edit trail = try @trails.get(pane)
+  trail.go_back()
+}
+
+// Goes to the first forward stop that isn't near what the pane shows. If there's none, nothing
+// changes.
+pub fn Navigator.go_forward(edit self, pane: Pane) -> Place<Doc>? {
+  edit trail = try @trails.get(pane)
+  trail.go_forward()
+}
+
+// Where `go_back` would go, for a button's state or its tooltip.
+pub fn Navigator.back_target(self, pane: Pane) -> Place<Doc>? {
+  (try @trails.get(pane)).back_target()
+}
+
+// Where `go_forward` would go.
+pub fn Navigator.forward_target(self, pane: Pane) -> Place<Doc>? {
+  (try @trails.get(pane)).forward_target()
+}
+
+pub fn Navigator.shown(self, pane: Pane) -> Place<Doc>? { (try @trails.get(pane)).shown() }
+
+pub fn Navigator.history(self, pane: Pane) -> History<Doc> {
+  trail = @trails.get(pane) else return History {}
+  stops = trail.settled_stops()
+  History { reached: stops.places[..stops.reached], ahead: stops.places[stops.reached..] }
+}
+
+fn Navigator.trail_of(edit self, pane: Pane) -> edit Trail<Doc> {
+  @trails.get_or_insert_by(pane, () => Trail.new(@nearness))
+}

@@ -26,7 +26,7 @@ pub fn Edit.move_text(start: Position, end: Position, new_start: Position) -> Ed
 }
 
 // Where the person was working: at the end of what they wrote, or the start of what they moved.
-internal fn Edit.site(self) -> Position {
+pub fn Edit.site(self) -> Position {
   match self {
     :replacement(replacement) => replacement.new_end
     :move(move) => move.new_start

@@ -2,7 +2,7 @@
 
 import ./places { Nearness, Place }
 
-internal type Stops<Doc: Key + Copy + Owned> {
+pub type Stops<Doc: Key + Copy + Owned> {
   pub readonly nearness: Nearness<Doc>,
   pub readonly places: List<Place<Doc>> = [],
   // How many stops come before the forward ones. The last of these is the current stop.
@@ -11,18 +11,18 @@ internal type Stops<Doc: Key + Copy + Owned> {
   claim @reached <= @places.size
   claim are_apart(@places, @nearness)
 
-internal spec fn are_apart<Doc: Key + Copy + Owned>(
+pub spec fn are_apart<Doc: Key + Copy + Owned>(
   places: [Place<Doc>],
   nearness: Nearness<Doc>,
 ) -> Bool {
   every i in 1..places.size { not nearness.joins(places[i - 1], places[i]) }
 }
 
-internal fn Stops.new(take nearness: Nearness<Doc>) -> Stops<Doc> { Stops { nearness } }
+pub fn Stops.new(take nearness: Nearness<Doc>) -> Stops<Doc> { Stops { nearness } }
 
 // Makes `place` the current stop. If it's near the one that was, it takes that one's place.
 // Otherwise it's a jump, which discards the forward stops.
-internal fn Stops.record(edit self, place: Place<Doc>) {
+pub fn Stops.record(edit self, place: Place<Doc>) {
   claim @reached > 0 and @places[@reached - 1] == place
 
   if @is_at(place) { return @move_current(place) }
@@ -32,12 +32,12 @@ internal fn Stops.record(edit self, place: Place<Doc>) {
 }
 
 // Whether `place` is near the current stop.
-internal fn Stops.is_at(self, place: Place<Doc>) -> Bool {
+pub fn Stops.is_at(self, place: Place<Doc>) -> Bool {
   @reached > 0 and @nearness.joins(@places[@reached - 1], place)
 }
 
 // Moves the current stop, which absorbs the neighbors that it's then near.
-internal fn Stops.move_current(edit self, place: Place<Doc>) {
+pub fn Stops.move_current(edit self, place: Place<Doc>) {
   require @reached > 0
 
   claim @reached > 0 and @places[@reached - 1] == place
@@ -51,12 +51,12 @@ internal fn Stops.move_current(edit self, place: Place<Doc>) {
 }
 
 // Returns the index of the latest reached stop that isn't near what's shown.
-internal fn Stops.find_behind(self, shown: Place<Doc>?) -> Int? {
+pub fn Stops.find_behind(self, shown: Place<Doc>?) -> Int? {
   @places[..@reached].find_last_where(stop => @is_elsewhere(stop, shown))
 }
 
 // Returns the index of the first forward stop that isn't near what's shown.
-internal fn Stops.find_ahead(self, shown: Place<Doc>?) -> Int? {
+pub fn Stops.find_ahead(self, shown: Place<Doc>?) -> Int? {
   @reached + try @places[@reached..].find_where(stop => @is_elsewhere(stop, shown))
 }
 
@@ -64,7 +64,7 @@ fn Stops.is_elsewhere(self, stop: Place<Doc>, shown: Place<Doc>?) -> Bool {
   not (shown is some(place) and @nearness.joins(stop, place))
 }
 
-internal fn Stops.set_reached(edit self, reached: Size) {
+pub fn Stops.set_reached(edit self, reached: Size) {
   require reached <= @places.size
 
   @reached = reached

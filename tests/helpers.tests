@@ -1,0 +1,28 @@
+import trail { Navigator, Place, Position, within_lines }
+
+pub type Pane = left | right
+pub type Editor = Navigator<Text, Pane>
+
+// Reads a place such as "a:10".
+pub fn at(text: Str) -> Place<Text> {
+  (doc, line) = text.cut(':')
+  Place(doc, line?.to_int() else panic("a place needs a line"))
+}
+
+// Returns a navigator whose left pane has visited these places.
+pub fn after_visits(route: Str) -> Editor {
+  var editor = Editor.new(within_lines(10))
+  for word in route.words() { editor.visited(:left, at(word)) }
+  editor
+}
+
+// Lists a pane's stops, with a bar before the forward ones.
+pub fn stops(editor: Editor, pane: Pane = :left) -> Text {
+  history = editor.history(pane)
+  reached = words(history.reached)
+  if history.ahead.is_empty() { reached } else { "{reached} | {words(history.ahead)}" }
+}
+
+fn words(places: [Place<Text>]) -> Text {
+  places.map(place => "{place.doc}:{place.position.line}").join(" ")
+}

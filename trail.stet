@@ -5,12 +5,13 @@
 
 pub module
 
+import ./core/changes { Change }
 import ./core/edits
 import ./core/places { Nearness }
 import ./core/trails { Trail }
 
 pub type Position = places.Position
-pub type Place<Doc> = places.Place<Doc>
+pub type Place<Doc: Owned> = places.Place<Doc>
 pub type Measure<Doc> = places.Measure<Doc>
 pub type Edit = edits.Edit
 pub type Replacement = edits.Replacement
@@ -26,10 +27,19 @@ pub type Navigator<Doc: Key + Copy + Owned, Pane: Key + Copy + Owned> {
 }
 
 // A pane's stops, oldest first, as a history menu would list them.
-pub data History<Doc> {
+pub data History<Doc: Owned> {
   // These end with the stop that the pane is at, or else the one that it last left.
   reached: List<Place<Doc>> = [],
   ahead: List<Place<Doc>> = [],
+}
+
+// An edit would have pushed a remembered place past line or column 2^56. Nothing was changed.
+pub data OutOfRange {}
+
+OutOfRange is Shown {
+  fn text(self) -> Text {
+    "the edit would move a place past the largest line or column"
+  }
 }
 
 pub fn Navigator.new(take measure: Measure<Doc>) -> Navigator<Doc, Pane> {
@@ -39,6 +49,20 @@ pub fn Navigator.new(take measure: Measure<Doc>) -> Navigator<Doc, Pane> {
 // The person is now at `place`. Report every move of the cursor: one that's near the last only
 // moves the current stop, and any other is a jump, which adds a stop and discards the forward ones.
 pub fn Navigator.visited(edit self, pane: Pane, place: Place<Doc>) { @trail_of(pane).visit(place) }
+
+// The document's content changed. Places in it follow their content, in every pane.
+pub fn Navigator.changed(edit self, doc: Doc, change: Edit) fails OutOfRange {
+  @check_room(:edited(doc, change))
+  @follow(:edited(doc, change))
+}
+
+// If another document had the new name, it counts as deleted.
+pub fn Navigator.renamed(edit self, old_name: Doc, new_name: Doc) {
+  @follow(:renamed(old_name, new_name))
+}
+
+// The document no longer exists, so every place in it is forgotten.
+pub fn Navigator.deleted(edit self, doc: Doc) { @follow(:deleted(doc)) }
 
 // The document was closed in this pane, but still exists. Its stops stay, so Back may reopen it.
 pub fn Navigator.closed(edit self, pane: Pane, doc: Doc) {
@@ -82,4 +106,12 @@ pub fn Navigator.history(self, pane: Pane) -> History<Doc> {
 
 fn Navigator.trail_of(edit self, pane: Pane) -> edit Trail<Doc> {
   @trails.get_or_insert_by(pane, () => Trail.new(@nearness))
+}
+
+fn Navigator.check_room(self, change: Change<Doc>) fails OutOfRange {
+  if not @trails.all((_, trail) => trail.has_room_for(change)) { fail OutOfRange {} }
+}
+
+fn Navigator.follow(edit self, change: Change<Doc>) {
+  for _, edit trail in @trails { trail.follow(change) }
 }

@@ -6,7 +6,7 @@ pub data Position { line: Size, column: Size = 0 }
 
 Position is Ordered
 
-pub data Place<Doc> { doc: Doc, position: Position }
+pub data Place<Doc: Owned> { doc: Doc, position: Position }
 
 pub fn Place.new(take doc: Doc, line: Size, column: Size = 0) -> Place<Doc> {
   Place { doc, position: Position { line, column } }
@@ -25,7 +25,7 @@ fn are_within_lines<Doc>(_doc: Doc, earlier: Position, later: Position, lines: S
 
 // Wraps the host's measure so that, however it's written, a place is near itself, and the order of
 // two places doesn't matter. Back and Forward rely on both to undo each other.
-pub data Nearness<Doc: Equal> { measure: Measure<Doc> }
+pub data Nearness<Doc: Equal + Owned> { measure: Measure<Doc> }
 
 pub fn Nearness.joins(self, a: Place<Doc>, b: Place<Doc>) -> Bool {
   claim if a == b { result }

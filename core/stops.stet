@@ -1,5 +1,6 @@
 // A row of stops, oldest first, in which no two neighbors are near each other.
 
+import ./changes { Change }
 import ./places { Nearness, Place }
 
 pub type Stops<Doc: Key + Copy + Owned> {
@@ -68,4 +69,40 @@ pub fn Stops.set_reached(edit self, reached: Size) {
   require reached <= @places.size
 
   @reached = reached
+}
+
+pub fn Stops.has_room_for(self, change: Change<Doc>) -> Bool {
+  @places.all(place => change.has_room_for(place))
+}
+
+// Adjusts the stops for a change, and collapses the neighbors that it brings together. If the
+// current stop goes with its document, the one before it becomes current.
+pub fn Stops.follow(edit self, change: Change<Doc>) {
+  @reached = @places[..@reached].count(place => not change.removes(place.doc))
+  @places.retain(place => not change.removes(place.doc))
+  for edit place in @places { change.adjust(edit place) }
+
+  // Most changes bring nothing together, and then no place has to be copied.
+  if every i in 1..@places.size { not @nearness.joins(@places[i - 1], @places[i]) } { return }
+
+  // Working outward from the current stop keeps that one, and leaves each stop that's dropped near
+  // one that's kept. A long row of stops that are each near the next doesn't shrink to one.
+  var kept = List<Place<Doc>>()
+  extend_apart(edit kept, @places[..@reached].reversed(), @nearness)
+  kept.reverse()
+  reached = kept.size
+  extend_apart(edit kept, @places[@reached..], @nearness)
+  @places = kept
+  @reached = reached
+}
+
+// Adds each place that isn't near the last one that was kept.
+fn extend_apart<Doc: Key + Copy + Owned>(
+  edit kept: List<Place<Doc>>,
+  places: [Place<Doc>],
+  nearness: Nearness<Doc>,
+) {
+  for place in places {
+    if not (kept.last() is some(last) and nearness.joins(last, place)) { kept.push(place) }
+  }
 }

@@ -1,9 +1,10 @@
 // One pane's trail: its stops, and what it shows now.
 
+import ./changes { Change }
 import ./places { Nearness, Place }
 import ./stops { Stops }
 
-type View<Doc> =
+type View<Doc: Owned> =
   | nothing
   // The person is at the current stop, or has wandered from it in small steps. The stop only
   // catches up when they leave, so that walking past a neighboring stop doesn't absorb it.
@@ -38,6 +39,17 @@ pub fn Trail.close(edit self, doc: Doc) {
     @settle()
     @view = :nothing
   }
+}
+
+pub fn Trail.has_room_for(self, change: Change<Doc>) -> Bool {
+  @stops.has_room_for(change) and not (@shown() is some(place) and not change.has_room_for(place))
+}
+
+pub fn Trail.follow(edit self, change: Change<Doc>) {
+  @settle()
+  if @shown() is some(place) and change.removes(place.doc) { @view = :nothing }
+  if edit @view is :cursor(place) { change.adjust(edit place) }
+  @stops.follow(change)
 }
 
 pub fn Trail.back_target(self) -> Place<Doc>? { @stops.places[try @stops.find_behind(@shown())] }

@@ -1,4 +1,4 @@
-import trail { Navigator, Place, Position, within_lines }
+import trail { Edit, Navigator, Place, Position, within_lines }
 
 pub type Pane = left | right
 pub type Editor = Navigator<Text, Pane>
@@ -7,6 +7,14 @@ pub type Editor = Navigator<Text, Pane>
 pub fn at(text: Str) -> Place<Text> {
   (doc, line) = text.cut(':')
   Place(doc, line?.to_int() else panic("a place needs a line"))
+}
+
+pub fn add_lines(first: Size, count: Size) -> Edit {
+  Edit.insert(Position { line: first }, Position { line: first + count })
+}
+
+pub fn cut_lines(first: Size, count: Size) -> Edit {
+  Edit.delete(Position { line: first }, Position { line: first + count })
 }
 
 // Returns a navigator whose left pane has visited these places.

@@ -1,0 +1,31 @@
+// What can happen to a document, and what that does to a remembered place.
+
+import ./edits { Edit }
+import ./places { Place }
+
+pub type Change<Doc: Key + Copy + Owned> = edited(Doc, Edit) | renamed(Doc, Doc) | deleted(Doc)
+
+// Whether the change does away with this document. A rename does so to one that had the new name.
+pub fn Change.removes(self, doc: Doc) -> Bool {
+  match self {
+    :edited(_, _) => false
+    :renamed(old_name, new_name) => doc == new_name and doc != old_name
+    :deleted(deleted) => doc == deleted
+  }
+}
+
+// Whether the place would stay within the largest line and column.
+pub fn Change.has_room_for(self, place: Place<Doc>) -> Bool {
+  not (self is :edited(doc, change) and place.doc == doc and change.follow(place.position) is none)
+}
+
+// Updates a place whose document the change doesn't remove.
+pub fn Change.adjust(self, edit place: Place<Doc>) {
+  match self {
+    :edited(doc, change) => if place.doc == doc {
+      place.position = change.follow(place.position) else panic("an edit is checked for room first")
+    }
+    :renamed(old_name, new_name) => if place.doc == old_name { place.doc = new_name }
+    :deleted(_) => {}
+  }
+}

@@ -2,6 +2,7 @@
 //
 // The host tells a Navigator what has happened, by the methods whose names are in the past tense.
 // Those that begin with `go_` return the place that the host should show, and take it as shown.
+// The package reads no clock and sets no timer, so the host passes in `Clock.monotonic()` as `now`.
 
 pub module
 
@@ -23,6 +24,7 @@ pub fn within_lines<Doc>(lines: Size) -> Measure<Doc> { places.within_lines(line
 // Doc and Pane are the host's own identifiers. A pane's trail begins when it first shows a place.
 pub type Navigator<Doc: Key + Copy + Owned, Pane: Key + Copy + Owned> {
   nearness: Nearness<Doc>,
+  linger: Duration,
   trails: Map<Pane, Trail<Doc>> = Map(),
 }
 
@@ -42,13 +44,22 @@ OutOfRange is Shown {
   }
 }
 
-pub fn Navigator.new(take measure: Measure<Doc>) -> Navigator<Doc, Pane> {
-  Navigator { nearness: Nearness { measure } }
+// A preview becomes a stop once it has been shown for `linger`.
+pub fn Navigator.new(take measure: Measure<Doc>, linger: Duration = 2s) -> Navigator<Doc, Pane> {
+  Navigator { nearness: Nearness { measure }, linger }
 }
 
 // The person is now at `place`. Report every move of the cursor: one that's near the last only
 // moves the current stop, and any other is a jump, which adds a stop and discards the forward ones.
-pub fn Navigator.visited(edit self, pane: Pane, place: Place<Doc>) { @trail_of(pane).visit(place) }
+pub fn Navigator.visited(edit self, pane: Pane, place: Place<Doc>, now: MonotonicTime) {
+  @trail_of(pane).visit(place, now)
+}
+
+// The pane shows `place` in passing, as when stepping through search results. Report moves within
+// a preview this way too, and `visited` once the person accepts it or returns to where they were.
+pub fn Navigator.previewed(edit self, pane: Pane, place: Place<Doc>, now: MonotonicTime) {
+  @trail_of(pane).preview(place, now)
+}
 
 // The document's content changed. Places in it follow their content, in every pane.
 pub fn Navigator.changed(edit self, doc: Doc, change: Edit) fails OutOfRange {
@@ -65,8 +76,8 @@ pub fn Navigator.renamed(edit self, old_name: Doc, new_name: Doc) {
 pub fn Navigator.deleted(edit self, doc: Doc) { @follow(:deleted(doc)) }
 
 // The document was closed in this pane, but still exists. Its stops stay, so Back may reopen it.
-pub fn Navigator.closed(edit self, pane: Pane, doc: Doc) {
-  if edit @trails.get(pane) is some(trail) { trail.close(doc) }
+pub fn Navigator.closed(edit self, pane: Pane, doc: Doc, now: MonotonicTime) {
+  if edit @trails.get(pane) is some(trail) { trail.close(doc, now) }
 }
 
 // The pane is gone, and so is its trail.
@@ -74,16 +85,16 @@ pub fn Navigator.pane_closed(edit self, pane: Pane) { _ = @trails.swap_remove(pa
 
 // Goes to the latest earlier stop that isn't near what the pane shows. If there's none, nothing
 // changes.
-pub fn Navigator.go_back(edit self, pane: Pane) -> Place<Doc>? {
+pub fn Navigator.go_back(edit self, pane: Pane, now: MonotonicTime) -> Place<Doc>? {
   edit trail = try @trails.get(pane)
-  trail.go_back()
+  trail.go_back(now)
 }
 
-// Goes to the first forward stop that isn't near what the pane shows. If there's none, nothing
-// changes.
-pub fn Navigator.go_forward(edit self, pane: Pane) -> Place<Doc>? {
+// Goes to the first forward stop that isn't near what the pane shows, or to the brief preview that
+// Back has just left. If there's neither, nothing changes.
+pub fn Navigator.go_forward(edit self, pane: Pane, now: MonotonicTime) -> Place<Doc>? {
   edit trail = try @trails.get(pane)
-  trail.go_forward()
+  trail.go_forward(now)
 }
 
 // Where `go_back` would go, for a button's state or its tooltip.
@@ -92,20 +103,25 @@ pub fn Navigator.back_target(self, pane: Pane) -> Place<Doc>? {
 }
 
 // Where `go_forward` would go.
-pub fn Navigator.forward_target(self, pane: Pane) -> Place<Doc>? {
-  (try @trails.get(pane)).forward_target()
+pub fn Navigator.forward_target(self, pane: Pane, now: MonotonicTime) -> Place<Doc>? {
+  (try @trails.get(pane)).forward_target(now)
 }
 
 pub fn Navigator.shown(self, pane: Pane) -> Place<Doc>? { (try @trails.get(pane)).shown() }
 
-pub fn Navigator.history(self, pane: Pane) -> History<Doc> {
+// Whether what the pane shows came as a preview. After `go_forward`, this says how to open it.
+pub fn Navigator.is_previewing(self, pane: Pane) -> Bool {
+  @trails.get(pane) is some(trail) and trail.is_previewing()
+}
+
+pub fn Navigator.history(self, pane: Pane, now: MonotonicTime) -> History<Doc> {
   trail = @trails.get(pane) else return History {}
-  stops = trail.settled_stops()
+  stops = trail.settled_stops(now)
   History { reached: stops.places[..stops.reached], ahead: stops.places[stops.reached..] }
 }
 
 fn Navigator.trail_of(edit self, pane: Pane) -> edit Trail<Doc> {
-  @trails.get_or_insert_by(pane, () => Trail.new(@nearness))
+  @trails.get_or_insert_by(pane, () => Trail.new(@nearness, @linger))
 }
 
 fn Navigator.check_room(self, change: Change<Doc>) fails OutOfRange {

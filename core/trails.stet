@@ -9,35 +9,60 @@ type View<Doc: Owned> =
   // The person is at the current stop, or has wandered from it in small steps. The stop only
   // catches up when they leave, so that walking past a neighboring stop doesn't absorb it.
   | cursor(Place<Doc>)
+  // The stops are as they were before the preview. It has lingered from the given time on.
+  | preview(Place<Doc>, MonotonicTime)
 
-pub type Trail<Doc: Key + Copy + Owned> { stops: Stops<Doc>, view: View<Doc> = :nothing }
+// A brief preview that Back has just left. It isn't a stop, but Forward has to return to it.
+type LeftPreview<Doc: Owned> { place: Place<Doc>, reached: Size }
+
+pub type Trail<Doc: Key + Copy + Owned> {
+  stops: Stops<Doc>,
+  linger: Duration,
+  view: View<Doc> = :nothing,
+  left_preview: LeftPreview<Doc>? = none,
+}
   claim if @view is :cursor(_) { @stops.reached > 0 }
+  claim if @left_preview is some(left) { left.reached <= @stops.places.size }
 
-pub fn Trail.new(take nearness: Nearness<Doc>) -> Trail<Doc> {
-  Trail { stops: Stops.new(nearness) }
+pub fn Trail.new(take nearness: Nearness<Doc>, linger: Duration) -> Trail<Doc> {
+  Trail { stops: Stops.new(nearness), linger }
 }
 
 pub fn Trail.shown(self) -> Place<Doc>? {
   match @view {
     :nothing => none
-    :cursor(place) => place
+    :cursor(place) | :preview(place, _) => place
   }
 }
 
-pub fn Trail.visit(edit self, place: Place<Doc>) {
+pub fn Trail.is_previewing(self) -> Bool { @view is :preview(_, _) }
+
+pub fn Trail.visit(edit self, place: Place<Doc>, now: MonotonicTime) {
+  // A host may report the place that Back has just sent it to, and that isn't a change.
+  if @view is :cursor(cursor) and cursor == place { return }
+
   is_small_step = @view is :cursor(cursor) and @stops.nearness.joins(cursor, place)
   if not is_small_step {
-    @settle()
+    @settle(now)
     @stops.record(place)
   }
 
-  @view = :cursor(place)
+  @show(:cursor(place))
 }
 
-pub fn Trail.close(edit self, doc: Doc) {
+pub fn Trail.preview(edit self, place: Place<Doc>, now: MonotonicTime) {
+  if @view is :preview(previewed, lingers_at) and @stops.nearness.joins(previewed, place) {
+    return @show(:preview(place, lingers_at))
+  }
+
+  @settle(now)
+  @show(:preview(place, now + @linger))
+}
+
+pub fn Trail.close(edit self, doc: Doc, now: MonotonicTime) {
   if @shown() is some(place) and place.doc == doc {
-    @settle()
-    @view = :nothing
+    @settle(now)
+    @show(:nothing)
   }
 }
 
@@ -46,38 +71,73 @@ pub fn Trail.has_room_for(self, change: Change<Doc>) -> Bool {
 }
 
 pub fn Trail.follow(edit self, change: Change<Doc>) {
-  @settle()
-  if @shown() is some(place) and change.removes(place.doc) { @view = :nothing }
-  if edit @view is :cursor(place) { change.adjust(edit place) }
+  @catch_up()
+  if @shown() is some(place) and change.removes(place.doc) { @show(:nothing) }
+  if edit @view is :cursor(place) | :preview(place, _) { change.adjust(edit place) }
   @stops.follow(change)
 }
 
 pub fn Trail.back_target(self) -> Place<Doc>? { @stops.places[try @stops.find_behind(@shown())] }
 
-pub fn Trail.forward_target(self) -> Place<Doc>? { @stops.places[try @stops.find_ahead(@shown())] }
+pub fn Trail.forward_target(self, now: MonotonicTime) -> Place<Doc>? {
+  if @left_preview is some(left) { return left.place }
 
-pub fn Trail.go_back(edit self) -> Place<Doc>? {
-  if @back_target() is none { return none }
-  @settle()
-  @land_on(@stops.find_behind(@shown()) else panic("settling keeps the stop that Back goes to"))
+  // Lingering somewhere new is a jump, so settling will discard the forward stops.
+  if @lingered_at(now) is some(place) and not @stops.is_at(place) { return none }
+  @stops.places[try @stops.find_ahead(@shown())]
 }
 
-pub fn Trail.go_forward(edit self) -> Place<Doc>? {
-  if @forward_target() is none { return none }
-  @settle()
-  @land_on(@stops.find_ahead(@shown()) else panic("settling keeps the stop that Forward goes to"))
+pub fn Trail.go_back(edit self, now: MonotonicTime) -> Place<Doc>? {
+  if @back_target() is none { return none }
+  @settle(now)
+  left: LeftPreview<Doc>? = if @view is :preview(place, _) {
+    LeftPreview { place, reached: @stops.reached }
+  } else {
+    none
+  }
+
+  target = @land_on(@stops.find_behind(@shown()) else panic("settling keeps Back's target"))
+  @left_preview = left
+  target
+}
+
+pub fn Trail.go_forward(edit self, now: MonotonicTime) -> Place<Doc>? {
+  if @left_preview.take() is some(left) {
+    @view = :preview(left.place, now + @linger)
+    @stops.set_reached(left.reached)
+    return left.place
+  }
+
+  if @forward_target(now) is none { return none }
+  @settle(now)
+  @land_on(@stops.find_ahead(@shown()) else panic("settling keeps Forward's target"))
 }
 
 // Returns the stops as they'd be if the person left now.
-pub fn Trail.settled_stops(self) -> Stops<Doc> {
+pub fn Trail.settled_stops(self, now: MonotonicTime) -> Stops<Doc> {
   var trail = copy self
-  trail.settle()
+  trail.settle(now)
   trail.stops
 }
 
-// Brings the stops up to date with what's shown.
-fn Trail.settle(edit self) {
+// Brings the stops up to date with what's shown. Any preview that remains is a brief one.
+fn Trail.settle(edit self, now: MonotonicTime) {
+  @catch_up()
+  if @lingered_at(now) is some(place) {
+    @stops.record(place)
+    @show(:cursor(place))
+  }
+}
+
+// Moves the current stop to the cursor. This comes before every change to the stops, so it's also
+// where a left preview, whose count of stops would go stale, is forgotten.
+fn Trail.catch_up(edit self) {
+  @left_preview = none
   if @view is :cursor(place) { @stops.move_current(place) }
+}
+
+fn Trail.lingered_at(self, now: MonotonicTime) -> Place<Doc>? {
+  if @view is :preview(place, lingers_at) and now >= lingers_at { place } else { none }
 }
 
 fn Trail.land_on(edit self, index: Size) -> Place<Doc> {
@@ -85,6 +145,13 @@ fn Trail.land_on(edit self, index: Size) -> Place<Doc> {
 
   place = @stops.places[index]
   @stops.set_reached(index + 1)
-  @view = :cursor(place)
+  @show(:cursor(place))
   place
+}
+
+fn Trail.show(edit self, take view: View<Doc>) {
+  require not (view is :cursor(_)) or @stops.reached > 0
+
+  @view = view
+  @left_preview = none
 }

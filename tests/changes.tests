@@ -1,10 +1,10 @@
 import trail { Edit, OutOfRange, Place, Position }
-import ./helpers { add_lines, after_visits, at, cut_lines, stops }
+import ./helpers { add_lines, after_visits, at, cut_lines, now, stops }
 
 test "stops follow their content, in every pane and in that document only" {
   var editor = after_visits("a:10 b:50 a:50 a:90")
-  editor.visited(:right, at("a:70"))
-  _ = editor.go_back(:left)
+  editor.visited(:right, at("a:70"), now())
+  _ = editor.go_back(:left, now())
   editor.changed("a", add_lines(20, 100))
   expect stops(editor) == "a:10 b:50 a:150 | a:190"
   expect editor.shown(:left) == at("a:150") and editor.shown(:right) == at("a:170")
@@ -13,7 +13,7 @@ test "stops follow their content, in every pane and in that document only" {
 test "a stop goes with a block that's moved" {
   var editor = after_visits("a:15 b:0")
   editor.changed("a", Edit.move_text(at("a:10").position, at("a:20").position, at("a:70").position))
-  expect editor.go_back(:left) == at("a:75")
+  expect editor.go_back(:left, now()) == at("a:75")
 }
 
 test "neighbors that an edit brings together collapse into the later one" {
@@ -24,7 +24,7 @@ test "neighbors that an edit brings together collapse into the later one" {
 
 test "the current stop absorbs its neighbors on both sides" {
   var editor = after_visits("b:0 a:10 a:50 a:100 c:0")
-  for _ in 0..2 { _ = editor.go_back(:left) }
+  for _ in 0..2 { _ = editor.go_back(:left, now()) }
   editor.changed("a", cut_lines(12, 85))
   expect stops(editor) == "b:0 a:12 | c:0"
 }
@@ -49,16 +49,16 @@ test "a deleted document's stops go, and those on either side of them collapse" 
 
 test "when the shown document is deleted, Back goes to the stop before it" {
   var editor = after_visits("a:0 b:0 c:0")
-  _ = editor.go_back(:left)
+  _ = editor.go_back(:left, now())
   editor.deleted("b")
-  expect editor.shown(:left) is none and editor.forward_target(:left) == at("c:0")
-  expect editor.go_back(:left) == at("a:0")
+  expect editor.shown(:left) is none and editor.forward_target(:left, now()) == at("c:0")
+  expect editor.go_back(:left, now()) == at("a:0")
 }
 
 test "a new document with a deleted one's name inherits nothing" {
   var editor = after_visits("a:10 b:0")
   editor.deleted("a")
-  editor.visited(:left, at("a:90"))
+  editor.visited(:left, at("a:90"), now())
   expect stops(editor) == "b:0 a:90"
 }
 
@@ -72,8 +72,8 @@ test "stops follow a rename, and those in a document that it overwrites go" {
 
 test "an edit that would push a place out of range changes nothing" {
   var editor = after_visits("a:10")
-  editor.visited(:right, Place("a", (1 << 56) - 5))
-  editor.visited(:right, Place("a", 1 << 56))
+  editor.visited(:right, Place("a", (1 << 56) - 5), now())
+  editor.visited(:right, Place("a", 1 << 56), now())
   expect editor.changed("a", add_lines(0, 1)) fails OutOfRange {}
   expect stops(editor) == "a:10" and editor.shown(:right) == Place("a", 1 << 56)
   expect editor.changed("b", add_lines(0, 1)) succeeds

@@ -3,6 +3,8 @@ import trail { Edit, Navigator, Place, Position, within_lines }
 pub type Pane = left | right
 pub type Editor = Navigator<Text, Pane>
 
+pub fn now() -> MonotonicTime { Clock.monotonic() }
+
 // Reads a place such as "a:10".
 pub fn at(text: Str) -> Place<Text> {
   (doc, line) = text.cut(':')
@@ -20,13 +22,13 @@ pub fn cut_lines(first: Size, count: Size) -> Edit {
 // Returns a navigator whose left pane has visited these places.
 pub fn after_visits(route: Str) -> Editor {
   var editor = Editor.new(within_lines(10))
-  for word in route.words() { editor.visited(:left, at(word)) }
+  for word in route.words() { editor.visited(:left, at(word), now()) }
   editor
 }
 
 // Lists a pane's stops, with a bar before the forward ones.
 pub fn stops(editor: Editor, pane: Pane = :left) -> Text {
-  history = editor.history(pane)
+  history = editor.history(pane, now())
   reached = words(history.reached)
   if history.ahead.is_empty() { reached } else { "{reached} | {words(history.ahead)}" }
 }

@@ -1,48 +1,48 @@
-import ./helpers { after_visits, at, stops }
+import ./helpers { after_visits, at, now, stops }
 
 test "Back retraces a chase through six files, and Forward repeats it" {
   route = ["a:10", "b:20", "c:30", "d:40", "e:50", "f:60"]
   var editor = after_visits(route.join(" "))
-  for place in reverse route[..5] { expect editor.go_back(:left) == at(place) }
-  expect editor.go_back(:left) is none and editor.shown(:left) == at("a:10")
-  for place in route[1..] { expect editor.go_forward(:left) == at(place) }
-  expect editor.go_forward(:left) is none
+  for place in reverse route[..5] { expect editor.go_back(:left, now()) == at(place) }
+  expect editor.go_back(:left, now()) is none and editor.shown(:left) == at("a:10")
+  for place in route[1..] { expect editor.go_forward(:left, now()) == at(place) }
+  expect editor.go_forward(:left, now()) is none
 }
 
 test "small steps aren't jumps, and Back returns to where they ended" {
   var editor = after_visits("a:0 a:10 a:20 a:30 a:41")
   expect stops(editor) == "a:30 a:41"
-  expect editor.go_back(:left) == at("a:30")
+  expect editor.go_back(:left, now()) == at("a:30")
 }
 
 test "a jump discards the forward stops, and a small step doesn't" {
   var editor = after_visits("a:0 b:0 c:0")
-  _ = editor.go_back(:left)
-  editor.visited(:left, at("b:0"))
-  editor.visited(:left, at("b:5"))
+  _ = editor.go_back(:left, now())
+  editor.visited(:left, at("b:0"), now())
+  editor.visited(:left, at("b:5"), now())
   expect stops(editor) == "a:0 b:5 | c:0"
-  editor.visited(:left, at("d:0"))
+  editor.visited(:left, at("d:0"), now())
   expect stops(editor) == "a:0 b:5 d:0"
 }
 
 test "after walking up to the previous stop, Back passes over it" {
   var editor = after_visits("b:0 a:0 a:20 a:12 a:4")
-  expect editor.go_back(:left) == at("b:0")
-  expect editor.go_forward(:left) == at("a:4")
+  expect editor.go_back(:left, now()) == at("b:0")
+  expect editor.go_forward(:left, now()) == at("a:4")
   expect stops(editor) == "b:0 a:4"
 }
 
 test "walking past a stop doesn't lose it" {
   var editor = after_visits("a:20 a:40 a:30 a:20 a:10 a:0")
-  expect editor.go_back(:left) == at("a:20")
+  expect editor.go_back(:left, now()) == at("a:20")
 }
 
 test "each pane has its own trail, which ends with the pane" {
   var editor = after_visits("a:0 b:0")
-  expect editor.go_back(:right) is none and editor.go_forward(:right) is none
-  editor.visited(:right, at("c:0"))
-  editor.visited(:right, at("d:0"))
-  expect editor.go_back(:right) == at("c:0")
+  expect editor.go_back(:right, now()) is none and editor.go_forward(:right, now()) is none
+  editor.visited(:right, at("c:0"), now())
+  editor.visited(:right, at("d:0"), now())
+  expect editor.go_back(:right, now()) == at("c:0")
   editor.pane_closed(:right)
   expect stops(editor, :right) == "" and editor.shown(:right) is none
   expect stops(editor) == "a:0 b:0"
@@ -50,14 +50,14 @@ test "each pane has its own trail, which ends with the pane" {
 
 test "Back reopens a closed document where it was left" {
   var editor = after_visits("a:0 b:0 b:7")
-  editor.closed(:left, "b")
+  editor.closed(:left, "b", now())
   expect editor.shown(:left) is none
-  expect editor.go_back(:left) == at("b:7")
+  expect editor.go_back(:left, now()) == at("b:7")
 }
 
 test "closing a document that isn't shown changes nothing" {
   var editor = after_visits("a:0 b:0")
-  editor.closed(:left, "a")
-  editor.closed(:right, "b")
+  editor.closed(:left, "a", now())
+  editor.closed(:right, "b", now())
   expect editor.shown(:left) == at("b:0") and editor.back_target(:left) == at("a:0")
 }

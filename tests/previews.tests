@@ -1,0 +1,87 @@
+import sim
+import trail { within_lines }
+import ./helpers { Editor, add_lines, after_visits, at, now, stops }
+
+test "brief previews leave no stop, and keep the forward ones" {
+  var editor = after_visits("a:0 b:0")
+  _ = editor.go_back(:left, now())
+  for place in ["c:0", "d:0", "d:50", "a:5"] {
+    editor.previewed(:left, at(place), now())
+    sim.sleep(1999ms)
+  }
+
+  expect stops(editor) == "a:0 | b:0"
+  editor.visited(:left, at("a:0"), now())
+  expect stops(editor) == "a:0 | b:0"
+}
+
+test "lingering makes a preview a jump" {
+  var editor = after_visits("a:0 b:0")
+  _ = editor.go_back(:left, now())
+  editor.previewed(:left, at("c:0"), now())
+  expect editor.forward_target(:left, now()) == at("b:0")
+  sim.sleep(2s)
+  expect stops(editor) == "a:0 c:0" and editor.go_forward(:left, now()) is none
+  editor.previewed(:left, at("d:0"), now())
+  expect editor.go_back(:left, now()) == at("c:0")
+}
+
+test "small steps in a preview don't restart its time" {
+  var editor = after_visits("a:0")
+  editor.previewed(:left, at("b:0"), now())
+  editor.previewed(:left, at("b:5"), now() + 1s)
+  editor.visited(:left, at("c:0"), now() + 2s)
+  expect stops(editor) == "a:0 b:5 c:0"
+}
+
+test "the host chooses how long lingering takes" {
+  var editor = Editor.new(within_lines(10), linger: 300ms)
+  editor.previewed(:left, at("a:0"), now())
+  editor.previewed(:left, at("b:0"), now() + 299ms)
+  editor.closed(:left, "b", now() + 599ms)
+  expect stops(editor) == "b:0"
+}
+
+test "accepting a preview is a visit" {
+  var editor = after_visits("a:0")
+  editor.previewed(:left, at("b:0"), now())
+  editor.visited(:left, at("b:0"), now())
+  expect stops(editor) == "a:0 b:0" and not editor.is_previewing(:left)
+}
+
+test "Forward returns to the preview that Back left, which still isn't a stop" {
+  var editor = after_visits("a:0 b:0")
+  editor.previewed(:left, at("c:0"), now())
+  expect editor.go_back(:left, now()) == at("b:0")
+  editor.visited(:left, at("b:0"), now())
+  sim.sleep(1h)
+  expect editor.go_forward(:left, now()) == at("c:0") and editor.is_previewing(:left)
+  editor.visited(:left, at("d:0"), now())
+  expect stops(editor) == "a:0 b:0 d:0"
+}
+
+test "moving on forgets the preview that Back left" {
+  var editor = after_visits("a:0")
+  editor.previewed(:left, at("b:0"), now())
+  _ = editor.go_back(:left, now())
+  editor.visited(:left, at("a:1"), now())
+  expect editor.go_forward(:left, now()) is none
+}
+
+test "Back passes over a stop that's near the preview, and Forward undoes that" {
+  var editor = after_visits("a:0 b:0")
+  editor.previewed(:left, at("b:5"), now())
+  expect editor.go_back(:left, now()) == at("a:0")
+  expect editor.go_forward(:left, now()) == at("b:5")
+  expect stops(editor) == "a:0 b:0"
+}
+
+test "a preview follows its content, and goes with its document" {
+  var editor = after_visits("a:0")
+  editor.previewed(:left, at("b:10"), now())
+  editor.changed("b", add_lines(0, 5))
+  expect editor.shown(:left) == at("b:15") and stops(editor) == "a:0"
+  _ = editor.go_back(:left, now())
+  editor.deleted("b")
+  expect editor.go_forward(:left, now()) is none
+}

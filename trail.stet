@@ -9,6 +9,7 @@ pub module
 import ./core/changes { Change }
 import ./core/edits
 import ./core/places { Nearness }
+import ./core/stops { Stops }
 import ./core/trails { Trail }
 
 pub type Position = places.Position
@@ -26,7 +27,13 @@ pub type Navigator<Doc: Key + Copy + Owned, Pane: Key + Copy + Owned> {
   nearness: Nearness<Doc>,
   linger: Duration,
   trails: Map<Pane, Trail<Doc>> = Map(),
+  // Where the person has edited, in any pane. It never has forward stops.
+  edit_sites: Stops<Doc>,
+  last_offer: Offer<Pane>? = none,
 }
+
+// The edit site that `go_to_last_edit` last sent a pane to.
+type Offer<Pane: Owned> { pane: Pane, index: Size }
 
 // A pane's stops, oldest first, as a history menu would list them.
 pub data History<Doc: Owned> {
@@ -46,12 +53,14 @@ OutOfRange is Shown {
 
 // A preview becomes a stop once it has been shown for `linger`.
 pub fn Navigator.new(take measure: Measure<Doc>, linger: Duration = 2s) -> Navigator<Doc, Pane> {
-  Navigator { nearness: Nearness { measure }, linger }
+  nearness = Nearness { measure }
+  Navigator { nearness, linger, edit_sites: Stops.new(nearness) }
 }
 
 // The person is now at `place`. Report every move of the cursor: one that's near the last only
 // moves the current stop, and any other is a jump, which adds a stop and discards the forward ones.
 pub fn Navigator.visited(edit self, pane: Pane, place: Place<Doc>, now: MonotonicTime) {
+  if @offer_shown_in(pane) is not none and @shown(pane) != place { @last_offer = none }
   @trail_of(pane).visit(place, now)
 }
 
@@ -61,7 +70,18 @@ pub fn Navigator.previewed(edit self, pane: Pane, place: Place<Doc>, now: Monoto
   @trail_of(pane).preview(place, now)
 }
 
-// The document's content changed. Places in it follow their content, in every pane.
+// The person edited a document in this pane. That's a change, as below, which also makes a last
+// edit and keeps a preview of the document. If the cursor jumps too, report that afterward.
+pub fn Navigator.edited(edit self, pane: Pane, doc: Doc, change: Edit) fails OutOfRange {
+  @check_room(:edited(doc, change))
+  if edit @trails.get(pane) is some(trail) { trail.keep_preview_of(doc) }
+  @follow(:edited(doc, change))
+  @edit_sites.record(Place { doc, position: change.site() })
+  @last_offer = none
+}
+
+// Something else changed a document, such as a formatter or a collaborator. Places in it follow
+// their content, in every pane.
 pub fn Navigator.changed(edit self, doc: Doc, change: Edit) fails OutOfRange {
   @check_room(:edited(doc, change))
   @follow(:edited(doc, change))
@@ -97,6 +117,18 @@ pub fn Navigator.go_forward(edit self, pane: Pane, now: MonotonicTime) -> Place<
   trail.go_forward(now)
 }
 
+// Visits the place of the person's latest edit, or the one before if the pane is exactly there.
+// Asking again goes on to earlier edits, until there are none, and then nothing changes.
+pub fn Navigator.go_to_last_edit(edit self, pane: Pane, now: MonotonicTime) -> Place<Doc>? {
+  shown = @shown(pane)
+  end = @offer_shown_in(pane) else @edit_sites.places.size
+  index = try @edit_sites.places[..end].find_last_where(site => site != shown)
+  site = @edit_sites.places[index]
+  @trail_of(pane).visit(site, now)
+  @last_offer = Offer { pane, index }
+  site
+}
+
 // Where `go_back` would go, for a button's state or its tooltip.
 pub fn Navigator.back_target(self, pane: Pane) -> Place<Doc>? {
   (try @trails.get(pane)).back_target()
@@ -124,10 +156,19 @@ fn Navigator.trail_of(edit self, pane: Pane) -> edit Trail<Doc> {
   @trails.get_or_insert_by(pane, () => Trail.new(@nearness, @linger))
 }
 
+// Returns the index of the edit site that this pane was last sent to, if it's still there.
+fn Navigator.offer_shown_in(self, pane: Pane) -> Size? {
+  offer = try @last_offer
+  site = try @edit_sites.places.get(offer.index)
+  if offer.pane == pane and @shown(pane) == site { offer.index } else { none }
+}
+
 fn Navigator.check_room(self, change: Change<Doc>) fails OutOfRange {
   if not @trails.all((_, trail) => trail.has_room_for(change)) { fail OutOfRange {} }
+  if not @edit_sites.has_room_for(change) { fail OutOfRange {} }
 }
 
 fn Navigator.follow(edit self, change: Change<Doc>) {
   for _, edit trail in @trails { trail.follow(change) }
+  @edit_sites.follow(change)
 }

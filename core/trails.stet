@@ -42,12 +42,9 @@ pub fn Trail.visit(edit self, place: Place<Doc>, now: MonotonicTime) {
   if @view is :cursor(cursor) and cursor == place { return }
 
   is_small_step = @view is :cursor(cursor) and @stops.nearness.joins(cursor, place)
-  if not is_small_step {
-    @settle(now)
-    @stops.record(place)
-  }
-
-  @show(:cursor(place))
+  if is_small_step { return @show(:cursor(place)) }
+  @settle(now)
+  @stop_at(place)
 }
 
 pub fn Trail.preview(edit self, place: Place<Doc>, now: MonotonicTime) {
@@ -57,6 +54,11 @@ pub fn Trail.preview(edit self, place: Place<Doc>, now: MonotonicTime) {
 
   @settle(now)
   @show(:preview(place, now + @linger))
+}
+
+// An edit in the previewed document makes the preview a stop at once.
+pub fn Trail.keep_preview_of(edit self, doc: Doc) {
+  if @view is :preview(place, _) and place.doc == doc { @stop_at(place) }
 }
 
 pub fn Trail.close(edit self, doc: Doc, now: MonotonicTime) {
@@ -123,10 +125,13 @@ pub fn Trail.settled_stops(self, now: MonotonicTime) -> Stops<Doc> {
 // Brings the stops up to date with what's shown. Any preview that remains is a brief one.
 fn Trail.settle(edit self, now: MonotonicTime) {
   @catch_up()
-  if @lingered_at(now) is some(place) {
-    @stops.record(place)
-    @show(:cursor(place))
-  }
+  if @lingered_at(now) is some(place) { @stop_at(place) }
+}
+
+fn Trail.stop_at(edit self, place: Place<Doc>) {
+  @left_preview = none
+  @stops.record(place)
+  @view = :cursor(place)
 }
 
 // Moves the current stop to the cursor. This comes before every change to the stops, so it's also

@@ -1,0 +1,85 @@
+import trail { Edit, OutOfRange, Place, Position }
+import ./helpers { Editor, add_lines, after_visits, at, cut_lines, now, stops }
+
+// Returns a navigator whose left pane has made an edit that ends at each of these places.
+fn after_edits(route: Str) -> Editor {
+  var editor = after_visits("")
+  for word in route.words() {
+    place = at(word)
+    editor.visited(:left, place, now())
+    editor.edited(:left, place.doc, Edit.delete(place.position, Position {
+      ..place.position,
+      column: 1,
+    }))
+  }
+
+  editor
+}
+
+test "going to the last edit is a jump that Back undoes" {
+  var editor = after_edits("a:10")
+  editor.visited(:left, at("b:0"), now())
+  expect editor.go_to_last_edit(:left, now()) == at("a:10")
+  expect editor.go_back(:left, now()) == at("b:0")
+}
+
+test "asking again goes to earlier edits, of which nearby ones count once" {
+  var editor = after_edits("a:10 b:20 b:25 a:10 c:0")
+  for place in ["a:10", "b:25", "a:10"] {
+    expect editor.go_to_last_edit(:left, now()) == at(place)
+    editor.visited(:left, at(place), now())
+    editor.changed("log", add_lines(0, 1))
+  }
+
+  expect editor.go_to_last_edit(:left, now()) is none
+}
+
+test "visiting anywhere else starts again from the latest edit" {
+  var editor = after_edits("a:0 b:0 c:0")
+  expect editor.go_to_last_edit(:left, now()) == at("b:0")
+  editor.visited(:left, at("d:0"), now())
+  expect editor.go_back(:left, now()) == at("b:0")
+  expect editor.go_to_last_edit(:left, now()) == at("c:0")
+}
+
+test "the last edit is shared by panes, and outlives the one that it was made in" {
+  var editor = after_edits("a:10")
+  editor.pane_closed(:left)
+  expect editor.go_to_last_edit(:right, now()) == at("a:10")
+  expect stops(editor, :right) == "a:10"
+}
+
+test "a change from elsewhere moves edit sites, but isn't one" {
+  var editor = after_edits("a:10 a:50 b:0")
+  editor.changed("a", cut_lines(0, 45))
+  editor.renamed("a", "c")
+  editor.deleted("b")
+  expect editor.go_to_last_edit(:left, now()) == at("c:5")
+  expect editor.go_to_last_edit(:left, now()) is none
+}
+
+test "a long paste isn't a jump, and its end is the last edit" {
+  var editor = after_visits("a:10")
+  editor.edited(:left, "a", add_lines(10, 500))
+  editor.visited(:left, at("a:510"), now())
+  expect stops(editor) == "a:510"
+  expect editor.go_to_last_edit(:right, now()) == at("a:510")
+}
+
+test "editing in a preview makes it a stop, but only in that pane and document" {
+  var editor = after_visits("a:0")
+  editor.previewed(:left, at("b:0"), now())
+  editor.edited(:right, "b", add_lines(50, 1))
+  editor.edited(:left, "c", add_lines(50, 1))
+  expect stops(editor) == "a:0"
+  editor.edited(:left, "b", add_lines(0, 1))
+  expect stops(editor) == "a:0 b:1" and not editor.is_previewing(:left)
+}
+
+test "an edit that would push an edit site out of range changes nothing" {
+  var editor = after_visits("")
+  editor.edited(:left, "a", add_lines(0, 1 << 56))
+  editor.previewed(:left, at("a:0"), now())
+  expect editor.edited(:left, "a", add_lines(0, 1)) fails OutOfRange {}
+  expect stops(editor) == "" and editor.go_to_last_edit(:left, now()) == Place("a", 1 << 56)
+}

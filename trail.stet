@@ -18,6 +18,7 @@ pub type Measure<Doc> = places.Measure<Doc>
 pub type Edit = edits.Edit
 pub type Replacement = edits.Replacement
 pub type Move = edits.Move
+pub type StopLimit = stops.StopLimit
 
 // A ready-made measure, for which positions are near if they're at most `lines` lines apart.
 pub fn within_lines<Doc>(lines: Size) -> Measure<Doc> { places.within_lines(lines) }
@@ -26,6 +27,7 @@ pub fn within_lines<Doc>(lines: Size) -> Measure<Doc> { places.within_lines(line
 pub type Navigator<Doc: Key + Copy + Owned, Pane: Key + Copy + Owned> {
   nearness: Nearness<Doc>,
   linger: Duration,
+  max_stops: StopLimit?,
   trails: Map<Pane, Trail<Doc>> = Map(),
   // Where the person has edited, in any pane. It never has forward stops.
   edit_sites: Stops<Doc>,
@@ -51,10 +53,15 @@ OutOfRange is Shown {
   }
 }
 
-// A preview becomes a stop once it has been shown for `linger`.
-pub fn Navigator.new(take measure: Measure<Doc>, linger: Duration = 2s) -> Navigator<Doc, Pane> {
+// A preview becomes a stop once it has been shown for `linger`. With `max_stops`, each pane keeps
+// only that many of its latest stops, and the navigator that many edit sites.
+pub fn Navigator.new(
+  take measure: Measure<Doc>,
+  linger: Duration = 2s,
+  max_stops: StopLimit? = none,
+) -> Navigator<Doc, Pane> {
   nearness = Nearness { measure }
-  Navigator { nearness, linger, edit_sites: Stops.new(nearness) }
+  Navigator { nearness, linger, max_stops, edit_sites: Stops.new(nearness, max_stops) }
 }
 
 // The person is now at `place`. Report every move of the cursor: one that's near the last only
@@ -148,12 +155,12 @@ pub fn Navigator.is_previewing(self, pane: Pane) -> Bool {
 
 pub fn Navigator.history(self, pane: Pane, now: MonotonicTime) -> History<Doc> {
   trail = @trails.get(pane) else return History {}
-  stops = trail.settled_stops(now)
-  History { reached: stops.places[..stops.reached], ahead: stops.places[stops.reached..] }
+  settled = trail.settled_stops(now)
+  History { reached: settled.places[..settled.reached], ahead: settled.places[settled.reached..] }
 }
 
 fn Navigator.trail_of(edit self, pane: Pane) -> edit Trail<Doc> {
-  @trails.get_or_insert_by(pane, () => Trail.new(@nearness, @linger))
+  @trails.get_or_insert_by(pane, () => Trail.new(@nearness, @linger, @max_stops))
 }
 
 // Returns the index of the edit site that this pane was last sent to, if it's still there.

@@ -3,14 +3,19 @@
 import ./changes { Change }
 import ./places { Nearness, Place }
 
+// With fewer than two stops, a jump would leave nowhere to go back to.
+pub type StopLimit = Int where it >= 2
+
 pub type Stops<Doc: Key + Copy + Owned> {
   pub readonly nearness: Nearness<Doc>,
+  limit: StopLimit?,
   pub readonly places: List<Place<Doc>> = [],
   // How many stops come before the forward ones. The last of these is the current stop.
   pub readonly reached: Size = 0,
 }
   claim @reached <= @places.size
   claim are_apart(@places, @nearness)
+  claim if @limit is some(limit) { @places.size <= limit }
 
 pub spec fn are_apart<Doc: Key + Copy + Owned>(
   places: [Place<Doc>],
@@ -19,17 +24,20 @@ pub spec fn are_apart<Doc: Key + Copy + Owned>(
   every i in 1..places.size { not nearness.joins(places[i - 1], places[i]) }
 }
 
-pub fn Stops.new(take nearness: Nearness<Doc>) -> Stops<Doc> { Stops { nearness } }
+pub fn Stops.new(take nearness: Nearness<Doc>, limit: StopLimit?) -> Stops<Doc> {
+  Stops { nearness, limit }
+}
 
 // Makes `place` the current stop. If it's near the one that was, it takes that one's place.
-// Otherwise it's a jump, which discards the forward stops.
+// Otherwise it's a jump, which discards the forward stops, and the oldest if there's no room.
 pub fn Stops.record(edit self, place: Place<Doc>) {
   claim @reached > 0 and @places[@reached - 1] == place
 
   if @is_at(place) { return @move_current(place) }
   @places.truncate(@reached)
+  if @limit == @places.size { _ = @places.remove(0) }
   @places.push(place)
-  @reached += 1
+  @reached = @places.size
 }
 
 // Whether `place` is near the current stop.

@@ -1,7 +1,7 @@
 import ./places { within_lines }
 
-fn stops_on(lines: [Size]) -> Stops<Text> {
-  var stops = Stops<Text>.new(Nearness { measure: within_lines(10) })
+fn stops_on(lines: [Size], limit: StopLimit? = none) -> Stops<Text> {
+  var stops = Stops<Text>.new(Nearness { measure: within_lines(10) }, limit)
   for line in lines { stops.record(Place("a", line)) }
   stops
 }
@@ -33,4 +33,12 @@ test "a search passes over the stops that are near what's shown" {
   stops.set_reached(3)
   expect stops.find_behind(Place("a", 100)) == 0 and stops.find_ahead(Place("a", 100)) == 4
   expect stops.find_behind(none) == 2 and stops.find_ahead(none) == 3
+}
+
+test "at the limit, a jump forgets the oldest stop, unless it discards a forward one" {
+  var stops = stops_on([0, 100, 200, 300, 305], limit: 3)
+  expect stops.lines() == [100, 200, 305]
+  stops.set_reached(2)
+  stops.record(Place("a", 500))
+  expect stops.lines() == [100, 200, 500]
 }

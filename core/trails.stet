@@ -2,7 +2,7 @@
 
 import ./changes { Change }
 import ./places { Nearness, Place }
-import ./stops { Stops }
+import ./stops { StopLimit, Stops }
 
 type View<Doc: Owned> =
   | nothing
@@ -24,8 +24,8 @@ pub type Trail<Doc: Key + Copy + Owned> {
   claim if @view is :cursor(_) { @stops.reached > 0 }
   claim if @left_preview is some(left) { left.reached <= @stops.places.size }
 
-pub fn Trail.new(take nearness: Nearness<Doc>, linger: Duration) -> Trail<Doc> {
-  Trail { stops: Stops.new(nearness), linger }
+pub fn Trail.new(take nearness: Nearness<Doc>, linger: Duration, limit: StopLimit?) -> Trail<Doc> {
+  Trail { stops: Stops.new(nearness, limit), linger }
 }
 
 pub fn Trail.shown(self) -> Place<Doc>? {

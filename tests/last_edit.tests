@@ -1,4 +1,4 @@
-import trail { Edit, OutOfRange, Place, Position }
+import trail { Edit, OutOfRange, Place, Position, within_lines }
 import ./helpers { Editor, add_lines, after_visits, at, cut_lines, now, stops }
 
 // Returns a navigator whose left pane has made an edit that ends at each of these places.
@@ -82,4 +82,16 @@ test "an edit that would push an edit site out of range changes nothing" {
   editor.previewed(:left, at("a:0"), now())
   expect editor.edited(:left, "a", add_lines(0, 1)) fails OutOfRange {}
   expect stops(editor) == "" and editor.go_to_last_edit(:left, now()) == Place("a", 1 << 56)
+}
+
+test "max_stops limits both a pane's stops and the edit sites" {
+  var editor = Editor.new(within_lines(10), max_stops: 2)
+  for doc in ["a", "b", "c"] {
+    editor.visited(:left, Place(doc, 0), now())
+    editor.edited(:left, doc, add_lines(0, 1))
+  }
+
+  expect stops(editor) == "b:1 c:1"
+  expect editor.go_to_last_edit(:left, now()) == at("b:1")
+  expect editor.go_to_last_edit(:left, now()) is none
 }

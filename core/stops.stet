@@ -59,9 +59,11 @@ pub fn Stops.move_current(edit self, place: Place<Doc>) {
   @reached = first + 1
 }
 
-// Returns the index of the latest reached stop that isn't near what's shown.
-pub fn Stops.find_behind(self, shown: Place<Doc>?) -> Int? {
-  @places[..@reached].find_last_where(stop => @is_elsewhere(stop, shown))
+// Returns the index of the latest stop before `end` that isn't near what's shown.
+pub fn Stops.find_behind(self, end: Size, shown: Place<Doc>?) -> Int? {
+  require end <= @places.size
+
+  @places[..end].find_last_where(stop => @is_elsewhere(stop, shown))
 }
 
 // Returns the index of the first forward stop that isn't near what's shown.

@@ -31,8 +31,8 @@ test "the current stop absorbs all the neighbors that it moves near" {
 test "a search passes over the stops that are near what's shown" {
   var stops = stops_on([0, 92, 108, 95, 300])
   stops.set_reached(3)
-  expect stops.find_behind(Place("a", 100)) == 0 and stops.find_ahead(Place("a", 100)) == 4
-  expect stops.find_behind(none) == 2 and stops.find_ahead(none) == 3
+  expect stops.find_behind(3, Place("a", 100)) == 0 and stops.find_ahead(Place("a", 100)) == 4
+  expect stops.find_behind(3, none) == 2 and stops.find_ahead(none) == 3
 }
 
 test "at the limit, a jump forgets the oldest stop, unless it discards a forward one" {

@@ -79,7 +79,7 @@ pub fn Trail.follow(edit self, change: Change<Doc>) {
   @stops.follow(change)
 }
 
-pub fn Trail.back_target(self) -> Place<Doc>? { @stops.places[try @stops.find_behind(@shown())] }
+pub fn Trail.back_target(self) -> Place<Doc>? { @stops.places[try @find_behind()] }
 
 pub fn Trail.forward_target(self, now: MonotonicTime) -> Place<Doc>? {
   if @left_preview is some(left) { return left.place }
@@ -98,7 +98,7 @@ pub fn Trail.go_back(edit self, now: MonotonicTime) -> Place<Doc>? {
     none
   }
 
-  target = @land_on(@stops.find_behind(@shown()) else panic("settling keeps Back's target"))
+  target = @land_on(@find_behind() else panic("settling keeps Back's target"))
   @left_preview = left
   target
 }
@@ -139,6 +139,12 @@ fn Trail.stop_at(edit self, place: Place<Doc>) {
 fn Trail.catch_up(edit self) {
   @left_preview = none
   if @view is :cursor(place) { @stops.move_current(place) }
+}
+
+fn Trail.find_behind(self) -> Int? {
+  // The cursor stands for the current stop, however far it has wandered from it.
+  end = if @view is :cursor(_) { @stops.reached - 1 } else { @stops.reached }
+  @stops.find_behind(end, @shown())
 }
 
 fn Trail.lingered_at(self, now: MonotonicTime) -> Place<Doc>? {

@@ -37,6 +37,11 @@ test "walking past a stop doesn't lose it" {
   expect editor.go_back(:left, now()) == at("a:20")
 }
 
+test "wandering far in small steps leaves nothing to go back to" {
+  var editor = after_visits("a:0 a:10 a:20")
+  expect editor.back_target(:left) is none and editor.go_back(:left, now()) is none
+}
+
 test "each pane has its own trail, which ends with the pane" {
   var editor = after_visits("a:0 b:0")
   expect editor.go_back(:right, now()) is none and editor.go_forward(:right, now()) is none

@@ -1,0 +1,167 @@
+// A slow, plain navigator that shares no code with the package. It knows only whole lines, keeps
+// two stacks for each pane, and counts time in seconds.
+
+pub data Spot { doc: Int, line: Int }
+
+pub const near_lines = 3
+pub const linger_seconds = 2
+
+pub fn is_near(a: Spot?, b: Spot?) -> Bool {
+  a is some(x) and b is some(y) and x.doc == y.doc and (x.line - y.line).abs() <= near_lines
+}
+
+// The nearest stop is last on both stacks. While `here` is a stop, it's on neither.
+pub data ModelPane {
+  limit: Int,
+  back: List<Spot> = [],
+  here: Spot? = none,
+  previewed_at: Int? = none,
+  forward: List<Spot> = [],
+  // The preview that Back has just left, and both stacks as they were then.
+  undo: (Spot, List<Spot>, List<Spot>)? = none,
+}
+
+fn ModelPane.stop(self) -> Spot? {
+  if @previewed_at is none { @here } else { none }
+}
+
+// Puts the stop that the pane is at on the back stack, and shows nothing.
+pub fn ModelPane.leave(edit self, time: Int) {
+  if @previewed_at is some(since) and time - since >= linger_seconds { @keep_preview() }
+  if @stop() is some(spot) {
+    @absorb_neighbors()
+    @back.push(spot)
+  }
+
+  @here = none
+  @previewed_at = none
+  @undo = none
+}
+
+fn ModelPane.absorb_neighbors(edit self) {
+  while is_near(@back.last(), @stop()) { _ = @back.pop() }
+  while is_near(@forward.last(), @stop()) { _ = @forward.pop() }
+}
+
+pub fn ModelPane.keep_preview(edit self) {
+  if @previewed_at is not none and @here is some(spot) { @arrive(spot) }
+}
+
+fn ModelPane.arrive(edit self, spot: Spot) {
+  if not is_near(@back.last(), spot) { @forward.clear() }
+  @here = spot
+  @previewed_at = none
+  @absorb_neighbors()
+  if @back.size == @limit { _ = @back.remove(0) }
+}
+
+pub fn ModelPane.visit(edit self, spot: Spot, time: Int) {
+  if @stop() == spot { return }
+  @undo = none
+  if is_near(@stop(), spot) {
+    @here = spot
+    return
+  }
+
+  @leave(time)
+  @arrive(spot)
+}
+
+pub fn ModelPane.preview(edit self, spot: Spot, time: Int) {
+  if @previewed_at is none or not is_near(@here, spot) {
+    @leave(time)
+    @previewed_at = time
+  }
+
+  @here = spot
+}
+
+pub fn ModelPane.go_back(edit self, time: Int) -> Spot? {
+  start = copy self
+  @leave(time)
+  undo = if start.here is some(spot)
+      and start.previewed_at is some(since)
+      and time - since < linger_seconds {
+    some((spot, copy @back, copy @forward))
+  } else {
+    none
+  }
+
+  while @back.pop() is some(spot) {
+    if not is_near(spot, start.here) {
+      @here = spot
+      @undo = undo
+      return spot
+    }
+
+    @forward.push(spot)
+  }
+
+  self = start
+  none
+}
+
+pub fn ModelPane.go_forward(edit self, time: Int) -> Spot? {
+  if @undo is some((spot, back, forward)) {
+    self = ModelPane { limit: @limit, back, here: spot, previewed_at: time, forward }
+    return @here
+  }
+
+  start = copy self
+  @leave(time)
+  while @forward.pop() is some(spot) {
+    if not is_near(spot, start.here) {
+      @here = spot
+      return spot
+    }
+
+    @back.push(spot)
+  }
+
+  self = start
+  none
+}
+
+pub fn ModelPane.change(edit self, moved: fn(Spot) -> Spot?) {
+  @absorb_neighbors()
+  @undo = none
+  @here = if @here is some(spot) { moved(spot) } else { none }
+  if @here is none { @previewed_at = none }
+  @back = thinned(@back.filter_map(moved), @stop())
+  @forward = thinned(@forward.filter_map(moved), @stop() else @back.last())
+}
+
+// Goes down a stack from its top, and drops each spot that's near the one kept before it.
+pub fn thinned(stack: [Spot], start: Spot?) -> List<Spot> {
+  var kept = List<Spot>()
+  for spot in reverse stack {
+    if not is_near(kept.first() else start, spot) { kept.insert(0, spot) }
+  }
+
+  kept
+}
+
+// The places that the person has edited, and how far a pane has walked back through them.
+pub data ModelEdits { limit: Int, sites: List<Spot> = [], walk: (Bool, Int)? = none }
+
+pub fn ModelEdits.add(edit self, spot: Spot) {
+  while is_near(@sites.last(), spot) { _ = @sites.pop() }
+  @sites = (@sites + [spot]).last_items(@limit)
+  @walk = none
+}
+
+pub fn ModelEdits.walked_to(self, pane: Bool, shown: Spot?) -> Int? {
+  (walker, index) = try @walk
+  if walker == pane and shown is not none and @sites.get(index) == shown { index } else { none }
+}
+
+pub fn ModelEdits.next(edit self, pane: Bool, shown: Spot?) -> Spot? {
+  for index in reverse 0..(@walked_to(pane, shown) else @sites.size) {
+    if @sites[index] != shown {
+      @walk = (pane, index)
+      return @sites[index]
+    }
+  }
+
+  none
+}

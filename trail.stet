@@ -6,6 +6,8 @@
 
 pub module
 
+must only panic explicitly
+
 import ./core/changes { Change }
 import ./core/edits
 import ./core/places { Nearness }

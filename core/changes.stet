@@ -21,11 +21,25 @@ pub fn Change.has_room_for(self, place: Place<Doc>) -> Bool {
 
 // Updates a place whose document the change doesn't remove.
 pub fn Change.adjust(self, edit place: Place<Doc>) {
+  claim place == @adjusted(old place)
+
   match self {
     :edited(doc, change) => if place.doc == doc {
       place.position = change.follow(place.position) else panic("an edit is checked for room first")
     }
     :renamed(old_name, new_name) => if place.doc == old_name { place.doc = new_name }
     :deleted(_) => {}
+  }
+}
+
+pub spec fn Change.adjusted(self, place: Place<Doc>) -> Place<Doc> {
+  match self {
+    :edited(doc, change)
+      if place.doc == doc and change.follow(place.position) is some(position) => Place {
+        doc,
+        position,
+      }
+    :renamed(old_name, new_name) if place.doc == old_name => Place { ..place, doc: new_name }
+    else => place
   }
 }

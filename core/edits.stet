@@ -13,15 +13,27 @@ pub data Move { start: Position, end: Position, new_start: Position } where star
 
 pub type Edit = replacement(Replacement) | move(Move)
 
-pub fn Edit.insert(start: Position, end: Position) -> Edit { Edit.replace(start, start, end) }
+pub fn Edit.insert(start: Position, end: Position) -> Edit {
+  require start <= end
 
-pub fn Edit.delete(start: Position, end: Position) -> Edit { Edit.replace(start, end, start) }
+  Edit.replace(start, start, end)
+}
+
+pub fn Edit.delete(start: Position, end: Position) -> Edit {
+  require start <= end
+
+  Edit.replace(start, end, start)
+}
 
 pub fn Edit.replace(start: Position, old_end: Position, new_end: Position) -> Edit {
+  require start <= old_end and start <= new_end
+
   :replacement(Replacement { start, old_end, new_end })
 }
 
 pub fn Edit.move_text(start: Position, end: Position, new_start: Position) -> Edit {
+  require start <= end
+
   :move(Move { start, end, new_start })
 }
 

@@ -31,7 +31,9 @@ pub fn Stops.new(take nearness: Nearness<Doc>, limit: StopLimit?) -> Stops<Doc> 
 // Makes `place` the current stop. If it's near the one that was, it takes that one's place.
 // Otherwise it's a jump, which discards the forward stops, and the oldest if there's no room.
 pub fn Stops.record(edit self, place: Place<Doc>) {
-  claim @reached > 0 and @places[@reached - 1] == place
+  claim @reached > 0 and @places[@reached - 1] == place and identical(@nearness, old @nearness)
+  claim @behind(@reached - 1, place) == (old self).behind(old @reached, place)
+  claim @ahead(place) == if (old self).is_at(place) { (old self).ahead(place) } else { none }
 
   if @is_at(place) { return @move_current(place) }
   @places.truncate(@reached)
@@ -49,7 +51,10 @@ pub fn Stops.is_at(self, place: Place<Doc>) -> Bool {
 pub fn Stops.move_current(edit self, place: Place<Doc>) {
   require @reached > 0
 
-  claim @reached > 0 and @places[@reached - 1] == place
+  claim @reached > 0 and @places[@reached - 1] == place and identical(@nearness, old @nearness)
+  claim @behind(@reached - 1, place) == (old self).behind(old @reached - 1, place)
+  claim @ahead(place) == (old self).ahead(place)
+  claim if place == (old @places)[old @reached - 1] { identical(self, old self) }
 
   var first = @reached - 1, last = @reached - 1
   while first > 0 and @nearness.joins(@places[first - 1], place) { first -= 1 }
@@ -71,6 +76,14 @@ pub fn Stops.find_ahead(self, shown: Place<Doc>?) -> Int? {
   @reached + try @places[@reached..].find_where(stop => @is_elsewhere(stop, shown))
 }
 
+pub fn Stops.behind(self, end: Size, shown: Place<Doc>?) -> Place<Doc>? {
+  require end <= @places.size
+
+  @places[try @find_behind(end, shown)]
+}
+
+pub fn Stops.ahead(self, shown: Place<Doc>?) -> Place<Doc>? { @places[try @find_ahead(shown)] }
+
 fn Stops.is_elsewhere(self, stop: Place<Doc>, shown: Place<Doc>?) -> Bool {
   not (shown is some(place) and @nearness.joins(stop, place))
 }
@@ -88,22 +101,75 @@ pub fn Stops.has_room_for(self, change: Change<Doc>) -> Bool {
 // Adjusts the stops for a change, and collapses the neighbors that it brings together. If the
 // current stop goes with its document, the one before it becomes current.
 pub fn Stops.follow(edit self, change: Change<Doc>) {
-  @reached = @places[..@reached].count(place => not change.removes(place.doc))
+  // The current stop stays with its content, every other is at least near a stop, and none is made
+  // up.
+  claim if old @reached > 0 and not change.removes((old @places)[old @reached - 1].doc) {
+    @reached > 0 and @places[@reached - 1] == change.adjusted((old @places)[old @reached - 1])
+  }
+
+  claim every stop in old @places {
+    change.removes(stop.doc) or covers(@places, change.adjusted(stop), @nearness)
+  }
+
+  claim every kept in @places {
+    any stop in old @places {
+      not change.removes(stop.doc) and kept == change.adjusted(stop)
+    }
+  }
+
+  claim identical(@nearness, old @nearness)
+
+  reached = @places[..@reached].count(place => not change.removes(place.doc))
   @places.retain(place => not change.removes(place.doc))
+  spec survivors = @places
+  prove if old @reached > 0 and not change.removes((old @places)[old @reached - 1].doc) {
+    reached > 0 and survivors[reached - 1] == (old @places)[old @reached - 1]
+  } by {
+    spec (all, n) = (old @places, old @reached)
+    prove all == all[..n - 1] + [all[n - 1]] + all[n..]
+  }
+
   for edit place in @places { change.adjust(edit place) }
+  prove every i, stop in survivors { @places[i] == change.adjusted(stop) }
+  @reached = collapse(edit @places, reached, @nearness)
+}
+
+spec fn covers<Doc: Key + Copy + Owned>(
+  stops: [Place<Doc>],
+  place: Place<Doc>,
+  nearness: Nearness<Doc>,
+) -> Bool {
+  any stop in stops { nearness.joins(stop, place) }
+}
+
+// Drops stops until no neighbors are near, and returns how many of the reached ones remain.
+fn collapse<Doc: Key + Copy + Owned>(
+  edit places: List<Place<Doc>>,
+  reached: Size,
+  nearness: Nearness<Doc>,
+) -> Size {
+  require reached <= places.size
+
+  claim are_apart(places, nearness) and result <= places.size <= old places.size
+  claim if reached > 0 {
+    result > 0 and places[result - 1] == (old places)[reached - 1]
+  }
+
+  claim every place in old places { covers(places, place, nearness) }
+  claim every place in places { (old places).has(place) }
 
   // Most changes bring nothing together, and then no place has to be copied.
-  if every i in 1..@places.size { not @nearness.joins(@places[i - 1], @places[i]) } { return }
+  if every i in 1..places.size { not nearness.joins(places[i - 1], places[i]) } { return reached }
 
   // Working outward from the current stop keeps that one, and leaves each stop that's dropped near
   // one that's kept. A long row of stops that are each near the next doesn't shrink to one.
   var kept = List<Place<Doc>>()
-  extend_apart(edit kept, @places[..@reached].reversed(), @nearness)
+  extend_apart(edit kept, places[..reached].reversed(), nearness)
   kept.reverse()
-  reached = kept.size
-  extend_apart(edit kept, @places[@reached..], @nearness)
-  @places = kept
-  @reached = reached
+  kept_reached = kept.size
+  extend_apart(edit kept, places[reached..], nearness)
+  places = kept
+  kept_reached
 }
 
 // Adds each place that isn't near the last one that was kept.
@@ -112,6 +178,13 @@ fn extend_apart<Doc: Key + Copy + Owned>(
   places: [Place<Doc>],
   nearness: Nearness<Doc>,
 ) {
+  claim if are_apart(old kept, nearness) { are_apart(kept, nearness) }
+  claim old kept.size <= kept.size <= old kept.size + places.size
+    and kept[..old kept.size] == old kept
+  claim if (old kept).is_empty() and not places.is_empty() { kept.first() == places[0] }
+  claim every place in places { covers(kept, place, nearness) }
+  claim every place in kept { (old kept).has(place) or places.has(place) }
+
   for place in places {
     if not (kept.last() is some(last) and nearness.joins(last, place)) { kept.push(place) }
   }

@@ -79,17 +79,24 @@ pub fn Trail.follow(edit self, change: Change<Doc>) {
   @stops.follow(change)
 }
 
-pub fn Trail.back_target(self) -> Place<Doc>? { @stops.places[try @find_behind()] }
+pub fn Trail.back_target(self) -> Place<Doc>? { @stops.behind(@count_behind(), @shown()) }
 
 pub fn Trail.forward_target(self, now: MonotonicTime) -> Place<Doc>? {
   if @left_preview is some(left) { return left.place }
 
   // Lingering somewhere new is a jump, so settling will discard the forward stops.
   if @lingered_at(now) is some(place) and not @stops.is_at(place) { return none }
-  @stops.places[try @stops.find_ahead(@shown())]
+  @stops.ahead(@shown())
 }
 
 pub fn Trail.go_back(edit self, now: MonotonicTime) -> Place<Doc>? {
+  claim result == (old self).back_target()
+  claim if result is none { identical(self, old self) } else { @shown() == result }
+  claim if result is some(target) and (old self).shown() is some(start) {
+    not @stops.nearness.joins(target, start)
+      and every later: MonotonicTime { @forward_target(later) == start }
+  }
+
   if @back_target() is none { return none }
   @settle(now)
   left: LeftPreview<Doc>? = if @view is :preview(place, _) {
@@ -98,12 +105,17 @@ pub fn Trail.go_back(edit self, now: MonotonicTime) -> Place<Doc>? {
     none
   }
 
-  target = @land_on(@find_behind() else panic("settling keeps Back's target"))
+  index = @stops.find_behind(@count_behind(), @shown())
+  prove index is not none
+  target = @land_on(index else panic("settling keeps Back's target"))
   @left_preview = left
   target
 }
 
 pub fn Trail.go_forward(edit self, now: MonotonicTime) -> Place<Doc>? {
+  claim result == (old self).forward_target(now)
+  claim if result is none { identical(self, old self) } else { @shown() == result }
+
   if @left_preview.take() is some(left) {
     @view = :preview(left.place, now + @linger)
     @stops.set_reached(left.reached)
@@ -112,7 +124,9 @@ pub fn Trail.go_forward(edit self, now: MonotonicTime) -> Place<Doc>? {
 
   if @forward_target(now) is none { return none }
   @settle(now)
-  @land_on(@stops.find_ahead(@shown()) else panic("settling keeps Forward's target"))
+  index = @stops.find_ahead(@shown())
+  prove index is not none
+  @land_on(index else panic("settling keeps Forward's target"))
 }
 
 // Returns the stops as they'd be if the person left now.
@@ -124,6 +138,11 @@ pub fn Trail.settled_stops(self, now: MonotonicTime) -> Stops<Doc> {
 
 // Brings the stops up to date with what's shown. Any preview that remains is a brief one.
 fn Trail.settle(edit self, now: MonotonicTime) {
+  claim @shown() == (old self).shown() and @back_target() == (old self).back_target()
+  claim if old @left_preview is none { @stops.ahead(@shown()) == (old self).forward_target(now) }
+  claim @left_preview is none and identical(@stops.nearness, old @stops.nearness)
+  claim if @view is :cursor(place) { @stops.places[@stops.reached - 1] == place }
+
   @catch_up()
   if @lingered_at(now) is some(place) { @stop_at(place) }
 }
@@ -141,10 +160,9 @@ fn Trail.catch_up(edit self) {
   if @view is :cursor(place) { @stops.move_current(place) }
 }
 
-fn Trail.find_behind(self) -> Int? {
-  // The cursor stands for the current stop, however far it has wandered from it.
-  end = if @view is :cursor(_) { @stops.reached - 1 } else { @stops.reached }
-  @stops.find_behind(end, @shown())
+// The cursor stands for the current stop, however far it has wandered, so that one isn't behind it.
+fn Trail.count_behind(self) -> Size {
+  if @view is :cursor(_) { @stops.reached - 1 } else { @stops.reached }
 }
 
 fn Trail.lingered_at(self, now: MonotonicTime) -> Place<Doc>? {

@@ -1,7 +1,7 @@
 // Laws about several calls, each as a function that makes them. This file is only here for its
 // proofs, and the package's users can't import it.
 
-import ./trail { Navigator, Place }
+import ./trail { Edit, Navigator, Place }
 
 type Editor = Navigator<Int, Int>
 
@@ -20,4 +20,70 @@ pub fn back_then_forward(
   target = editor.go_back(pane, now) else return true
   if is_reported { editor.visited(pane, target, later) }
   editor.go_forward(pane, later) == start and editor.shown(pane) == start
+}
+
+pub type Call =
+  | visited(Place<Int>)
+  | previewed(Place<Int>)
+  | edited(Int, Edit)
+  | changed(Int, Edit)
+  | renamed(Int, Int)
+  | deleted(Int)
+  | closed(Int)
+  | pane_closed
+  | go_back
+  | go_forward
+  | go_to_last_edit
+
+pub data Step { pane: Int, call: Call, now: MonotonicTime }
+
+// Makes one call, and returns where it sends the host.
+fn perform(edit editor: Editor, step: Step) -> Place<Int>? {
+  claim every doc: Int {
+    if not (old editor).mentions(doc) and not step.call.revives(doc) {
+      not editor.mentions(doc) and result?.doc != doc
+    }
+  }
+
+  Step { pane, call, now } = step
+  match call {
+    :visited(place) => editor.visited(pane, place, now)
+    :previewed(place) => editor.previewed(pane, place, now)
+    :edited(doc, change) => editor.edited(pane, doc, change) catch _ {}
+    :changed(doc, change) => editor.changed(doc, change) catch _ {}
+    :renamed(old_name, new_name) => editor.renamed(old_name, new_name)
+    :deleted(doc) => editor.deleted(doc)
+    :closed(doc) => editor.closed(pane, doc, now)
+    :pane_closed => editor.pane_closed(pane)
+    :go_back => return editor.go_back(pane, now)
+    :go_forward => return editor.go_forward(pane, now)
+    :go_to_last_edit => return editor.go_to_last_edit(pane, now)
+  }
+
+  none
+}
+
+// Whether the host says by this call that a document with this name exists again.
+spec fn Call.revives(self, doc: Int) -> Bool {
+  match self {
+    :visited(place) | :previewed(place) => place.doc == doc
+    :edited(name, _) | :renamed(_, name) => name == doc
+    else => false
+  }
+}
+
+// After a document is deleted, no command goes there, whatever else happens.
+pub fn delete_then_navigate(edit editor: Editor, doc: Int, steps: [Step]) -> Bool {
+  claim if every step in steps { not step.call.revives(doc) } { result }
+
+  editor.deleted(doc)
+  for at, step in steps {
+    invariant if every done in steps[..at] { not done.call.revives(doc) } {
+      not editor.mentions(doc)
+    }
+
+    if perform(edit editor, step)?.doc == doc { return false }
+  }
+
+  true
 }

@@ -55,6 +55,11 @@ OutOfRange is Shown {
   }
 }
 
+// Whether the navigator remembers any place in this document. It's only for claims.
+pub spec fn Navigator.mentions(self, doc: Doc) -> Bool {
+  @edit_sites.mentions(doc) or any _, trail in @trails { trail.mentions(doc) }
+}
+
 // A preview becomes a stop once it has been shown for `linger`. With `max_stops`, each pane keeps
 // only that many of its latest stops, and the navigator that many edit sites.
 pub fn Navigator.new(
@@ -102,7 +107,11 @@ pub fn Navigator.renamed(edit self, old_name: Doc, new_name: Doc) {
 }
 
 // The document no longer exists, so every place in it is forgotten.
-pub fn Navigator.deleted(edit self, doc: Doc) { @follow(:deleted(doc)) }
+pub fn Navigator.deleted(edit self, doc: Doc) {
+  claim not @mentions(doc)
+
+  @follow(:deleted(doc))
+}
 
 // The document was closed in this pane, but still exists. Its stops stay, so Back may reopen it.
 pub fn Navigator.closed(edit self, pane: Pane, doc: Doc, now: MonotonicTime) {
@@ -178,6 +187,12 @@ fn Navigator.check_room(self, change: Change<Doc>) fails OutOfRange {
 }
 
 fn Navigator.follow(edit self, change: Change<Doc>) {
+  claim every doc: Doc {
+    if @mentions(doc) { (old self).mentions(doc) or change.introduces(doc) }
+  }
+
+  claim if change is :deleted(doc) { not @mentions(doc) }
+
   for _, edit trail in @trails { trail.follow(change) }
   @edit_sites.follow(change)
 }

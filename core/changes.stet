@@ -43,3 +43,8 @@ pub spec fn Change.adjusted(self, place: Place<Doc>) -> Place<Doc> {
     else => place
   }
 }
+
+// Whether a place may be in `doc` after the change, if none was before.
+pub spec fn Change.introduces(self, doc: Doc) -> Bool {
+  self is :renamed(_, new_name) and new_name == doc
+}

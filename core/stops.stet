@@ -24,6 +24,10 @@ pub spec fn are_apart<Doc: Key + Copy + Owned>(
   every i in 1..places.size { not nearness.joins(places[i - 1], places[i]) }
 }
 
+pub spec fn Stops.mentions(self, doc: Doc) -> Bool {
+  any place in @places { place.doc == doc }
+}
+
 pub fn Stops.new(take nearness: Nearness<Doc>, limit: StopLimit?) -> Stops<Doc> {
   Stops { nearness, limit }
 }
@@ -34,6 +38,9 @@ pub fn Stops.record(edit self, place: Place<Doc>) {
   claim @reached > 0 and @places[@reached - 1] == place and identical(@nearness, old @nearness)
   claim @behind(@reached - 1, place) == (old self).behind(old @reached, place)
   claim @ahead(place) == if (old self).is_at(place) { (old self).ahead(place) } else { none }
+  claim every doc: Doc {
+    if @mentions(doc) { (old self).mentions(doc) or doc == place.doc }
+  }
 
   if @is_at(place) { return @move_current(place) }
   @places.truncate(@reached)
@@ -55,6 +62,9 @@ pub fn Stops.move_current(edit self, place: Place<Doc>) {
   claim @behind(@reached - 1, place) == (old self).behind(old @reached - 1, place)
   claim @ahead(place) == (old self).ahead(place)
   claim if place == (old @places)[old @reached - 1] { identical(self, old self) }
+  claim every doc: Doc {
+    if @mentions(doc) { (old self).mentions(doc) or doc == place.doc }
+  }
 
   var first = @reached - 1, last = @reached - 1
   while first > 0 and @nearness.joins(@places[first - 1], place) { first -= 1 }

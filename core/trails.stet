@@ -24,6 +24,13 @@ pub type Trail<Doc: Key + Copy + Owned> {
   claim if @view is :cursor(_) { @stops.reached > 0 }
   claim if @left_preview is some(left) { left.reached <= @stops.places.size }
 
+// Whether the trail remembers any place in this document.
+pub spec fn Trail.mentions(self, doc: Doc) -> Bool {
+  @stops.mentions(doc)
+    or (@shown() is some(place) and place.doc == doc)
+    or (@left_preview is some(left) and left.place.doc == doc)
+}
+
 pub fn Trail.new(take nearness: Nearness<Doc>, linger: Duration, limit: StopLimit?) -> Trail<Doc> {
   Trail { stops: Stops.new(nearness, limit), linger }
 }
@@ -38,6 +45,10 @@ pub fn Trail.shown(self) -> Place<Doc>? {
 pub fn Trail.is_previewing(self) -> Bool { @view is :preview(_, _) }
 
 pub fn Trail.visit(edit self, place: Place<Doc>, now: MonotonicTime) {
+  claim every other: Doc {
+    if @mentions(other) { (old self).mentions(other) or other == place.doc }
+  }
+
   // A host may report the place that Back has just sent it to, and that isn't a change.
   if @view is :cursor(cursor) and cursor == place { return }
 
@@ -48,6 +59,10 @@ pub fn Trail.visit(edit self, place: Place<Doc>, now: MonotonicTime) {
 }
 
 pub fn Trail.preview(edit self, place: Place<Doc>, now: MonotonicTime) {
+  claim every other: Doc {
+    if @mentions(other) { (old self).mentions(other) or other == place.doc }
+  }
+
   if @view is :preview(previewed, lingers_at) and @stops.nearness.joins(previewed, place) {
     return @show(:preview(place, lingers_at))
   }
@@ -58,10 +73,18 @@ pub fn Trail.preview(edit self, place: Place<Doc>, now: MonotonicTime) {
 
 // An edit in the previewed document makes the preview a stop at once.
 pub fn Trail.keep_preview_of(edit self, doc: Doc) {
+  claim every other: Doc {
+    if @mentions(other) { (old self).mentions(other) }
+  }
+
   if @view is :preview(place, _) and place.doc == doc { @stop_at(place) }
 }
 
 pub fn Trail.close(edit self, doc: Doc, now: MonotonicTime) {
+  claim every other: Doc {
+    if @mentions(other) { (old self).mentions(other) }
+  }
+
   if @shown() is some(place) and place.doc == doc {
     @settle(now)
     @show(:nothing)
@@ -73,6 +96,12 @@ pub fn Trail.has_room_for(self, change: Change<Doc>) -> Bool {
 }
 
 pub fn Trail.follow(edit self, change: Change<Doc>) {
+  claim every doc: Doc {
+    if @mentions(doc) { (old self).mentions(doc) or change.introduces(doc) }
+  }
+
+  claim if change is :deleted(doc) { not @mentions(doc) }
+
   @catch_up()
   if @shown() is some(place) and change.removes(place.doc) { @show(:nothing) }
   if edit @view is :cursor(place) | :preview(place, _) { change.adjust(edit place) }
@@ -90,6 +119,10 @@ pub fn Trail.forward_target(self, now: MonotonicTime) -> Place<Doc>? {
 }
 
 pub fn Trail.go_back(edit self, now: MonotonicTime) -> Place<Doc>? {
+  claim every other: Doc {
+    if @mentions(other) { (old self).mentions(other) }
+  }
+
   claim result == (old self).back_target()
   claim if result is none { identical(self, old self) } else { @shown() == result }
   claim if result is some(target) and (old self).shown() is some(start) {
@@ -113,6 +146,10 @@ pub fn Trail.go_back(edit self, now: MonotonicTime) -> Place<Doc>? {
 }
 
 pub fn Trail.go_forward(edit self, now: MonotonicTime) -> Place<Doc>? {
+  claim every other: Doc {
+    if @mentions(other) { (old self).mentions(other) }
+  }
+
   claim result == (old self).forward_target(now)
   claim if result is none { identical(self, old self) } else { @shown() == result }
 
@@ -138,6 +175,10 @@ pub fn Trail.settled_stops(self, now: MonotonicTime) -> Stops<Doc> {
 
 // Brings the stops up to date with what's shown. Any preview that remains is a brief one.
 fn Trail.settle(edit self, now: MonotonicTime) {
+  claim every other: Doc {
+    if @mentions(other) { (old self).mentions(other) }
+  }
+
   claim @shown() == (old self).shown() and @back_target() == (old self).back_target()
   claim if old @left_preview is none { @stops.ahead(@shown()) == (old self).forward_target(now) }
   claim @left_preview is none and identical(@stops.nearness, old @stops.nearness)

@@ -35,6 +35,9 @@ pub type Navigator<Doc: Key + Copy + Owned, Pane: Key + Copy + Owned> {
   edit_sites: Stops<Doc>,
   last_offer: Offer<Pane>? = none,
 }
+  claim every _, trail in @trails {
+    identical(trail.stops.nearness, @nearness) and trail.linger == @linger
+  }
 
 // The edit site that `go_to_last_edit` last sent a pane to.
 type Offer<Pane: Owned> { pane: Pane, index: Size }
@@ -60,6 +63,15 @@ pub spec fn Navigator.mentions(self, doc: Doc) -> Bool {
   @edit_sites.mentions(doc) or any _, trail in @trails { trail.mentions(doc) }
 }
 
+// Whether two places are near each other by the host's measure. It's only for claims.
+pub spec fn Navigator.is_near(self, a: Place<Doc>, b: Place<Doc>) -> Bool { @nearness.joins(a, b) }
+
+spec fn Navigator.differs_only_in(self, pane: Pane, before: Navigator<Doc, Pane>) -> Bool {
+  every other: Pane {
+    other == pane or identical(@trails.get(other), before.trails.get(other))
+  }
+}
+
 // A preview becomes a stop once it has been shown for `linger`. With `max_stops`, each pane keeps
 // only that many of its latest stops, and the navigator that many edit sites.
 pub fn Navigator.new(
@@ -74,14 +86,20 @@ pub fn Navigator.new(
 // The person is now at `place`. Report every move of the cursor: one that's near the last only
 // moves the current stop, and any other is a jump, which adds a stop and discards the forward ones.
 pub fn Navigator.visited(edit self, pane: Pane, place: Place<Doc>, now: MonotonicTime) {
+  claim @differs_only_in(pane, old self)
+
   if @offer_shown_in(pane) is not none and @shown(pane) != place { @last_offer = none }
-  @trail_of(pane).visit(place, now)
+  @open_pane(pane)
+  @trails[pane].visit(place, now)
 }
 
 // The pane shows `place` in passing, as when stepping through search results. Report moves within
 // a preview this way too, and `visited` once the person accepts it or returns to where they were.
 pub fn Navigator.previewed(edit self, pane: Pane, place: Place<Doc>, now: MonotonicTime) {
-  @trail_of(pane).preview(place, now)
+  claim @differs_only_in(pane, old self)
+
+  @open_pane(pane)
+  @trails[pane].preview(place, now)
 }
 
 // The person edited a document in this pane. That's a change, as below, which also makes a last
@@ -115,15 +133,29 @@ pub fn Navigator.deleted(edit self, doc: Doc) {
 
 // The document was closed in this pane, but still exists. Its stops stay, so Back may reopen it.
 pub fn Navigator.closed(edit self, pane: Pane, doc: Doc, now: MonotonicTime) {
+  claim @differs_only_in(pane, old self)
+
   if edit @trails.get(pane) is some(trail) { trail.close(doc, now) }
 }
 
 // The pane is gone, and so is its trail.
-pub fn Navigator.pane_closed(edit self, pane: Pane) { _ = @trails.swap_remove(pane) }
+pub fn Navigator.pane_closed(edit self, pane: Pane) {
+  claim @differs_only_in(pane, old self)
+
+  _ = @trails.swap_remove(pane)
+}
 
 // Goes to the latest earlier stop that isn't near what the pane shows. If there's none, nothing
 // changes.
 pub fn Navigator.go_back(edit self, pane: Pane, now: MonotonicTime) -> Place<Doc>? {
+  claim result == (old self).back_target(pane)
+  claim if result is some(target) and (old self).shown(pane) is some(start) {
+    not (old self).is_near(target, start)
+  }
+
+  claim if result is not none { @shown(pane) == result }
+  claim @differs_only_in(pane, old self)
+
   edit trail = try @trails.get(pane)
   trail.go_back(now)
 }
@@ -131,6 +163,10 @@ pub fn Navigator.go_back(edit self, pane: Pane, now: MonotonicTime) -> Place<Doc
 // Goes to the first forward stop that isn't near what the pane shows, or to the brief preview that
 // Back has just left. If there's neither, nothing changes.
 pub fn Navigator.go_forward(edit self, pane: Pane, now: MonotonicTime) -> Place<Doc>? {
+  claim result == (old self).forward_target(pane, now)
+  claim if result is not none { @shown(pane) == result }
+  claim @differs_only_in(pane, old self)
+
   edit trail = try @trails.get(pane)
   trail.go_forward(now)
 }
@@ -138,11 +174,14 @@ pub fn Navigator.go_forward(edit self, pane: Pane, now: MonotonicTime) -> Place<
 // Visits the place of the person's latest edit, or the one before if the pane is exactly there.
 // Asking again goes on to earlier edits, until there are none, and then nothing changes.
 pub fn Navigator.go_to_last_edit(edit self, pane: Pane, now: MonotonicTime) -> Place<Doc>? {
+  claim @differs_only_in(pane, old self)
+
   shown = @shown(pane)
   end = @offer_shown_in(pane) else @edit_sites.places.size
   index = try @edit_sites.places[..end].find_last_where(site => site != shown)
   site = @edit_sites.places[index]
-  @trail_of(pane).visit(site, now)
+  @open_pane(pane)
+  @trails[pane].visit(site, now)
   @last_offer = Offer { pane, index }
   site
 }
@@ -165,13 +204,25 @@ pub fn Navigator.is_previewing(self, pane: Pane) -> Bool {
 }
 
 pub fn Navigator.history(self, pane: Pane, now: MonotonicTime) -> History<Doc> {
+  // Back goes to the latest of these that isn't near what's shown, if there is one.
+  claim @back_target(pane) == result.reached.last_where(stop => {
+    not (@shown(pane) is some(shown) and @is_near(stop, shown))
+  })
+
+  // No two neighbors are near each other.
+  claim every i, stop in result.reached { i == 0 or not @is_near(result.reached[i - 1], stop) }
+  claim every i, stop in result.ahead { i == 0 or not @is_near(result.ahead[i - 1], stop) }
+  claim if result.reached.last() is some(current) and result.ahead.first() is some(next) {
+    not @is_near(current, next)
+  }
+
   trail = @trails.get(pane) else return History {}
   settled = trail.settled_stops(now)
   History { reached: settled.places[..settled.reached], ahead: settled.places[settled.reached..] }
 }
 
-fn Navigator.trail_of(edit self, pane: Pane) -> edit Trail<Doc> {
-  @trails.get_or_insert_by(pane, () => Trail.new(@nearness, @linger, @max_stops))
+fn Navigator.open_pane(edit self, pane: Pane) {
+  if not @trails.has(pane) { @trails[pane] = Trail.new(@nearness, @linger, @max_stops) }
 }
 
 // Returns the index of the edit site that this pane was last sent to, if it's still there.

@@ -16,8 +16,8 @@ type View<Doc: Owned> =
 type LeftPreview<Doc: Owned> { place: Place<Doc>, reached: Size }
 
 pub type Trail<Doc: Key + Copy + Owned> {
-  stops: Stops<Doc>,
-  linger: Duration,
+  pub readonly stops: Stops<Doc>,
+  pub readonly linger: Duration,
   view: View<Doc> = :nothing,
   left_preview: LeftPreview<Doc>? = none,
 }
@@ -168,6 +168,9 @@ pub fn Trail.go_forward(edit self, now: MonotonicTime) -> Place<Doc>? {
 
 // Returns the stops as they'd be if the person left now.
 pub fn Trail.settled_stops(self, now: MonotonicTime) -> Stops<Doc> {
+  claim result.behind(result.reached, @shown()) == @back_target()
+  claim identical(result.nearness, @stops.nearness)
+
   var trail = copy self
   trail.settle(now)
   trail.stops

@@ -1,7 +1,7 @@
 // Laws about several calls, each as a function that makes them. This file is only here for its
 // proofs, and the package's users can't import it.
 
-import ./trail { Edit, Navigator, Place }
+import ./trail { Edit, History, Navigator, Place }
 
 type Editor = Navigator<Int, Int>
 
@@ -20,6 +20,27 @@ pub fn back_then_forward(
   target = editor.go_back(pane, now) else return true
   if is_reported { editor.visited(pane, target, later) }
   editor.go_forward(pane, later) == start and editor.shown(pane) == start
+}
+
+// A new preview leaves the history as it was until the person has lingered, and is a stop from then
+// on. One that's near the preview before it isn't new, and goes on with that one's time.
+pub fn preview_then_look(
+  edit editor: Editor,
+  pane: Int,
+  place: Place<Int>,
+  now: MonotonicTime,
+  later: MonotonicTime,
+) -> (History<Int>, History<Int>) {
+  spec is_new = not ((old editor).is_previewing(pane)
+    and (old editor).shown(pane) is some(shown)
+    and (old editor).is_near(shown, place))
+
+  claim if is_new and later < now + editor.linger { result.1 == result.0 }
+  claim if is_new and later >= now + editor.linger { result.1.reached.last() == place }
+
+  before = editor.history(pane, now)
+  editor.previewed(pane, place, now)
+  (before, editor.history(pane, later))
 }
 
 pub type Call =

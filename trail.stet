@@ -28,7 +28,7 @@ pub fn within_lines<Doc>(lines: Size) -> Measure<Doc> { places.within_lines(line
 // Doc and Pane are the host's own identifiers. A pane's trail begins when it first shows a place.
 pub type Navigator<Doc: Key + Copy + Owned, Pane: Key + Copy + Owned> {
   nearness: Nearness<Doc>,
-  linger: Duration,
+  pub readonly linger: Duration,
   max_stops: StopLimit?,
   trails: Map<Pane, Trail<Doc>> = Map(),
   // Where the person has edited, in any pane. It never has forward stops.

@@ -88,7 +88,7 @@ pub fn Navigator.new(
 pub fn Navigator.visited(edit self, pane: Pane, place: Place<Doc>, now: MonotonicTime) {
   claim @differs_only_in(pane, old self)
 
-  if @offer_shown_in(pane) is not none and @shown(pane) != place { @last_offer = none }
+  if @last_offer?.pane == pane and @offer_at(pane, place) is none { @last_offer = none }
   @open_pane(pane)
   @trails[pane].visit(place, now)
 }
@@ -143,6 +143,7 @@ pub fn Navigator.pane_closed(edit self, pane: Pane) {
   claim @differs_only_in(pane, old self)
 
   _ = @trails.swap_remove(pane)
+  if @last_offer?.pane == pane { @last_offer = none }
 }
 
 // Goes to the latest earlier stop that isn't near what the pane shows. If there's none, nothing
@@ -177,7 +178,7 @@ pub fn Navigator.go_to_last_edit(edit self, pane: Pane, now: MonotonicTime) -> P
   claim @differs_only_in(pane, old self)
 
   shown = @shown(pane)
-  end = @offer_shown_in(pane) else @edit_sites.places.size
+  end = @offer_at(pane, shown) else @edit_sites.places.size
   index = try @edit_sites.places[..end].find_last_where(site => site != shown)
   site = @edit_sites.places[index]
   @open_pane(pane)
@@ -225,11 +226,11 @@ fn Navigator.open_pane(edit self, pane: Pane) {
   if not @trails.has(pane) { @trails[pane] = Trail.new(@nearness, @linger, @max_stops) }
 }
 
-// Returns the index of the edit site that this pane was last sent to, if it's still there.
-fn Navigator.offer_shown_in(self, pane: Pane) -> Size? {
+// Returns the index of the edit site that this pane was last sent to, if that site is at `place`.
+fn Navigator.offer_at(self, pane: Pane, place: Place<Doc>?) -> Size? {
   offer = try @last_offer
   site = try @edit_sites.places.get(offer.index)
-  if offer.pane == pane and @shown(pane) == site { offer.index } else { none }
+  if offer.pane == pane and place == site { offer.index } else { none }
 }
 
 fn Navigator.check_room(self, change: Change<Doc>) fails OutOfRange {

@@ -42,6 +42,23 @@ test "visiting anywhere else starts again from the latest edit" {
   expect editor.go_to_last_edit(:left, now()) == at("c:0")
 }
 
+test "a visit starts again from the latest edit even when it comes by way of a preview" {
+  var editor = after_edits("a:0 b:0 c:0")
+  expect editor.go_to_last_edit(:left, now()) == at("b:0")
+  editor.previewed(:left, at("d:0"), now())
+  editor.visited(:left, at("d:0"), now())
+  expect editor.go_back(:left, now()) == at("b:0")
+  expect editor.go_to_last_edit(:left, now()) == at("c:0")
+}
+
+test "a new pane with a closed one's name starts from the latest edit" {
+  var editor = after_edits("a:0 b:0 c:0")
+  expect editor.go_to_last_edit(:left, now()) == at("b:0")
+  editor.pane_closed(:left)
+  editor.visited(:left, at("b:0"), now())
+  expect editor.go_to_last_edit(:left, now()) == at("c:0")
+}
+
 test "the last edit is shared by panes, and outlives the one that it was made in" {
   var editor = after_edits("a:10")
   editor.pane_closed(:left)

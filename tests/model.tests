@@ -155,6 +155,10 @@ pub fn ModelEdits.walked_to(self, pane: Bool, shown: Spot?) -> Int? {
   if walker == pane and shown is not none and @sites.get(index) == shown { index } else { none }
 }
 
+pub fn ModelEdits.end_walk(edit self, pane: Bool) {
+  if @walk is some((walker, _)) and walker == pane { @walk = none }
+}
+
 pub fn ModelEdits.next(edit self, pane: Bool, shown: Spot?) -> Spot? {
   for index in reverse 0..(@walked_to(pane, shown) else @sites.size) {
     if @sites[index] != shown {

@@ -88,6 +88,7 @@ fn Session.act(edit self, pane: Bool, action: Action) {
     }
     :close_pane => {
       @real.pane_closed(pane)
+      @edits.end_walk(pane)
       @panes[slot] = ModelPane { limit: @panes[slot].limit }
     }
     :back => {
@@ -107,8 +108,7 @@ fn Session.act(edit self, pane: Bool, action: Action) {
 
 fn Session.visit(edit self, pane: Bool, spot: Spot) {
   @real.visited(pane, Place(spot.doc, spot.line), @now())
-  shown = @panes[Int(pane)].here
-  if @edits.walked_to(pane, shown) is not none and shown != spot { @edits.walk = none }
+  if @edits.walked_to(pane, spot) is none { @edits.end_walk(pane) }
   @panes[Int(pane)].visit(spot, @time)
 }
 

@@ -86,6 +86,14 @@ pub fn Navigator.new(
 // The person is now at `place`. Report every move of the cursor: one that's near the last only
 // moves the current stop, and any other is a jump, which adds a stop and discards the forward ones.
 pub fn Navigator.visited(edit self, pane: Pane, place: Place<Doc>, now: MonotonicTime) {
+  // After a jump, Back returns to exactly where the person was.
+  claim if (old self).shown(pane) is some(start)
+      and not (old self).is_previewing(pane)
+      and not @is_near(start, place) {
+    @back_target(pane) == start
+  }
+
+  claim @shown(pane) == place and not @is_previewing(pane)
   claim @differs_only_in(pane, old self)
 
   if @last_offer?.pane == pane and @offer_at(pane, place) is none { @last_offer = none }
@@ -96,6 +104,7 @@ pub fn Navigator.visited(edit self, pane: Pane, place: Place<Doc>, now: Monotoni
 // The pane shows `place` in passing, as when stepping through search results. Report moves within
 // a preview this way too, and `visited` once the person accepts it or returns to where they were.
 pub fn Navigator.previewed(edit self, pane: Pane, place: Place<Doc>, now: MonotonicTime) {
+  claim @shown(pane) == place and @is_previewing(pane)
   claim @differs_only_in(pane, old self)
 
   @open_pane(pane)
@@ -133,6 +142,7 @@ pub fn Navigator.deleted(edit self, doc: Doc) {
 
 // The document was closed in this pane, but still exists. Its stops stay, so Back may reopen it.
 pub fn Navigator.closed(edit self, pane: Pane, doc: Doc, now: MonotonicTime) {
+  claim @shown(pane)?.doc != doc
   claim @differs_only_in(pane, old self)
 
   if edit @trails.get(pane) is some(trail) { trail.close(doc, now) }
@@ -140,6 +150,7 @@ pub fn Navigator.closed(edit self, pane: Pane, doc: Doc, now: MonotonicTime) {
 
 // The pane is gone, and so is its trail.
 pub fn Navigator.pane_closed(edit self, pane: Pane) {
+  claim not @trails.has(pane)
   claim @differs_only_in(pane, old self)
 
   _ = @trails.swap_remove(pane)

@@ -45,6 +45,11 @@ pub fn Trail.shown(self) -> Place<Doc>? {
 pub fn Trail.is_previewing(self) -> Bool { @view is :preview(_, _) }
 
 pub fn Trail.visit(edit self, place: Place<Doc>, now: MonotonicTime) {
+  claim @view == :cursor(place)
+  claim if old @view is :cursor(start) and not @stops.nearness.joins(start, place) {
+    @back_target() == start
+  }
+
   claim every other: Doc {
     if @mentions(other) { (old self).mentions(other) or other == place.doc }
   }
@@ -59,6 +64,7 @@ pub fn Trail.visit(edit self, place: Place<Doc>, now: MonotonicTime) {
 }
 
 pub fn Trail.preview(edit self, place: Place<Doc>, now: MonotonicTime) {
+  claim @shown() == place and @is_previewing()
   claim every other: Doc {
     if @mentions(other) { (old self).mentions(other) or other == place.doc }
   }
@@ -81,6 +87,7 @@ pub fn Trail.keep_preview_of(edit self, doc: Doc) {
 }
 
 pub fn Trail.close(edit self, doc: Doc, now: MonotonicTime) {
+  claim @shown()?.doc != doc
   claim every other: Doc {
     if @mentions(other) { (old self).mentions(other) }
   }

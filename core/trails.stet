@@ -146,7 +146,7 @@ pub fn Trail.go_back(edit self, now: MonotonicTime) -> Place<Doc>? {
   }
 
   index = @stops.find_behind(@count_behind(), @shown())
-  prove index is not none
+  prove index is not none  // So the panic below is never reached.
   target = @land_on(index else panic("settling keeps Back's target"))
   @left_preview = left
   target
@@ -169,7 +169,7 @@ pub fn Trail.go_forward(edit self, now: MonotonicTime) -> Place<Doc>? {
   if @forward_target(now) is none { return none }
   @settle(now)
   index = @stops.find_ahead(@shown())
-  prove index is not none
+  prove index is not none  // So the panic below is never reached.
   @land_on(index else panic("settling keeps Forward's target"))
 }
 

@@ -1,4 +1,5 @@
-import ./helpers { after_visits, at, now, stops }
+import trail { Edit, Place, Position }
+import ./helpers { Editor, after_visits, at, now, stops }
 
 test "Back retraces a chase through six files, and Forward repeats it" {
   route = ["a:10", "b:20", "c:30", "d:40", "e:50", "f:60"]
@@ -65,4 +66,27 @@ test "closing a document that isn't shown changes nothing" {
   editor.closed(:left, "a", now())
   editor.closed(:right, "b", now())
   expect editor.shown(:left) == at("b:0") and editor.back_target(:left) == at("a:0")
+}
+
+fn is_same_passage(doc: Text, earlier: Position, later: Position) -> Bool {
+  if doc.ends_with(".pdf") {
+    earlier.line == later.line
+  } else {
+    later.column - earlier.column <= 500
+  }
+}
+
+test "the host's measure can depend on the document, and work with offsets" {
+  var editor = Editor.new(is_same_passage)
+  for place in [Place("a.pdf", 1), Place("a.pdf", 2), Place("a.pdf", 2, 900), Place("b", 0, 100)] {
+    editor.visited(:left, place, now())
+  }
+
+  editor.visited(:left, Place("b", 0, 601), now())
+  expect stops(editor) == "a.pdf:1 a.pdf:2 b:0 b:0"
+  editor.changed(
+    "b",
+    Edit.delete(Position { line: 0, column: 200 }, Position { line: 0, column: 201 }),
+  )
+  expect stops(editor) == "a.pdf:1 a.pdf:2 b:0" and editor.shown(:left) == Place("b", 0, 600)
 }

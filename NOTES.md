@@ -14,3 +14,16 @@
 5. A stop stays with its content, and no edit or rename loses it, except into a stop that's near it.
 6. A preview leaves no stop, unless I linger or edit there.
 7. Moving around in one pane never changes another pane's trail.
+
+## Other rules that a user would notice
+- Small steps never add a stop, however far they go in all. The stop is where they ended.
+- Walking past a neighboring stop doesn't absorb it. Being near it does, at the time of a jump, a preview, a closure, Back or Forward, or a change to any document.
+- When stops collapse, the one that's closer along the trail to the current stop is kept. Stops that aren't neighbors never collapse.
+- Text that's inserted exactly at a stop pushes the stop along.
+- A stop in deleted text goes to where that text was. One in replaced text goes to the start of its line, if the new text has that line, and never outside the new text.
+- A stop follows text that's moved within a document. A move to another document is a deletion and an insertion.
+- A preview near the one before it is the same preview, and keeps its time. Forward to a preview starts its time again.
+- An edit anywhere in the previewed document, in that pane, makes the preview a stop.
+- Back and Forward take a pane that shows nothing to be just after the stop that it last left, so Forward doesn't undo a Back from there.
+- The last edit is at the end of the new text, or the start of moved text. Successive edits that are near each other count as one.
+- Going to the last edit is a visit, and passes over an edit that the pane is exactly at. An edit by the person, or a visit elsewhere in that pane, starts it again from the latest edit. So may a change that removes edit sites, or using the command in another pane.

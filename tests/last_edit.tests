@@ -112,3 +112,13 @@ test "max_stops limits both a pane's stops and the edit sites" {
   expect editor.go_to_last_edit(:left, now()) == at("b:1")
   expect editor.go_to_last_edit(:left, now()) is none
 }
+
+test "after the person moves a block, the last edit is at its new start" {
+  var editor = after_visits("a:0")
+  editor.edited(
+    :left,
+    "a",
+    Edit.move_text(at("a:10").position, at("a:20").position, at("a:70").position),
+  )
+  expect editor.go_to_last_edit(:left, now()) == at("a:70")
+}

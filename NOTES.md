@@ -22,6 +22,7 @@
 - Text that's inserted exactly at a stop pushes the stop along.
 - A stop in deleted text goes to where that text was. One in replaced text goes to the start of its line, if the new text has that line, and never outside the new text.
 - A stop follows text that's moved within a document. A move to another document is a deletion and an insertion.
+- A preview is a stop from the moment that it has lingered. Small steps and changes then treat it like any other, though the pane still counts as previewing.
 - A preview near the one before it is the same preview, and keeps its time. Forward to a preview starts its time again.
 - An edit anywhere in the previewed document, in that pane, makes the preview a stop.
 - Back and Forward take a pane that shows nothing to be just after the stop that it last left, so Forward doesn't undo a Back from there.

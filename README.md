@@ -15,7 +15,8 @@ fn main() {
   navigator.visited(:left, Place("parse.c", 120), Clock.monotonic())
 
   // Something adds 25 lines to the top of main.c.
-  navigator.changed("main.c", Edit.insert(Position { line: 0 }, Position { line: 25 }))
+  header = Edit.insert(Position { line: 0 }, Position { line: 25 })
+  navigator.changed("main.c", header, Clock.monotonic())
 
   if navigator.go_back(:left, Clock.monotonic()) is some(place) {
     Console.print("{place.doc}:{place.position.line}")  // main.c:65
@@ -31,10 +32,10 @@ demo/main.stet plays a longer session.
 |-|-|
 | `visited(pane, place, now)` | The cursor moved. A step near the last place only moves the current stop. Anything else is a jump, which adds a stop and discards the forward ones. |
 | `previewed(pane, place, now)` | A place is shown in passing, such as a search result. It becomes a stop only if the person lingers or edits there, or you report a visit. |
-| `edited(pane, doc, change)` | The person edited a document. Report this before the cursor's move. |
-| `changed(doc, change)` | Something else did, such as a formatter or a reload. It doesn't count as a last edit. |
-| `renamed(old_name, new_name)` | A document has a new identifier. One that had it before counts as deleted. |
-| `deleted(doc)` | A document is gone, or an unsaved buffer was thrown away. |
+| `edited(pane, doc, change, now)` | The person edited a document. Report this before the cursor's move. |
+| `changed(doc, change, now)` | Something else did, such as a formatter or a reload. It doesn't count as a last edit. |
+| `renamed(old_name, new_name, now)` | A document has a new identifier. One that had it before counts as deleted. |
+| `deleted(doc, now)` | A document is gone, or an unsaved buffer was thrown away. |
 | `closed(pane, doc, now)` | A document was closed. Its stops stay, so Back may ask you to reopen it. |
 | `pane_closed(pane)` | A pane is gone, and its trail with it. |
 

@@ -70,10 +70,10 @@ fn perform(edit editor: Editor, step: Step) -> Place<Int>? {
   match call {
     :visited(place) => editor.visited(pane, place, now)
     :previewed(place) => editor.previewed(pane, place, now)
-    :edited(doc, change) => editor.edited(pane, doc, change) catch _ {}
-    :changed(doc, change) => editor.changed(doc, change) catch _ {}
-    :renamed(old_name, new_name) => editor.renamed(old_name, new_name)
-    :deleted(doc) => editor.deleted(doc)
+    :edited(doc, change) => editor.edited(pane, doc, change, now) catch _ {}
+    :changed(doc, change) => editor.changed(doc, change, now) catch _ {}
+    :renamed(old_name, new_name) => editor.renamed(old_name, new_name, now)
+    :deleted(doc) => editor.deleted(doc, now)
     :closed(doc) => editor.closed(pane, doc, now)
     :pane_closed => editor.pane_closed(pane)
     :go_back => return editor.go_back(pane, now)
@@ -94,10 +94,15 @@ spec fn Call.revives(self, doc: Int) -> Bool {
 }
 
 // After a document is deleted, no command goes there, whatever else happens.
-pub fn delete_then_navigate(edit editor: Editor, doc: Int, steps: [Step]) -> Bool {
+pub fn delete_then_navigate(
+  edit editor: Editor,
+  doc: Int,
+  now: MonotonicTime,
+  steps: [Step],
+) -> Bool {
   claim if every step in steps { not step.call.revives(doc) } { result }
 
-  editor.deleted(doc)
+  editor.deleted(doc, now)
   for at, step in steps {
     invariant if every done in steps[..at] { not done.call.revives(doc) } {
       not editor.mentions(doc)

@@ -3,6 +3,7 @@
 // The host tells a Navigator what has happened, by the methods whose names are in the past tense.
 // Those that begin with `go_` return the place that the host should show, and take it as shown.
 // The package reads no clock and sets no timer, so the host passes in `Clock.monotonic()` as `now`.
+// Even a change to a document needs that, to tell whether a preview had become a stop by then.
 
 pub module
 
@@ -113,31 +114,32 @@ pub fn Navigator.previewed(edit self, pane: Pane, place: Place<Doc>, now: Monoto
 
 // The person edited a document in this pane. That's a change, as below, which also makes a last
 // edit and keeps a preview of the document. If the cursor jumps too, report that afterward.
-pub fn Navigator.edited(edit self, pane: Pane, doc: Doc, change: Edit) fails OutOfRange {
+pub fn Navigator.edited(edit self, pane: Pane, doc: Doc, change: Edit, now: MonotonicTime)
+    fails OutOfRange {
   @check_room(:edited(doc, change))
-  if edit @trails.get(pane) is some(trail) { trail.keep_preview_of(doc) }
-  @follow(:edited(doc, change))
+  if edit @trails.get(pane) is some(trail) { trail.keep_preview_of(doc, now) }
+  @follow(:edited(doc, change), now)
   @edit_sites.record(Place { doc, position: change.site() })
   @last_offer = none
 }
 
 // Something else changed a document, such as a formatter or a collaborator. Places in it follow
 // their content, in every pane.
-pub fn Navigator.changed(edit self, doc: Doc, change: Edit) fails OutOfRange {
+pub fn Navigator.changed(edit self, doc: Doc, change: Edit, now: MonotonicTime) fails OutOfRange {
   @check_room(:edited(doc, change))
-  @follow(:edited(doc, change))
+  @follow(:edited(doc, change), now)
 }
 
 // If another document had the new name, it counts as deleted.
-pub fn Navigator.renamed(edit self, old_name: Doc, new_name: Doc) {
-  @follow(:renamed(old_name, new_name))
+pub fn Navigator.renamed(edit self, old_name: Doc, new_name: Doc, now: MonotonicTime) {
+  @follow(:renamed(old_name, new_name), now)
 }
 
 // The document no longer exists, so every place in it is forgotten.
-pub fn Navigator.deleted(edit self, doc: Doc) {
+pub fn Navigator.deleted(edit self, doc: Doc, now: MonotonicTime) {
   claim not @mentions(doc)
 
-  @follow(:deleted(doc))
+  @follow(:deleted(doc), now)
 }
 
 // The document was closed in this pane, but still exists. Its stops stay, so Back may reopen it.
@@ -249,13 +251,13 @@ fn Navigator.check_room(self, change: Change<Doc>) fails OutOfRange {
   if not @edit_sites.has_room_for(change) { fail OutOfRange {} }
 }
 
-fn Navigator.follow(edit self, change: Change<Doc>) {
+fn Navigator.follow(edit self, change: Change<Doc>, now: MonotonicTime) {
   claim every doc: Doc {
     if @mentions(doc) { (old self).mentions(doc) or change.introduces(doc) }
   }
 
   claim if change is :deleted(doc) { not @mentions(doc) }
 
-  for _, edit trail in @trails { trail.follow(change) }
+  for _, edit trail in @trails { trail.follow(change, now) }
   @edit_sites.follow(change)
 }

@@ -8,9 +8,13 @@ type View<Doc: Owned> =
   | nothing
   // The person is at the current stop, or has wandered from it in small steps. The stop only
   // catches up when they leave, so that walking past a neighboring stop doesn't absorb it.
-  | cursor(Place<Doc>)
-  // The stops are as they were before the preview. It has lingered from the given time on.
+  | cursor(Place<Doc>, Origin)
+  // The stops are as they were before the preview. It has lingered from the given time on, and has
+  // to be made a cursor before it or the stops move, since that could change which stops it leaves.
   | preview(Place<Doc>, MonotonicTime)
+
+// A preview that has lingered is a stop like any other, but the host still shows it as a preview.
+type Origin = visited | lingered
 
 // A brief preview that Back has just left. It isn't a stop, but Forward has to return to it.
 type LeftPreview<Doc: Owned> { place: Place<Doc>, reached: Size }
@@ -21,7 +25,7 @@ pub type Trail<Doc: Key + Copy + Owned> {
   view: View<Doc> = :nothing,
   left_preview: LeftPreview<Doc>? = none,
 }
-  claim if @view is :cursor(_) { @stops.reached > 0 }
+  claim if @view is :cursor(_, _) { @stops.reached > 0 }
   claim if @left_preview is some(left) { left.reached <= @stops.places.size }
 
 // Whether the trail remembers any place in this document.
@@ -38,15 +42,15 @@ pub fn Trail.new(take nearness: Nearness<Doc>, linger: Duration, limit: StopLimi
 pub fn Trail.shown(self) -> Place<Doc>? {
   match @view {
     :nothing => none
-    :cursor(place) | :preview(place, _) => place
+    :cursor(place, _) | :preview(place, _) => place
   }
 }
 
-pub fn Trail.is_previewing(self) -> Bool { @view is :preview(_, _) }
+pub fn Trail.is_previewing(self) -> Bool { @view is :preview(_, _) | :cursor(_, :lingered) }
 
 pub fn Trail.visit(edit self, place: Place<Doc>, now: MonotonicTime) {
-  claim @view == :cursor(place)
-  claim if old @view is :cursor(start) and not @stops.nearness.joins(start, place) {
+  claim @view == :cursor(place, :visited)
+  claim if old @view is :cursor(start, _) and not @stops.nearness.joins(start, place) {
     @back_target() == start
   }
 
@@ -55,12 +59,13 @@ pub fn Trail.visit(edit self, place: Place<Doc>, now: MonotonicTime) {
   }
 
   // A host may report the place that Back has just sent it to, and that isn't a change.
-  if @view is :cursor(cursor) and cursor == place { return }
+  if @view == :cursor(place, :visited) { return }
 
-  is_small_step = @view is :cursor(cursor) and @stops.nearness.joins(cursor, place)
-  if is_small_step { return @show(:cursor(place)) }
-  @settle(now)
-  @stop_at(place)
+  @keep_lingered(now)
+  is_small_step = @view is :cursor(cursor, _) and @stops.nearness.joins(cursor, place)
+  if is_small_step { return @show(:cursor(place, :visited)) }
+  @catch_up()
+  @stop_at(place, :visited)
 }
 
 pub fn Trail.preview(edit self, place: Place<Doc>, now: MonotonicTime) {
@@ -69,21 +74,24 @@ pub fn Trail.preview(edit self, place: Place<Doc>, now: MonotonicTime) {
     if @mentions(other) { (old self).mentions(other) or other == place.doc }
   }
 
-  if @view is :preview(previewed, lingers_at) and @stops.nearness.joins(previewed, place) {
-    return @show(:preview(place, lingers_at))
+  @keep_lingered(now)
+  if edit @view is :preview(previewed, _) | :cursor(previewed, :lingered)
+      and @stops.nearness.joins(previewed, place) {
+    previewed = place
+    return
   }
 
-  @settle(now)
+  @catch_up()
   @show(:preview(place, now + @linger))
 }
 
 // An edit in the previewed document makes the preview a stop at once.
-pub fn Trail.keep_preview_of(edit self, doc: Doc) {
+pub fn Trail.keep_preview_of(edit self, doc: Doc, now: MonotonicTime) {
   claim every other: Doc {
     if @mentions(other) { (old self).mentions(other) }
   }
 
-  if @view is :preview(place, _) and place.doc == doc { @stop_at(place) }
+  if @is_previewing() and @shown() is some(place) and place.doc == doc { @visit(place, now) }
 }
 
 pub fn Trail.close(edit self, doc: Doc, now: MonotonicTime) {
@@ -102,16 +110,16 @@ pub fn Trail.has_room_for(self, change: Change<Doc>) -> Bool {
   @stops.has_room_for(change) and not (@shown() is some(place) and not change.has_room_for(place))
 }
 
-pub fn Trail.follow(edit self, change: Change<Doc>) {
+pub fn Trail.follow(edit self, change: Change<Doc>, now: MonotonicTime) {
   claim every doc: Doc {
     if @mentions(doc) { (old self).mentions(doc) or change.introduces(doc) }
   }
 
   claim if change is :deleted(doc) { not @mentions(doc) }
 
-  @catch_up()
+  @settle(now)
   if @shown() is some(place) and change.removes(place.doc) { @show(:nothing) }
-  if edit @view is :cursor(place) | :preview(place, _) { change.adjust(edit place) }
+  if edit @view is :cursor(place, _) | :preview(place, _) { change.adjust(edit place) }
   @stops.follow(change)
 }
 
@@ -192,28 +200,32 @@ fn Trail.settle(edit self, now: MonotonicTime) {
   claim @shown() == (old self).shown() and @back_target() == (old self).back_target()
   claim if old @left_preview is none { @stops.ahead(@shown()) == (old self).forward_target(now) }
   claim @left_preview is none and identical(@stops.nearness, old @stops.nearness)
-  claim if @view is :cursor(place) { @stops.places[@stops.reached - 1] == place }
+  claim if @view is :cursor(place, _) { @stops.places[@stops.reached - 1] == place }
 
   @catch_up()
-  if @lingered_at(now) is some(place) { @stop_at(place) }
+  @keep_lingered(now)
 }
 
-fn Trail.stop_at(edit self, place: Place<Doc>) {
+fn Trail.keep_lingered(edit self, now: MonotonicTime) {
+  if @lingered_at(now) is some(place) { @stop_at(place, :lingered) }
+}
+
+fn Trail.stop_at(edit self, place: Place<Doc>, origin: Origin) {
   @left_preview = none
   @stops.record(place)
-  @view = :cursor(place)
+  @view = :cursor(place, origin)
 }
 
 // Moves the current stop to the cursor. This comes before every change to the stops, so it's also
 // where a left preview, whose count of stops would go stale, is forgotten.
 fn Trail.catch_up(edit self) {
   @left_preview = none
-  if @view is :cursor(place) { @stops.move_current(place) }
+  if @view is :cursor(place, _) { @stops.move_current(place) }
 }
 
 // The cursor stands for the current stop, however far it has wandered, so that one isn't behind it.
 fn Trail.count_behind(self) -> Size {
-  if @view is :cursor(_) { @stops.reached - 1 } else { @stops.reached }
+  if @view is :cursor(_, _) { @stops.reached - 1 } else { @stops.reached }
 }
 
 fn Trail.lingered_at(self, now: MonotonicTime) -> Place<Doc>? {
@@ -225,12 +237,12 @@ fn Trail.land_on(edit self, index: Size) -> Place<Doc> {
 
   place = @stops.places[index]
   @stops.set_reached(index + 1)
-  @show(:cursor(place))
+  @show(:cursor(place, :visited))
   place
 }
 
 fn Trail.show(edit self, take view: View<Doc>) {
-  require not (view is :cursor(_)) or @stops.reached > 0
+  require not (view is :cursor(_, _)) or @stops.reached > 0
 
   @view = view
   @left_preview = none

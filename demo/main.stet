@@ -17,7 +17,7 @@ fn main() {
   // The person types a word, moves down a little, and then chases a reference.
   navigator.visited(:left, Place("main.c", 40), Clock.monotonic())
   word = Edit.insert(Position { line: 40 }, Position { line: 40, column: 5 })
-  navigator.edited(:left, "main.c", word)
+  navigator.edited(:left, "main.c", word, Clock.monotonic())
   navigator.visited(:left, Place("main.c", 43), Clock.monotonic())
   navigator.visited(:left, Place("old.c", 7), Clock.monotonic())
   navigator.visited(:left, Place("parse.c", 120), Clock.monotonic())
@@ -25,9 +25,10 @@ fn main() {
   navigator.visited(:left, Place("lex.c", 88), Clock.monotonic())
 
   // Meanwhile, a pull deletes one file, renames another, and adds 25 lines to the top of a third.
-  navigator.deleted("old.c")
-  navigator.renamed("parse.c", "parser.c")
-  navigator.changed("main.c", Edit.insert(Position { line: 0 }, Position { line: 25 }))
+  navigator.deleted("old.c", Clock.monotonic())
+  navigator.renamed("parse.c", "parser.c", Clock.monotonic())
+  header = Edit.insert(Position { line: 0 }, Position { line: 25 })
+  navigator.changed("main.c", header, Clock.monotonic())
 
   for _ in 0..3 { report("Back", navigator.go_back(:left, Clock.monotonic())) }
   report("Forward", navigator.go_forward(:left, Clock.monotonic()))

@@ -24,12 +24,12 @@ fn main() -> u8 {
 
   letter = Edit.insert(Position { line: 5 }, Position { line: 5, column: 1 })
   time("keystroke", keystrokes, _ => {
-    navigator.edited(0, "src/file_99.c", letter) catch e { panic("{e}") }
+    navigator.edited(0, "src/file_99.c", letter, now) catch e { panic("{e}") }
   })
 
   everything = Edit.delete(Position { line: 0 }, Position { line: 20_000 })
   time("emptying a file", 100, i => {
-    navigator.changed("src/file_{i}.c", everything) catch e { panic("{e}") }
+    navigator.changed("src/file_{i}.c", everything, now) catch e { panic("{e}") }
   })
 
   if navigator.history(0, now).reached.size != 100 { panic("each file should have one stop left") }

@@ -7,10 +7,12 @@ fn after_edits(route: Str) -> Editor {
   for word in route.words() {
     place = at(word)
     editor.visited(:left, place, now())
-    editor.edited(:left, place.doc, Edit.delete(place.position, Position {
-      ..place.position,
-      column: 1,
-    }))
+    editor.edited(
+      :left,
+      place.doc,
+      Edit.delete(place.position, Position { ..place.position, column: 1 }),
+      now(),
+    )
   }
 
   editor
@@ -28,7 +30,7 @@ test "asking again goes to earlier edits, of which nearby ones count once" {
   for place in ["a:10", "b:25", "a:10"] {
     expect editor.go_to_last_edit(:left, now()) == at(place)
     editor.visited(:left, at(place), now())
-    editor.changed("log", add_lines(0, 1))
+    editor.changed("log", add_lines(0, 1), now())
   }
 
   expect editor.go_to_last_edit(:left, now()) is none
@@ -68,16 +70,16 @@ test "the last edit is shared by panes, and outlives the one that it was made in
 
 test "a change from elsewhere moves edit sites, but isn't one" {
   var editor = after_edits("a:10 a:50 b:0")
-  editor.changed("a", cut_lines(0, 45))
-  editor.renamed("a", "c")
-  editor.deleted("b")
+  editor.changed("a", cut_lines(0, 45), now())
+  editor.renamed("a", "c", now())
+  editor.deleted("b", now())
   expect editor.go_to_last_edit(:left, now()) == at("c:5")
   expect editor.go_to_last_edit(:left, now()) is none
 }
 
 test "a long paste isn't a jump, and its end is the last edit" {
   var editor = after_visits("a:10")
-  editor.edited(:left, "a", add_lines(10, 500))
+  editor.edited(:left, "a", add_lines(10, 500), now())
   editor.visited(:left, at("a:510"), now())
   expect stops(editor) == "a:510"
   expect editor.go_to_last_edit(:right, now()) == at("a:510")
@@ -86,18 +88,18 @@ test "a long paste isn't a jump, and its end is the last edit" {
 test "editing in a preview makes it a stop, but only in that pane and document" {
   var editor = after_visits("a:0")
   editor.previewed(:left, at("b:0"), now())
-  editor.edited(:right, "b", add_lines(50, 1))
-  editor.edited(:left, "c", add_lines(50, 1))
+  editor.edited(:right, "b", add_lines(50, 1), now())
+  editor.edited(:left, "c", add_lines(50, 1), now())
   expect stops(editor) == "a:0"
-  editor.edited(:left, "b", add_lines(0, 1))
+  editor.edited(:left, "b", add_lines(0, 1), now())
   expect stops(editor) == "a:0 b:1" and not editor.is_previewing(:left)
 }
 
 test "an edit that would push an edit site out of range changes nothing" {
   var editor = after_visits("")
-  editor.edited(:left, "a", add_lines(0, 1 << 56))
+  editor.edited(:left, "a", add_lines(0, 1 << 56), now())
   editor.previewed(:left, at("a:0"), now())
-  expect editor.edited(:left, "a", add_lines(0, 1)) fails OutOfRange {}
+  expect editor.edited(:left, "a", add_lines(0, 1), now()) fails OutOfRange {}
   expect stops(editor) == "" and editor.go_to_last_edit(:left, now()) == Place("a", 1 << 56)
 }
 
@@ -105,7 +107,7 @@ test "max_stops limits both a pane's stops and the edit sites" {
   var editor = Editor.new(within_lines(10), max_stops: 2)
   for doc in ["a", "b", "c"] {
     editor.visited(:left, Place(doc, 0), now())
-    editor.edited(:left, doc, add_lines(0, 1))
+    editor.edited(:left, doc, add_lines(0, 1), now())
   }
 
   expect stops(editor) == "b:1 c:1"
@@ -119,6 +121,7 @@ test "after the person moves a block, the last edit is at its new start" {
     :left,
     "a",
     Edit.move_text(at("a:10").position, at("a:20").position, at("a:70").position),
+    now(),
   )
   expect editor.go_to_last_edit(:left, now()) == at("a:70")
 }

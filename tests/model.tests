@@ -1,5 +1,6 @@
 // A slow, plain navigator that shares no code with the package. It knows only whole lines, keeps
-// two stacks for each pane, and counts time in seconds.
+// two stacks for each pane, and counts time in seconds. Unlike the package it has a timer, which
+// makes a preview a stop at the moment that it has lingered.
 
 pub data Spot { doc: Int, line: Int }
 
@@ -15,26 +16,33 @@ pub data ModelPane {
   limit: Int,
   back: List<Spot> = [],
   here: Spot? = none,
-  previewed_at: Int? = none,
+  is_previewing: Bool = false,
+  // While `here` isn't a stop yet, the seconds until it becomes one.
+  timer: Int? = none,
   forward: List<Spot> = [],
   // The preview that Back has just left, and both stacks as they were then.
   undo: (Spot, List<Spot>, List<Spot>)? = none,
 }
 
 fn ModelPane.stop(self) -> Spot? {
-  if @previewed_at is none { @here } else { none }
+  if @timer is none { @here } else { none }
+}
+
+pub fn ModelPane.wait_a_second(edit self) {
+  @timer = @timer.map(seconds => seconds - 1)
+  if @timer == 0 and @here is some(spot) { @arrive(spot) }
 }
 
 // Puts the stop that the pane is at on the back stack, and shows nothing.
-pub fn ModelPane.leave(edit self, time: Int) {
-  if @previewed_at is some(since) and time - since >= linger_seconds { @keep_preview() }
+pub fn ModelPane.leave(edit self) {
   if @stop() is some(spot) {
     @absorb_neighbors()
     @back.push(spot)
   }
 
   @here = none
-  @previewed_at = none
+  @is_previewing = false
+  @timer = none
   @undo = none
 }
 
@@ -43,19 +51,16 @@ fn ModelPane.absorb_neighbors(edit self) {
   while is_near(@forward.last(), @stop()) { _ = @forward.pop() }
 }
 
-pub fn ModelPane.keep_preview(edit self) {
-  if @previewed_at is not none and @here is some(spot) { @arrive(spot) }
-}
-
 fn ModelPane.arrive(edit self, spot: Spot) {
   if not is_near(@back.last(), spot) { @forward.clear() }
   @here = spot
-  @previewed_at = none
+  @timer = none
   @absorb_neighbors()
   if @back.size == @limit { _ = @back.remove(0) }
 }
 
-pub fn ModelPane.visit(edit self, spot: Spot, time: Int) {
+pub fn ModelPane.visit(edit self, spot: Spot) {
+  @is_previewing = false
   if @stop() == spot { return }
   @undo = none
   if is_near(@stop(), spot) {
@@ -63,25 +68,24 @@ pub fn ModelPane.visit(edit self, spot: Spot, time: Int) {
     return
   }
 
-  @leave(time)
+  @leave()
   @arrive(spot)
 }
 
-pub fn ModelPane.preview(edit self, spot: Spot, time: Int) {
-  if @previewed_at is none or not is_near(@here, spot) {
-    @leave(time)
-    @previewed_at = time
+pub fn ModelPane.preview(edit self, spot: Spot) {
+  if not @is_previewing or not is_near(@here, spot) {
+    @leave()
+    @is_previewing = true
+    @timer = linger_seconds
   }
 
   @here = spot
 }
 
-pub fn ModelPane.go_back(edit self, time: Int) -> Spot? {
+pub fn ModelPane.go_back(edit self) -> Spot? {
   start = copy self
-  @leave(time)
-  undo = if start.here is some(spot)
-      and start.previewed_at is some(since)
-      and time - since < linger_seconds {
+  @leave()
+  undo = if start.here is some(spot) and start.timer is not none {
     some((spot, copy @back, copy @forward))
   } else {
     none
@@ -101,14 +105,22 @@ pub fn ModelPane.go_back(edit self, time: Int) -> Spot? {
   none
 }
 
-pub fn ModelPane.go_forward(edit self, time: Int) -> Spot? {
+pub fn ModelPane.go_forward(edit self) -> Spot? {
   if @undo is some((spot, back, forward)) {
-    self = ModelPane { limit: @limit, back, here: spot, previewed_at: time, forward }
+    self = ModelPane {
+      limit: @limit,
+      back,
+      here: spot,
+      is_previewing: true,
+      timer: linger_seconds,
+      forward,
+    }
+
     return @here
   }
 
   start = copy self
-  @leave(time)
+  @leave()
   while @forward.pop() is some(spot) {
     if not is_near(spot, start.here) {
       @here = spot
@@ -126,7 +138,11 @@ pub fn ModelPane.change(edit self, moved: fn(Spot) -> Spot?) {
   @absorb_neighbors()
   @undo = none
   @here = if @here is some(spot) { moved(spot) } else { none }
-  if @here is none { @previewed_at = none }
+  if @here is none {
+    @is_previewing = false
+    @timer = none
+  }
+
   @back = thinned(@back.filter_map(moved), @stop())
   @forward = thinned(@forward.filter_map(moved), @stop() else @back.last())
 }

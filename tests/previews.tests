@@ -79,9 +79,20 @@ test "Back passes over a stop that's near the preview, and Forward undoes that" 
 test "a preview follows its content, and goes with its document" {
   var editor = after_visits("a:0")
   editor.previewed(:left, at("b:10"), now())
-  editor.changed("b", add_lines(0, 5))
+  editor.changed("b", add_lines(0, 5), now())
   expect editor.shown(:left) == at("b:15") and stops(editor) == "a:0"
   _ = editor.go_back(:left, now())
-  editor.deleted("b")
+  editor.deleted("b", now())
   expect editor.go_forward(:left, now()) is none
+}
+
+test "small steps from a preview that has lingered only move its stop" {
+  var editor = after_visits("a:0 b:0")
+  _ = editor.go_back(:left, now())
+  editor.previewed(:left, at("a:5"), now())
+  sim.sleep(3s)
+  for place in ["a:12", "a:20"] { editor.previewed(:left, at(place), now()) }
+  expect stops(editor) == "a:20 | b:0" and editor.is_previewing(:left)
+  editor.visited(:left, at("a:20"), now())
+  expect stops(editor) == "a:20 | b:0" and not editor.is_previewing(:left)
 }

@@ -55,36 +55,36 @@ fn Session.act(edit self, pane: Bool, action: Action) {
     }
     :preview(doc, line) => {
       @real.previewed(pane, Place(doc, line), now)
-      @panes[slot].preview(Spot { doc, line }, @time)
+      @panes[slot].preview(Spot { doc, line })
     }
     :insert(doc, first, count, is_own) => {
       change = add_lines(first, count)
-      if is_own { @real.edited(pane, doc, change) } else { @real.changed(doc, change) }
+      if is_own { @real.edited(pane, doc, change, now) } else { @real.changed(doc, change, now) }
       @edit_model(pane, is_own, Spot { doc, line: first + count }, line => {
         if line < first { line } else { line + count }
       })
     }
     :cut(doc, first, count, is_own) => {
       change = cut_lines(first, count)
-      if is_own { @real.edited(pane, doc, change) } else { @real.changed(doc, change) }
+      if is_own { @real.edited(pane, doc, change, now) } else { @real.changed(doc, change, now) }
       @edit_model(pane, is_own, Spot { doc, line: first }, line => {
         if line < first { line } else { max(line - count, first) }
       })
     }
     :rename(before, after) => {
-      @real.renamed(before, after)
+      @real.renamed(before, after, now)
       @change_model(spot => {
         if spot.doc == before { return Spot { ..spot, doc: after } }
         if spot.doc == after { none } else { spot }
       })
     }
     :delete(doc) => {
-      @real.deleted(doc)
+      @real.deleted(doc, now)
       @change_model(spot => if spot.doc == doc { none } else { spot })
     }
     :close(doc) => {
       @real.closed(pane, doc, now)
-      if @panes[slot].here?.doc == doc { @panes[slot].leave(@time) }
+      if @panes[slot].here?.doc == doc { @panes[slot].leave() }
     }
     :close_pane => {
       @real.pane_closed(pane)
@@ -92,28 +92,34 @@ fn Session.act(edit self, pane: Bool, action: Action) {
       @panes[slot] = ModelPane { limit: @panes[slot].limit }
     }
     :back => {
-      expect @real.go_back(pane, now).map(spot_of) == @panes[slot].go_back(@time)
+      expect @real.go_back(pane, now).map(spot_of) == @panes[slot].go_back()
     }
     :forward => {
-      expect @real.go_forward(pane, now).map(spot_of) == @panes[slot].go_forward(@time)
+      expect @real.go_forward(pane, now).map(spot_of) == @panes[slot].go_forward()
     }
     :last_edit => {
       site = @edits.next(pane, @panes[slot].here)
       expect @real.go_to_last_edit(pane, now).map(spot_of) == site
-      if site is some(spot) { @panes[slot].visit(spot, @time) }
+      if site is some(spot) { @panes[slot].visit(spot) }
     }
-    :wait => @time += 1
+    :wait => {
+      @time += 1
+      for edit model in @panes { model.wait_a_second() }
+    }
   }
 }
 
 fn Session.visit(edit self, pane: Bool, spot: Spot) {
   @real.visited(pane, Place(spot.doc, spot.line), @now())
   if @edits.walked_to(pane, spot) is none { @edits.end_walk(pane) }
-  @panes[Int(pane)].visit(spot, @time)
+  @panes[Int(pane)].visit(spot)
 }
 
 fn Session.edit_model(edit self, pane: Bool, is_own: Bool, site: Spot, moved: fn(Int) -> Int) {
-  if is_own and @panes[Int(pane)].here?.doc == site.doc { @panes[Int(pane)].keep_preview() }
+  if is_own and @panes[Int(pane)].here is some(spot) and spot.doc == site.doc {
+    @panes[Int(pane)].visit(spot)
+  }
+
   @change_model(spot => if spot.doc == site.doc {
     Spot { ..spot, line: moved(spot.line) }
   } else {
@@ -131,15 +137,15 @@ fn Session.change_model(edit self, moved: fn(Spot) -> Spot?) {
 fn Session.compare(self, pane: Bool) {
   model = @panes[Int(pane)]
   expect @real.shown(pane).map(spot_of) == model.here
-  expect @real.is_previewing(pane) == (model.previewed_at is not none)
+  expect @real.is_previewing(pane) == model.is_previewing
 
   var left = copy model, backed = copy model, advanced = copy model
-  left.leave(@time)
+  left.leave()
   history = @real.history(pane, @now())
   expect history.reached.map(spot_of) == left.back
   expect history.ahead.map(spot_of) == left.forward.reversed()
-  expect @real.back_target(pane).map(spot_of) == backed.go_back(@time)
-  expect @real.forward_target(pane, @now()).map(spot_of) == advanced.go_forward(@time)
+  expect @real.back_target(pane).map(spot_of) == backed.go_back()
+  expect @real.forward_target(pane, @now()).map(spot_of) == advanced.go_forward()
 }
 
 // The spec's own promises, which don't depend on the model being right.

@@ -87,6 +87,7 @@ test "the host's measure can depend on the document, and work with offsets" {
   editor.changed(
     "b",
     Edit.delete(Position { line: 0, column: 200 }, Position { line: 0, column: 201 }),
+    now(),
   )
   expect stops(editor) == "a.pdf:1 a.pdf:2 b:0" and editor.shown(:left) == Place("b", 0, 600)
 }

@@ -1,14 +1,16 @@
-// A slow, plain navigator that shares no code with the package. It knows only whole lines, keeps
-// two stacks for each pane, and counts time in seconds. Unlike the package it has a timer, which
-// makes a preview a stop at the moment that it has lingered.
+// A slow, plain navigator that shares no code with the package. It keeps two stacks for each pane,
+// and counts time in seconds. Unlike the package it has a timer, which makes a preview a stop at
+// the moment that it has lingered.
 
-pub data Spot { doc: Int, line: Int }
+import ./pages { Point }
+
+pub data Spot { doc: Int, point: Point }
 
 pub const near_lines = 3
 pub const linger_seconds = 2
 
 pub fn is_near(a: Spot?, b: Spot?) -> Bool {
-  a is some(x) and b is some(y) and x.doc == y.doc and (x.line - y.line).abs() <= near_lines
+  a is some(x) and b is some(y) and x.doc == y.doc and (x.point.0 - y.point.0).abs() <= near_lines
 }
 
 // The nearest stop is last on both stacks. While `here` is a stop, it's on neither.

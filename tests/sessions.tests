@@ -1,19 +1,29 @@
 // Runs whole sessions on both the package and the model, and compares them after every step.
 
 import random
-import trail { Navigator, Place, within_lines }
+import trail { Edit, Navigator, Place, Position, within_lines }
 import ./helpers { add_lines, cut_lines }
 import ./model { ModelEdits, ModelPane, Spot, is_near, linger_seconds, near_lines, thinned }
+import ./pages { Letter, Page, Revision, ragged_lines }
 
 type Doc = Int where 0 <= it < 3
 type Line = Int where 0 <= it < 16
+type Column = Int where 0 <= it < 5
+type SpanSize = Int where 0 <= it < 32
+type Letters = List<Letter> where it.size < 32
+
+// Some text that may begin and end in the middle of a line.
+data Span { doc: Doc, line: Line, column: Column, size: SpanSize }
 
 type Action =
-  | visit(Doc, Line)
-  | step(Line)
-  | preview(Doc, Line)
+  | visit(Doc, Line, Column)
+  | step(Line, Column)
+  | preview(Doc, Line, Column)
+  | peek(Line, Column)
   | insert(Doc, Line, Line, Bool)
   | cut(Doc, Line, Line, Bool)
+  | replace(Span, Letters, Bool)
+  | move(Span, u8, Bool)
   | rename(Doc, Doc)
   | delete(Doc)
   | close(Doc)
@@ -22,11 +32,13 @@ type Action =
   | forward
   | last_edit
   | wait
+  | linger
 
 data Session {
   real: Navigator<Int, Bool>,
   panes: List<ModelPane>,
   edits: ModelEdits,
+  pages: List<Page> = List.filled(3, Page {}),
   time: Int = 0,
 }
 
@@ -44,35 +56,78 @@ fn Session.now(self) -> MonotonicTime {
   MonotonicTime.distant_past() + Duration.from_seconds(@time)
 }
 
-fn spot_of(place: Place<Int>) -> Spot { Spot { doc: place.doc, line: place.position.line } }
+fn spot_of(place: Place<Int>) -> Spot {
+  Spot { doc: place.doc, point: (place.position.line, place.position.column) }
+}
+
+fn place_of(spot: Spot) -> Place<Int> { Place(spot.doc, spot.point.0, spot.point.1) }
+
+fn position_in(page: Page, offset: Int) -> Position {
+  (line, column) = page.point_at(offset)
+  Position { line, column }
+}
+
+fn Session.spot(edit self, doc: Int, line: Int, column: Int) -> Spot {
+  offset = @pages[doc].reach(line, column)
+  Spot { doc, point: @pages[doc].point_at(offset) }
+}
+
+// Returns a spot within three lines of what the pane shows.
+fn Session.nearby(edit self, pane: Bool, pick: Line, column: Column) -> Spot? {
+  here = try @panes[Int(pane)].here
+  @spot(here.doc, max(here.point.0 + pick % 7 - 3, 0), column)
+}
 
 fn Session.act(edit self, pane: Bool, action: Action) {
   (now, slot) = (@now(), Int(pane))
   match action {
-    :visit(doc, line) => @visit(pane, Spot { doc, line })
-    :step(pick) => if @panes[slot].here is some(spot) {
-      @visit(pane, Spot { ..spot, line: max(spot.line + pick % 7 - 3, 0) })
+    :visit(doc, line, column) => {
+      spot = @spot(doc, line, column)
+      @visit(pane, spot)
     }
-    :preview(doc, line) => {
-      @real.previewed(pane, Place(doc, line), now)
-      @panes[slot].preview(Spot { doc, line })
+    :step(pick, column) => if @nearby(pane, pick, column) is some(spot) { @visit(pane, spot) }
+    :preview(doc, line, column) => {
+      spot = @spot(doc, line, column)
+      @preview(pane, spot)
     }
+    :peek(pick, column) => if @nearby(pane, pick, column) is some(spot) { @preview(pane, spot) }
     :insert(doc, first, count, is_own) => {
-      change = add_lines(first, count)
-      if is_own { @real.edited(pane, doc, change, now) } else { @real.changed(doc, change, now) }
-      @edit_model(pane, is_own, Spot { doc, line: first + count }, line => {
-        if line < first { line } else { line + count }
-      })
+      start = @pages[doc].reach(first, 0)
+      revision = @pages[doc].replaced(start, start, ragged_lines(count))
+      @revise(pane, is_own, doc, add_lines(first, count), revision, revision.new_end)
     }
     :cut(doc, first, count, is_own) => {
-      change = cut_lines(first, count)
-      if is_own { @real.edited(pane, doc, change, now) } else { @real.changed(doc, change, now) }
-      @edit_model(pane, is_own, Spot { doc, line: first }, line => {
-        if line < first { line } else { max(line - count, first) }
-      })
+      start = @pages[doc].reach(first, 0)
+      end = @pages[doc].reach(first + count, 0)
+      revision = @pages[doc].replaced(start, end, [])
+      @revise(pane, is_own, doc, cut_lines(first, count), revision, start)
+    }
+    :replace(span, added, is_own) => {
+      (start, end) = @offsets(span)
+      revision = @pages[span.doc].replaced(start, end, added)
+      change = Edit.replace(
+        position_in(revision.before, start),
+        position_in(revision.before, end),
+        position_in(revision.after, revision.new_end),
+      )
+
+      @revise(pane, is_own, span.doc, change, revision, revision.new_end)
+    }
+    :move(span, pick, is_own) => {
+      (start, end) = @offsets(span)
+      new_start = Int(pick) % (@pages[span.doc].letters.size - (end - start) + 1)
+      revision = @pages[span.doc].moved(start, end, new_start)
+      change = Edit.move_text(
+        position_in(revision.before, start),
+        position_in(revision.before, end),
+        position_in(revision.after, new_start),
+      )
+
+      @revise(pane, is_own, span.doc, change, revision, new_start)
     }
     :rename(before, after) => {
       @real.renamed(before, after, now)
+      @pages.swap(before, after)
       @change_model(spot => {
         if spot.doc == before { return Spot { ..spot, doc: after } }
         if spot.doc == after { none } else { spot }
@@ -106,27 +161,52 @@ fn Session.act(edit self, pane: Bool, action: Action) {
       @time += 1
       for edit model in @panes { model.wait_a_second() }
     }
+    :linger => for _ in 0..linger_seconds { @act(pane, :wait) }
   }
 }
 
 fn Session.visit(edit self, pane: Bool, spot: Spot) {
-  @real.visited(pane, Place(spot.doc, spot.line), @now())
+  @real.visited(pane, place_of(spot), @now())
   if @edits.walked_to(pane, spot) is none { @edits.end_walk(pane) }
   @panes[Int(pane)].visit(spot)
 }
 
-fn Session.edit_model(edit self, pane: Bool, is_own: Bool, site: Spot, moved: fn(Int) -> Int) {
-  if is_own and @panes[Int(pane)].here is some(spot) and spot.doc == site.doc {
+fn Session.preview(edit self, pane: Bool, spot: Spot) {
+  @real.previewed(pane, place_of(spot), @now())
+  @panes[Int(pane)].preview(spot)
+}
+
+fn Session.offsets(edit self, span: Span) -> (Int, Int) {
+  start = @pages[span.doc].reach(span.line, span.column)
+  (start, min(start + span.size, @pages[span.doc].letters.size))
+}
+
+// Tells the package of the `change`, and the model of the same `revision`.
+fn Session.revise(
+  edit self,
+  pane: Bool,
+  is_own: Bool,
+  doc: Int,
+  change: Edit,
+  revision: Revision,
+  site: Int,
+) {
+  if is_own { @real.edited(pane, doc, change, @now()) } else { @real.changed(doc, change, @now()) }
+
+  if is_own and @panes[Int(pane)].here is some(spot) and spot.doc == doc {
     @panes[Int(pane)].visit(spot)
   }
 
-  @change_model(spot => if spot.doc == site.doc {
-    Spot { ..spot, line: moved(spot.line) }
+  @pages[doc] = revision.after
+  @change_model(spot => if spot.doc == doc {
+    Spot { doc, point: revision.follow(spot.point) }
   } else {
     spot
   })
 
-  if is_own { @edits.add(site) }
+  if is_own {
+    @edits.add(Spot { doc, point: revision.after.point_at(site) })
+  }
 }
 
 fn Session.change_model(edit self, moved: fn(Spot) -> Spot?) {
@@ -183,11 +263,12 @@ test "a long session agrees with the model" (seed: u64, is_limited: Bool) {
 }
 
 fn random_action(edit rng: random.Rng) -> Action {
-  (doc, line, is_own) = (rng.below(3), rng.below(16), rng.below(2) == 0)
-  match rng.below(100) {
-    0..=24 => :visit(doc, line)
-    25..=36 => :step(line)
-    37..=48 => :preview(doc, line)
+  (doc, line, column, is_own) = (rng.below(3), rng.below(16), rng.below(5), rng.below(2) == 0)
+  span = Span { doc, line, column, size: rng.below(32) }
+  match rng.below(116) {
+    0..=24 => :visit(doc, line, column)
+    25..=36 => :step(line, column)
+    37..=48 => :preview(doc, line, column)
     49..=52 => :insert(doc, line, rng.below(8), is_own)
     53..=57 => :cut(doc, line, rng.below(8), is_own)
     58 => :rename(doc, rng.below(3))
@@ -197,6 +278,14 @@ fn random_action(edit rng: random.Rng) -> Action {
     63..=75 => :back
     76..=83 => :forward
     84..=89 => :last_edit
+    90..=93 => :peek(line, column)
+    94..=97 => :replace(span, List.filled_by(rng.below(24), _ => random_letter(edit rng)), is_own)
+    98..=101 => :move(span, u8(rng.below(256)), is_own)
+    102..=105 => :linger
     else => :wait
   }
+}
+
+fn random_letter(edit rng: random.Rng) -> Letter {
+  if rng.below(3) == 0 { :newline } else { :letter }
 }

@@ -9,12 +9,38 @@ pub data Spot { doc: Int, point: Point }
 pub const near_lines = 3
 pub const linger_seconds = 2
 
-pub fn is_near(a: Spot?, b: Spot?) -> Bool {
-  a is some(x) and b is some(y) and x.doc == y.doc and (x.point.0 - y.point.0).abs() <= near_lines
+// Measures that a host might have.
+pub type Ruler =
+  | lines
+  // Here a rename can bring stops together, and so can an edit within one line.
+  | by_document
+  // Here so can an insertion, by pushing two stops into one section.
+  | sections
+  // Two places can be near although one between them is near neither.
+  | erratic
+  | nothing_is_near
+
+pub fn Ruler.measures(self, doc: Int, earlier: Point, later: Point) -> Bool {
+  match self {
+    :lines => later.0 - earlier.0 <= near_lines
+    :by_document if doc == 0 => later.0 == earlier.0 and later.1 - earlier.1 <= 1
+    :by_document => later.0 - earlier.0 <= doc * 2
+    :sections => earlier.0 / 5 == later.0 / 5
+    :erratic => (earlier.0 + 2 * later.0 + later.1) % 3 == 0
+    :nothing_is_near => false
+  }
+}
+
+pub fn Ruler.is_near(self, a: Spot?, b: Spot?) -> Bool {
+  a is some(x)
+    and b is some(y)
+    and x.doc == y.doc
+    and (x == y or @measures(x.doc, min(x.point, y.point), max(x.point, y.point)))
 }
 
 // The nearest stop is last on both stacks. While `here` is a stop, it's on neither.
 pub data ModelPane {
+  ruler: Ruler,
   limit: Int,
   back: List<Spot> = [],
   here: Spot? = none,
@@ -49,12 +75,12 @@ pub fn ModelPane.leave(edit self) {
 }
 
 fn ModelPane.absorb_neighbors(edit self) {
-  while is_near(@back.last(), @stop()) { _ = @back.pop() }
-  while is_near(@forward.last(), @stop()) { _ = @forward.pop() }
+  while @ruler.is_near(@back.last(), @stop()) { _ = @back.pop() }
+  while @ruler.is_near(@forward.last(), @stop()) { _ = @forward.pop() }
 }
 
 fn ModelPane.arrive(edit self, spot: Spot) {
-  if not is_near(@back.last(), spot) { @forward.clear() }
+  if not @ruler.is_near(@back.last(), spot) { @forward.clear() }
   @here = spot
   @timer = none
   @absorb_neighbors()
@@ -65,7 +91,7 @@ pub fn ModelPane.visit(edit self, spot: Spot) {
   @is_previewing = false
   if @stop() == spot { return }
   @undo = none
-  if is_near(@stop(), spot) {
+  if @ruler.is_near(@stop(), spot) {
     @here = spot
     return
   }
@@ -75,7 +101,7 @@ pub fn ModelPane.visit(edit self, spot: Spot) {
 }
 
 pub fn ModelPane.preview(edit self, spot: Spot) {
-  if not @is_previewing or not is_near(@here, spot) {
+  if not @is_previewing or not @ruler.is_near(@here, spot) {
     @leave()
     @is_previewing = true
     @timer = linger_seconds
@@ -94,7 +120,7 @@ pub fn ModelPane.go_back(edit self) -> Spot? {
   }
 
   while @back.pop() is some(spot) {
-    if not is_near(spot, start.here) {
+    if not @ruler.is_near(spot, start.here) {
       @here = spot
       @undo = undo
       return spot
@@ -110,6 +136,7 @@ pub fn ModelPane.go_back(edit self) -> Spot? {
 pub fn ModelPane.go_forward(edit self) -> Spot? {
   if @undo is some((spot, back, forward)) {
     self = ModelPane {
+      ruler: @ruler,
       limit: @limit,
       back,
       here: spot,
@@ -124,7 +151,7 @@ pub fn ModelPane.go_forward(edit self) -> Spot? {
   start = copy self
   @leave()
   while @forward.pop() is some(spot) {
-    if not is_near(spot, start.here) {
+    if not @ruler.is_near(spot, start.here) {
       @here = spot
       return spot
     }
@@ -145,25 +172,25 @@ pub fn ModelPane.change(edit self, moved: fn(Spot) -> Spot?) {
     @timer = none
   }
 
-  @back = thinned(@back.filter_map(moved), @stop())
-  @forward = thinned(@forward.filter_map(moved), @stop() else @back.last())
+  @back = @ruler.thinned(@back.filter_map(moved), @stop())
+  @forward = @ruler.thinned(@forward.filter_map(moved), @stop() else @back.last())
 }
 
 // Goes down a stack from its top, and drops each spot that's near the one kept before it.
-pub fn thinned(stack: [Spot], start: Spot?) -> List<Spot> {
+pub fn Ruler.thinned(self, stack: [Spot], start: Spot?) -> List<Spot> {
   var kept = List<Spot>()
   for spot in reverse stack {
-    if not is_near(kept.first() else start, spot) { kept.insert(0, spot) }
+    if not @is_near(kept.first() else start, spot) { kept.insert(0, spot) }
   }
 
   kept
 }
 
 // The places that the person has edited, and how far a pane has walked back through them.
-pub data ModelEdits { limit: Int, sites: List<Spot> = [], walk: (Bool, Int)? = none }
+pub data ModelEdits { ruler: Ruler, limit: Int, sites: List<Spot> = [], walk: (Bool, Int)? = none }
 
 pub fn ModelEdits.add(edit self, spot: Spot) {
-  while is_near(@sites.last(), spot) { _ = @sites.pop() }
+  while @ruler.is_near(@sites.last(), spot) { _ = @sites.pop() }
   @sites = (@sites + [spot]).last_items(@limit)
   @walk = none
 }

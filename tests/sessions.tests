@@ -1,9 +1,9 @@
 // Runs whole sessions on both the package and the model, and compares them after every step.
 
 import random
-import trail { Edit, Navigator, Place, Position, within_lines }
+import trail { Edit, Measure, Navigator, Place, Position, within_lines }
 import ./helpers { add_lines, cut_lines }
-import ./model { ModelEdits, ModelPane, Spot, is_near, linger_seconds, near_lines, thinned }
+import ./model { ModelEdits, ModelPane, Ruler, Spot, linger_seconds, near_lines }
 import ./pages { Letter, Page, Revision, ragged_lines }
 
 type Doc = Int where 0 <= it < 3
@@ -35,6 +35,7 @@ type Action =
   | linger
 
 data Session {
+  ruler: Ruler,
   real: Navigator<Int, Bool>,
   panes: List<ModelPane>,
   edits: ModelEdits,
@@ -42,13 +43,28 @@ data Session {
   time: Int = 0,
 }
 
-fn Session.new(is_limited: Bool) -> Session {
+fn measure_by(doc: Int, earlier: Position, later: Position, ruler: Ruler) -> Bool {
+  if earlier >= later {
+    panic("a measure is only asked about two positions in order")
+  }
+
+  ruler.measures(doc, (earlier.line, earlier.column), (later.line, later.column))
+}
+
+fn Session.new(ruler: Ruler, is_limited: Bool) -> Session {
+  measure: Measure<Int> = if ruler == :lines {
+    within_lines(near_lines)
+  } else {
+    measure_by(_, _, _, ruler)
+  }
+
   linger = Duration.from_seconds(linger_seconds)
   limit = if is_limited { 3 } else { Int.max_value() }
   Session {
-    real: Navigator.new(within_lines(near_lines), linger, if is_limited { 3 } else { none }),
-    panes: List.filled(2, ModelPane { limit }),
-    edits: ModelEdits { limit: min(limit, 1 << 40) },
+    ruler,
+    real: Navigator.new(measure, linger, if is_limited { 3 } else { none }),
+    panes: List.filled(2, ModelPane { ruler, limit }),
+    edits: ModelEdits { ruler, limit: min(limit, 1 << 40) },
   }
 }
 
@@ -144,7 +160,7 @@ fn Session.act(edit self, pane: Bool, action: Action) {
     :close_pane => {
       @real.pane_closed(pane)
       @edits.end_walk(pane)
-      @panes[slot] = ModelPane { limit: @panes[slot].limit }
+      @panes[slot] = ModelPane { ruler: @ruler, limit: @panes[slot].limit }
     }
     :back => {
       expect @real.go_back(pane, now).map(spot_of) == @panes[slot].go_back()
@@ -211,7 +227,7 @@ fn Session.revise(
 
 fn Session.change_model(edit self, moved: fn(Spot) -> Spot?) {
   for edit pane in @panes { pane.change(moved) }
-  @edits.sites = thinned(@edits.sites.filter_map(moved), none)
+  @edits.sites = @ruler.thinned(@edits.sites.filter_map(moved), none)
 }
 
 fn Session.compare(self, pane: Bool) {
@@ -232,17 +248,17 @@ fn Session.compare(self, pane: Bool) {
 fn Session.check_promises(self, pane: Bool) {
   history = @real.history(pane, @now())
   stops = (history.reached + history.ahead).map(spot_of)
-  expect every i in 1..stops.size { not is_near(stops[i - 1], stops[i]) }
+  expect every i in 1..stops.size { not @ruler.is_near(stops[i - 1], stops[i]) }
 
   var trial = copy @real
   if @real.shown(pane) is some(start) and trial.go_back(pane, @now()) is some(target) {
-    expect not is_near(spot_of(target), spot_of(start))
+    expect not @ruler.is_near(spot_of(target), spot_of(start))
     expect trial.go_forward(pane, @now() + 1h) == start
   }
 }
 
-fn run(steps: [(Bool, Action)], is_limited: Bool) {
-  var session = Session.new(is_limited)
+fn run(steps: [(Bool, Action)], ruler: Ruler, is_limited: Bool) {
+  var session = Session.new(ruler, is_limited)
   for (pane, action) in steps {
     session.act(pane, action)
     for each_pane in [false, true] {
@@ -253,13 +269,14 @@ fn run(steps: [(Bool, Action)], is_limited: Bool) {
 }
 
 test "a session agrees with the model" (steps: List<(Bool, Action)>, is_limited: Bool) {
-  run(steps, is_limited)
+  run(steps, each(Ruler.all), is_limited)
 }
 
 // Generated lists are short and delete too often to build up a long trail.
 test "a long session agrees with the model" (seed: u64, is_limited: Bool) {
   var rng = random.new(seed)
-  run(List.filled_by(400, _ => (rng.below(5) == 0, random_action(edit rng))), is_limited)
+  steps = List.filled_by(400, _ => (rng.below(5) == 0, random_action(edit rng)))
+  run(steps, each(Ruler.all), is_limited)
 }
 
 fn random_action(edit rng: random.Rng) -> Action {

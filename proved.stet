@@ -43,6 +43,30 @@ pub fn preview_then_look(
   (before, editor.history(pane, later))
 }
 
+// Straight after an edit, the command goes to it from any pane that isn't exactly there.
+pub fn edit_then_return(
+  edit editor: Editor,
+  edited_in: Int,
+  pane: Int,
+  doc: Int,
+  change: Edit,
+  now: MonotonicTime,
+  later: MonotonicTime,
+) -> Bool {
+  claim result
+
+  editor.edited(edited_in, doc, change, now) catch _ { return true }
+  site = Place {
+    doc,
+    position: match change {
+      :replacement(replacement) => replacement.new_end
+      :move(move) => move.new_start
+    },
+  }
+
+  editor.shown(pane) == site or editor.go_to_last_edit(pane, later) == site
+}
+
 pub type Call =
   | visited(Place<Int>)
   | previewed(Place<Int>)

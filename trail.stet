@@ -32,13 +32,14 @@ pub type Navigator<Doc: Key + Copy + Owned, Pane: Key + Copy + Owned> {
   pub readonly linger: Duration,
   max_stops: StopLimit?,
   trails: Map<Pane, Trail<Doc>> = Map(),
-  // Where the person has edited, in any pane. It never has forward stops.
+  // Where the person has edited, in any pane.
   edit_sites: Stops<Doc>,
   last_offer: Offer<Pane>? = none,
 }
   claim every _, trail in @trails {
     identical(trail.stops.nearness, @nearness) and trail.linger == @linger
   }
+  claim @edit_sites.is_at_end()
 
 // The edit site that `go_to_last_edit` last sent a pane to.
 type Offer<Pane: Owned> { pane: Pane, index: Size }
@@ -66,6 +67,18 @@ pub spec fn Navigator.mentions(self, doc: Doc) -> Bool {
 
 // Whether two places are near each other by the host's measure. It's only for claims.
 pub spec fn Navigator.is_near(self, a: Place<Doc>, b: Place<Doc>) -> Bool { @nearness.joins(a, b) }
+
+// Whether the edit would push a remembered place past the largest line or column.
+spec fn Navigator.would_overflow(self, doc: Doc, change: Edit) -> Bool {
+  (any site in @edit_sites.places { overflows(site, doc, change) }) or any _, trail in @trails {
+    (any stop in trail.stops.places { overflows(stop, doc, change) })
+      or (trail.shown() is some(shown) and overflows(shown, doc, change))
+  }
+}
+
+spec fn overflows<Doc: Key + Copy + Owned>(place: Place<Doc>, doc: Doc, change: Edit) -> Bool {
+  place.doc == doc and change.follow(place.position) is none
+}
 
 spec fn Navigator.differs_only_in(self, pane: Pane, before: Navigator<Doc, Pane>) -> Bool {
   every other: Pane {
@@ -116,6 +129,9 @@ pub fn Navigator.previewed(edit self, pane: Pane, place: Place<Doc>, now: Monoto
 // edit and keeps a preview of the document. If the cursor jumps too, report that afterward.
 pub fn Navigator.edited(edit self, pane: Pane, doc: Doc, change: Edit, now: MonotonicTime)
     fails OutOfRange {
+  claim fails == (old self).would_overflow(doc, change)
+  claim if fails { identical(self, old self) }
+
   @check_room(:edited(doc, change))
   if edit @trails.get(pane) is some(trail) { trail.keep_preview_of(doc, now) }
   @follow(:edited(doc, change), now)
@@ -126,6 +142,9 @@ pub fn Navigator.edited(edit self, pane: Pane, doc: Doc, change: Edit, now: Mono
 // Something else changed a document, such as a formatter or a collaborator. Places in it follow
 // their content, in every pane.
 pub fn Navigator.changed(edit self, doc: Doc, change: Edit, now: MonotonicTime) fails OutOfRange {
+  claim fails == (old self).would_overflow(doc, change)
+  claim if fails { identical(self, old self) }
+
   @check_room(:edited(doc, change))
   @follow(:edited(doc, change), now)
 }
@@ -167,7 +186,7 @@ pub fn Navigator.go_back(edit self, pane: Pane, now: MonotonicTime) -> Place<Doc
     not (old self).is_near(target, start)
   }
 
-  claim if result is not none { @shown(pane) == result }
+  claim if result is none { identical(self, old self) } else { @shown(pane) == result }
   claim @differs_only_in(pane, old self)
 
   edit trail = try @trails.get(pane)
@@ -178,7 +197,7 @@ pub fn Navigator.go_back(edit self, pane: Pane, now: MonotonicTime) -> Place<Doc
 // Back has just left. If there's neither, nothing changes.
 pub fn Navigator.go_forward(edit self, pane: Pane, now: MonotonicTime) -> Place<Doc>? {
   claim result == (old self).forward_target(pane, now)
-  claim if result is not none { @shown(pane) == result }
+  claim if result is none { identical(self, old self) } else { @shown(pane) == result }
   claim @differs_only_in(pane, old self)
 
   edit trail = try @trails.get(pane)
@@ -188,7 +207,22 @@ pub fn Navigator.go_forward(edit self, pane: Pane, now: MonotonicTime) -> Place<
 // Visits the place of the person's latest edit, or the one before if the pane is exactly there.
 // Asking again goes on to earlier edits, until there are none, and then nothing changes.
 pub fn Navigator.go_to_last_edit(edit self, pane: Pane, now: MonotonicTime) -> Place<Doc>? {
-  claim @differs_only_in(pane, old self)
+  claim if result is some(site) {
+    @shown(pane) == site and not @is_previewing(pane) and (old self).shown(pane) != site
+  } else {
+    identical(self, old self)
+  }
+
+  // It's a visit to an edit site, so Back undoes it.
+  claim if result is some(site) { @edit_sites.places.has(site) }
+  claim if result is some(site)
+      and (old self).shown(pane) is some(start)
+      and not (old self).is_previewing(pane)
+      and not @is_near(start, site) {
+    @back_target(pane) == start
+  }
+
+  claim identical(@edit_sites, old @edit_sites) and @differs_only_in(pane, old self)
 
   shown = @shown(pane)
   end = @offer_at(pane, shown) else @edit_sites.places.size

@@ -48,9 +48,21 @@ pub fn Edit.site(self) -> Position {
 // Returns where the content at `position` is after the edit, or none if that's past the largest
 // line or column.
 pub fn Edit.follow(self, position: Position) -> Position? {
+  claim if @is_modest() and is_modest(position) { result is not none }
+
   match self {
     :replacement(replacement) => replacement.follow(position)
     :move(move) => move.follow(position)
+  }
+}
+
+// No real document comes close to this limit, and no edit within it runs out of room.
+spec fn is_modest(position: Position) -> Bool { max(position.line, position.column) <= 1 << 54 }
+
+spec fn Edit.is_modest(self) -> Bool {
+  match self {
+    :replacement(replacement) => is_modest(replacement.new_end)
+    :move(move) => is_modest(move.start) and is_modest(move.end) and is_modest(move.new_start)
   }
 }
 

@@ -28,6 +28,8 @@ pub spec fn Stops.mentions(self, doc: Doc) -> Bool {
   any place in @places { place.doc == doc }
 }
 
+pub spec fn Stops.is_at_end(self) -> Bool { @reached == @places.size }
+
 pub fn Stops.new(take nearness: Nearness<Doc>, limit: StopLimit?) -> Stops<Doc> {
   Stops { nearness, limit }
 }
@@ -127,6 +129,7 @@ pub fn Stops.follow(edit self, change: Change<Doc>) {
     }
   }
 
+  claim if (old self).is_at_end() { @is_at_end() }
   claim identical(@nearness, old @nearness)
 
   reached = @places[..@reached].count(place => not change.removes(place.doc))
@@ -165,6 +168,7 @@ fn collapse<Doc: Key + Copy + Owned>(
     result > 0 and places[result - 1] == (old places)[reached - 1]
   }
 
+  claim if reached == old places.size { result == places.size }
   claim every place in old places { covers(places, place, nearness) }
   claim every place in places { (old places).has(place) }
 

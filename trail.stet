@@ -12,7 +12,7 @@ must only panic explicitly
 import ./core/changes { Change }
 import ./core/edits
 import ./core/places { Nearness }
-import ./core/stops { Stops }
+import ./core/stops { Row, Stops }
 import ./core/trails { Trail }
 
 pub type Position = places.Position
@@ -39,7 +39,7 @@ pub type Navigator<Doc: Key + Copy + Owned, Pane: Key + Copy + Owned> {
   claim every _, trail in @trails {
     identical(trail.stops.nearness, @nearness) and trail.linger == @linger
   }
-  claim @edit_sites.is_at_end()
+  claim @edit_sites.is_at_end() and identical(@edit_sites.nearness, @nearness)
 
 // The edit site that `go_to_last_edit` last sent a pane to.
 type Offer<Pane: Owned> { pane: Pane, index: Size }
@@ -49,6 +49,10 @@ pub data History<Doc: Owned> {
   // These end with the stop that the pane is at, or else the one that it last left.
   reached: List<Place<Doc>> = [],
   ahead: List<Place<Doc>> = [],
+}
+
+spec fn History.row<Doc: Key + Copy + Owned>(self) -> Row<Doc> {
+  Row { places: @reached + @ahead, reached: @reached.size }
 }
 
 // An edit would have pushed a remembered place past line or column 2^56. Nothing was changed.
@@ -78,6 +82,34 @@ spec fn Navigator.would_overflow(self, doc: Doc, change: Edit) -> Bool {
 
 spec fn overflows<Doc: Key + Copy + Owned>(place: Place<Doc>, doc: Doc, change: Edit) -> Bool {
   place.doc == doc and change.follow(place.position) is none
+}
+
+// Whether each pane's history is what it was in `before`, with its stops carried through the
+// change.
+spec fn Navigator.has_followed(
+  self,
+  before: Navigator<Doc, Pane>,
+  change: Change<Doc>,
+  now: MonotonicTime,
+) -> Bool {
+  opaque
+
+  every pane: Pane {
+    if before.history(pane, now) returns earlier and @history(pane, now) returns later {
+      later.row().has_followed(earlier.row(), change, @nearness)
+    }
+  }
+}
+
+// The navigator as it would be if the person had accepted the pane's preview of this document, if
+// it has one. It's only for claims.
+fn Navigator.accepting(self, pane: Pane, doc: Doc, now: MonotonicTime) -> Navigator<Doc, Pane> {
+  var accepted = copy self
+  if @is_previewing(pane) and @shown(pane) is some(place) and place.doc == doc {
+    accepted.visited(pane, place, now)
+  }
+
+  accepted
 }
 
 spec fn Navigator.differs_only_in(self, pane: Pane, before: Navigator<Doc, Pane>) -> Bool {
@@ -131,9 +163,16 @@ pub fn Navigator.edited(edit self, pane: Pane, doc: Doc, change: Edit, now: Mono
     fails OutOfRange {
   claim fails == (old self).would_overflow(doc, change)
   claim if fails { identical(self, old self) }
+  claim if succeeds { not (@is_previewing(pane) and @shown(pane)?.doc == doc) }
+  claim if succeeds {
+    @has_followed((old self).accepting(pane, doc, now), :edited(doc, change), now)
+  }
 
   @check_room(:edited(doc, change))
-  if edit @trails.get(pane) is some(trail) { trail.keep_preview_of(doc, now) }
+  if @is_previewing(pane) and @shown(pane) is some(place) and place.doc == doc {
+    @visited(pane, place, now)
+  }
+
   @follow(:edited(doc, change), now)
   @edit_sites.record(Place { doc, position: change.site() })
   @last_offer = none
@@ -144,6 +183,7 @@ pub fn Navigator.edited(edit self, pane: Pane, doc: Doc, change: Edit, now: Mono
 pub fn Navigator.changed(edit self, doc: Doc, change: Edit, now: MonotonicTime) fails OutOfRange {
   claim fails == (old self).would_overflow(doc, change)
   claim if fails { identical(self, old self) }
+  claim if succeeds { @has_followed(old self, :edited(doc, change), now) }
 
   @check_room(:edited(doc, change))
   @follow(:edited(doc, change), now)
@@ -151,12 +191,15 @@ pub fn Navigator.changed(edit self, doc: Doc, change: Edit, now: MonotonicTime) 
 
 // If another document had the new name, it counts as deleted.
 pub fn Navigator.renamed(edit self, old_name: Doc, new_name: Doc, now: MonotonicTime) {
+  claim @has_followed(old self, :renamed(old_name, new_name), now)
+
   @follow(:renamed(old_name, new_name), now)
 }
 
 // The document no longer exists, so every place in it is forgotten.
 pub fn Navigator.deleted(edit self, doc: Doc, now: MonotonicTime) {
   claim not @mentions(doc)
+  claim @has_followed(old self, :deleted(doc), now)
 
   @follow(:deleted(doc), now)
 }
@@ -264,6 +307,10 @@ pub fn Navigator.history(self, pane: Pane, now: MonotonicTime) -> History<Doc> {
     not @is_near(current, next)
   }
 
+  claim if @trails.get(pane) is some(trail) and trail.settled_stops(now) returns settled {
+    identical(result.row(), settled.row())
+  }
+
   trail = @trails.get(pane) else return History {}
   settled = trail.settled_stops(now)
   History { reached: settled.places[..settled.reached], ahead: settled.places[settled.reached..] }
@@ -291,7 +338,48 @@ fn Navigator.follow(edit self, change: Change<Doc>, now: MonotonicTime) {
   }
 
   claim if change is :deleted(doc) { not @mentions(doc) }
+  claim @has_followed(old self, change, now)
+  claim every pane: Pane {
+    if @is_previewing(pane) {
+      (old self).is_previewing(pane)
+        and (old self).shown(pane) is some(place)
+        and @shown(pane) == change.carry(place)
+    }
+  }
+
+  claim @edit_sites.row().has_followed((old @edit_sites).row(), change, @nearness)
 
   for _, edit trail in @trails { trail.follow(change, now) }
   @edit_sites.follow(change)
+  proof histories_follow_trails(old self, self, change, now)
+}
+
+proof fn histories_follow_trails<Doc: Key + Copy + Owned, Pane: Key + Copy + Owned>(
+  before: Navigator<Doc, Pane>,
+  after: Navigator<Doc, Pane>,
+  change: Change<Doc>,
+  now: MonotonicTime,
+) {
+  require every pane: Pane { after.trails.has(pane) == before.trails.has(pane) }
+  require every pane, trail in after.trails { trail.has_followed(before.trails[pane], change, now) }
+
+  claim after.has_followed(before, change, now)
+
+  prove every pane: Pane {
+    if before.history(pane, now) returns earlier and after.history(pane, now) returns later {
+      later.row().has_followed(earlier.row(), change, after.nearness)
+    }
+  } by {
+    if after.trails.get(pane) is some(trail) {
+      spec settled = before.trails[pane].settled_stops(now)
+      prove trail.has_followed(before.trails[pane], change, now)
+      prove trail.is_settled(now)
+        and trail.stops.row().has_followed(settled.row(), change, after.nearness)
+      prove identical(after.history(pane, now).row(), trail.stops.row())
+      prove identical(before.history(pane, now).row(), settled.row())
+    } else {
+      prove after.history(pane, now).row().places.size == 0
+      prove before.history(pane, now).row().places.size == 0
+    }
+  }
 }

@@ -21,7 +21,7 @@ pub fn Change.has_room_for(self, place: Place<Doc>) -> Bool {
 
 // Updates a place whose document the change doesn't remove.
 pub fn Change.adjust(self, edit place: Place<Doc>) {
-  claim place == @adjusted(old place)
+  claim @removes((old place).doc) or @carry(old place) == place
 
   match self {
     :edited(doc, change) => if place.doc == doc {
@@ -32,7 +32,9 @@ pub fn Change.adjust(self, edit place: Place<Doc>) {
   }
 }
 
-pub spec fn Change.adjusted(self, place: Place<Doc>) -> Place<Doc> {
+// Where the content at `place` is after the change, or none if its document is gone. Claims use
+// this and not `removes`, so that a slip there can't excuse a lost stop.
+pub spec fn Change.carry(self, place: Place<Doc>) -> Place<Doc>? {
   match self {
     :edited(doc, change)
       if place.doc == doc and change.follow(place.position) is some(position) => Place {
@@ -40,6 +42,7 @@ pub spec fn Change.adjusted(self, place: Place<Doc>) -> Place<Doc> {
         position,
       }
     :renamed(old_name, new_name) if place.doc == old_name => Place { ..place, doc: new_name }
+    :renamed(_, doc) | :deleted(doc) if place.doc == doc => none
     else => place
   }
 }

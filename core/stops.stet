@@ -113,22 +113,7 @@ pub fn Stops.has_room_for(self, change: Change<Doc>) -> Bool {
 // Adjusts the stops for a change, and collapses the neighbors that it brings together. If the
 // current stop goes with its document, the one before it becomes current.
 pub fn Stops.follow(edit self, change: Change<Doc>) {
-  // The current stop stays with its content, every other is at least near a stop, and none is made
-  // up.
-  claim if old @reached > 0 and not change.removes((old @places)[old @reached - 1].doc) {
-    @reached > 0 and @places[@reached - 1] == change.adjusted((old @places)[old @reached - 1])
-  }
-
-  claim every stop in old @places {
-    change.removes(stop.doc) or covers(@places, change.adjusted(stop), @nearness)
-  }
-
-  claim every kept in @places {
-    any stop in old @places {
-      not change.removes(stop.doc) and kept == change.adjusted(stop)
-    }
-  }
-
+  claim @row().has_followed((old self).row(), change, @nearness)
   claim if (old self).is_at_end() { @is_at_end() }
   claim identical(@nearness, old @nearness)
 
@@ -143,8 +128,47 @@ pub fn Stops.follow(edit self, change: Change<Doc>) {
   }
 
   for edit place in @places { change.adjust(edit place) }
-  prove every i, stop in survivors { @places[i] == change.adjusted(stop) }
+  prove every i, stop in survivors { change.carry(stop) == @places[i] }
   @reached = collapse(edit @places, reached, @nearness)
+}
+
+// Stops as claims see them, whether they're in a trail or in the history that a host is given.
+pub spec data Row<Doc: Key + Copy + Owned> { places: [Place<Doc>], reached: Int }
+
+pub spec fn Stops.row(self) -> Row<Doc> { Row { places: @places, reached: @reached } }
+
+// What a change may do to a row of stops.
+pub spec fn Row.has_followed(
+  self,
+  before: Row<Doc>,
+  change: Change<Doc>,
+  nearness: Nearness<Doc>,
+) -> Bool {
+  opaque
+
+  keeps_current = not (before.places.get(before.reached - 1) is some(current)
+    and change.carry(current) is some(place)
+    and @places.get(@reached - 1) != place)
+  loses_none = every stop in before.places {
+    if change.carry(stop) is some(place) { covers(@places, place, nearness) }
+  }
+
+  invents_none = every kept in @places {
+    any stop in before.places { change.carry(stop) == kept }
+  }
+
+  // Unless the change removes a stop or brings two together, they all keep their order.
+  keeps_all = @reached == before.reached
+    and @places.size == before.places.size
+    and every i, stop in before.places { change.carry(stop) == @places[i] }
+  removes_one = any stop in before.places { change.carry(stop) is none }
+  joins_two = any i in 1..before.places.size {
+    change.carry(before.places[i - 1]) is some(a)
+      and change.carry(before.places[i]) is some(b)
+      and nearness.joins(a, b)
+  }
+
+  keeps_current and loses_none and invents_none and (keeps_all or removes_one or joins_two)
 }
 
 spec fn covers<Doc: Key + Copy + Owned>(
@@ -168,6 +192,7 @@ fn collapse<Doc: Key + Copy + Owned>(
     result > 0 and places[result - 1] == (old places)[reached - 1]
   }
 
+  claim if are_apart(old places, nearness) { places == old places and result == reached }
   claim if reached == old places.size { result == places.size }
   claim every place in old places { covers(places, place, nearness) }
   claim every place in places { (old places).has(place) }

@@ -35,6 +35,30 @@ pub spec fn Trail.mentions(self, doc: Doc) -> Bool {
     or (@left_preview is some(left) and left.place.doc == doc)
 }
 
+// Whether the stops are up to date with what's shown.
+pub spec fn Trail.is_settled(self, now: MonotonicTime) -> Bool {
+  match @view {
+    :nothing => true
+    :cursor(place, _) => @stops.places[@stops.reached - 1] == place
+    :preview(_, lingers_at) => now < lingers_at
+  }
+}
+
+// What a change may do to the stops that a host sees.
+pub spec fn Trail.has_followed(
+  self,
+  before: Trail<Doc>,
+  change: Change<Doc>,
+  now: MonotonicTime,
+) -> Bool {
+  opaque
+
+  @is_settled(now)
+    and @shown() == (if before.shown() is some(place) { change.carry(place) } else { none })
+    and @is_previewing() == (before.is_previewing() and @shown() is not none)
+    and @stops.row().has_followed(before.settled_stops(now).row(), change, @stops.nearness)
+}
+
 pub fn Trail.new(take nearness: Nearness<Doc>, linger: Duration, limit: StopLimit?) -> Trail<Doc> {
   Trail { stops: Stops.new(nearness, limit), linger }
 }
@@ -85,15 +109,6 @@ pub fn Trail.preview(edit self, place: Place<Doc>, now: MonotonicTime) {
   @show(:preview(place, now + @linger))
 }
 
-// An edit in the previewed document makes the preview a stop at once.
-pub fn Trail.keep_preview_of(edit self, doc: Doc, now: MonotonicTime) {
-  claim every other: Doc {
-    if @mentions(other) { (old self).mentions(other) }
-  }
-
-  if @is_previewing() and @shown() is some(place) and place.doc == doc { @visit(place, now) }
-}
-
 pub fn Trail.close(edit self, doc: Doc, now: MonotonicTime) {
   claim @shown()?.doc != doc
   claim every other: Doc {
@@ -116,6 +131,7 @@ pub fn Trail.follow(edit self, change: Change<Doc>, now: MonotonicTime) {
   }
 
   claim if change is :deleted(doc) { not @mentions(doc) }
+  claim @has_followed(old self, change, now)
 
   @settle(now)
   if @shown() is some(place) and change.removes(place.doc) { @show(:nothing) }
@@ -185,6 +201,7 @@ pub fn Trail.go_forward(edit self, now: MonotonicTime) -> Place<Doc>? {
 pub fn Trail.settled_stops(self, now: MonotonicTime) -> Stops<Doc> {
   claim result.behind(result.reached, @shown()) == @back_target()
   claim identical(result.nearness, @stops.nearness)
+  claim if @is_settled(now) { identical(result, @stops) }
 
   var trail = copy self
   trail.settle(now)

@@ -22,25 +22,129 @@ pub fn back_then_forward(
   editor.go_forward(pane, later) == start and editor.shown(pane) == start
 }
 
+// A preview, and the time at which the person leaves it or looks at the history.
+pub data Glance { pane: Int, place: Place<Int>, shown_at: MonotonicTime, until: MonotonicTime }
+
+// A preview that's near the one before it isn't new, and goes on with that one's time.
+spec fn Glance.is_new(self, editor: Editor) -> Bool {
+  not (editor.is_previewing(@pane)
+    and editor.shown(@pane) is some(shown)
+    and editor.is_near(shown, @place))
+}
+
+spec fn Glance.is_brief(self, editor: Editor) -> Bool {
+  @is_new(editor) and @until < @shown_at + editor.linger
+}
+
+spec fn Glance.lingers(self, editor: Editor) -> Bool {
+  @is_new(editor) and @until >= @shown_at + editor.linger
+}
+
+pub data Histories { before: History<Int>, after: History<Int> }
+
+spec fn stops_in(history: History<Int>) -> [Place<Int>] { history.reached + history.ahead }
+
 // A new preview leaves the history as it was until the person has lingered, and is a stop from then
-// on. One that's near the preview before it isn't new, and goes on with that one's time.
-pub fn preview_then_look(
+// on. The laws after this one say that the same holds however they leave it, and for good.
+pub fn preview_then_look(edit editor: Editor, glance: Glance) -> Histories {
+  claim if glance.is_brief(old editor) { result.after == result.before }
+  claim if glance.lingers(old editor) { result.after.reached.last() == glance.place }
+
+  before = editor.history(glance.pane, glance.shown_at)
+  editor.previewed(glance.pane, glance.place, glance.shown_at)
+  Histories { before, after: editor.history(glance.pane, glance.until) }
+}
+
+pub fn preview_then_close(edit editor: Editor, glance: Glance, later: MonotonicTime) -> Histories {
+  claim if glance.is_brief(old editor) { result.after == result.before }
+  claim if glance.lingers(old editor) { result.after.reached.last() == glance.place }
+
+  before = editor.history(glance.pane, glance.shown_at)
+  editor.previewed(glance.pane, glance.place, glance.shown_at)
+  editor.closed(glance.pane, glance.place.doc, glance.until)
+  Histories { before, after: editor.history(glance.pane, later) }
+}
+
+pub fn preview_then_preview(
   edit editor: Editor,
-  pane: Int,
-  place: Place<Int>,
-  now: MonotonicTime,
+  glance: Glance,
+  next: Place<Int>,
   later: MonotonicTime,
-) -> (History<Int>, History<Int>) {
-  spec is_new = not ((old editor).is_previewing(pane)
-    and (old editor).shown(pane) is some(shown)
-    and (old editor).is_near(shown, place))
+) -> Histories {
+  spec is_same = (old editor).is_near(glance.place, next)
+  spec next_is_brief =
+    later < (if is_same { glance.shown_at } else { glance.until }) + (old editor).linger
 
-  claim if is_new and later < now + editor.linger { result.1 == result.0 }
-  claim if is_new and later >= now + editor.linger { result.1.reached.last() == place }
+  claim if glance.is_brief(old editor) and next_is_brief { result.after == result.before }
+  claim if glance.lingers(old editor) and next_is_brief and not is_same {
+    result.after.reached.last() == glance.place
+  }
 
-  before = editor.history(pane, now)
-  editor.previewed(pane, place, now)
-  (before, editor.history(pane, later))
+  claim if glance.is_new(old editor) and not next_is_brief { result.after.reached.last() == next }
+
+  before = editor.history(glance.pane, glance.shown_at)
+  editor.previewed(glance.pane, glance.place, glance.shown_at)
+  editor.previewed(glance.pane, next, glance.until)
+  Histories { before, after: editor.history(glance.pane, later) }
+}
+
+// This returns none if the command has nowhere to go, so that the preview is still shown.
+pub fn preview_then_command(
+  edit editor: Editor,
+  glance: Glance,
+  is_back: Bool,
+  later: MonotonicTime,
+) -> Histories? {
+  claim if result is some(seen) and glance.is_brief(old editor) {
+    stops_in(seen.after) == stops_in(seen.before)
+  }
+
+  claim if result is some(seen) and glance.lingers(old editor) {
+    glance.place
+      == if is_back {
+        seen.after.ahead.first()
+      } else {
+        seen.after.reached.get(seen.after.reached.size - 2)
+      }
+  }
+
+  before = editor.history(glance.pane, glance.shown_at)
+  editor.previewed(glance.pane, glance.place, glance.shown_at)
+  (pane, now) = (glance.pane, glance.until)
+  _ = try if is_back { editor.go_back(pane, now) } else { editor.go_forward(pane, now) }
+  Histories { before, after: editor.history(pane, later) }
+}
+
+pub fn preview_then_visit(
+  edit editor: Editor,
+  glance: Glance,
+  next: Place<Int>,
+  later: MonotonicTime,
+) -> Histories {
+  claim if glance.is_brief(old editor) {
+    every stop in stops_in(result.after) { stop == next or stops_in(result.before).has(stop) }
+  }
+
+  // Nor does a brief preview cost a stop. The visit either moves the current one, or is a jump from
+  // it.
+  claim if glance.is_brief(old editor) {
+    (before, after) = (result.before, result.after)
+    if before.reached.last() is some(current) and editor.is_near(current, next) {
+      every stop in stops_in(before) { editor.is_near(stop, next) or stops_in(after).has(stop) }
+    } else {
+      dropped = if editor.max_stops == before.reached.size { 1 } else { 0 }
+      after.reached == before.reached[dropped..] + [next] and after.ahead.is_empty()
+    }
+  }
+
+  claim if glance.lingers(old editor) and not editor.is_near(glance.place, next) {
+    result.after.reached.get(result.after.reached.size - 2) == glance.place
+  }
+
+  before = editor.history(glance.pane, glance.shown_at)
+  editor.previewed(glance.pane, glance.place, glance.shown_at)
+  editor.visited(glance.pane, next, glance.until)
+  Histories { before, after: editor.history(glance.pane, later) }
 }
 
 // Straight after an edit, the command goes to it from any pane that isn't exactly there.

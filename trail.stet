@@ -30,14 +30,16 @@ pub fn within_lines<Doc>(lines: Size) -> Measure<Doc> { places.within_lines(line
 pub type Navigator<Doc: Key + Copy + Owned, Pane: Key + Copy + Owned> {
   nearness: Nearness<Doc>,
   pub readonly linger: Duration,
-  max_stops: StopLimit?,
+  pub readonly max_stops: StopLimit?,
   trails: Map<Pane, Trail<Doc>> = Map(),
   // Where the person has edited, in any pane.
   edit_sites: Stops<Doc>,
   last_offer: Offer<Pane>? = none,
 }
   claim every _, trail in @trails {
-    identical(trail.stops.nearness, @nearness) and trail.linger == @linger
+    identical(trail.stops.nearness, @nearness)
+      and trail.linger == @linger
+      and trail.stops.limit == @max_stops
   }
   claim @edit_sites.is_at_end() and identical(@edit_sites.nearness, @nearness)
 
@@ -299,6 +301,8 @@ pub fn Navigator.history(self, pane: Pane, now: MonotonicTime) -> History<Doc> {
   claim @back_target(pane) == result.reached.last_where(stop => {
     not (@shown(pane) is some(shown) and @is_near(stop, shown))
   })
+
+  claim if @max_stops is some(limit) { result.reached.size + result.ahead.size <= limit }
 
   // No two neighbors are near each other.
   claim every i, stop in result.reached { i == 0 or not @is_near(result.reached[i - 1], stop) }

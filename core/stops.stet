@@ -8,7 +8,7 @@ pub type StopLimit = Int where it >= 2
 
 pub type Stops<Doc: Key + Copy + Owned> {
   pub readonly nearness: Nearness<Doc>,
-  limit: StopLimit?,
+  pub readonly limit: StopLimit?,
   pub readonly places: List<Place<Doc>> = [],
   // How many stops come before the forward ones. The last of these is the current stop.
   pub readonly reached: Size = 0,
@@ -38,6 +38,14 @@ pub fn Stops.new(take nearness: Nearness<Doc>, limit: StopLimit?) -> Stops<Doc> 
 // Otherwise it's a jump, which discards the forward stops, and the oldest if there's no room.
 pub fn Stops.record(edit self, place: Place<Doc>) {
   claim @reached > 0 and @places[@reached - 1] == place and identical(@nearness, old @nearness)
+  claim every stop in @places { stop == place or (old @places).has(stop) }
+  claim if (old self).is_at(place) {
+    every stop in old @places { @nearness.joins(stop, place) or @places.has(stop) }
+  } else {
+    dropped = if @limit == old @reached { 1 } else { 0 }
+    @places == (old @places)[dropped..old @reached] + [place] and @is_at_end()
+  }
+
   claim @behind(@reached - 1, place) == (old self).behind(old @reached, place)
   claim @ahead(place) == if (old self).is_at(place) { (old self).ahead(place) } else { none }
   claim every doc: Doc {
@@ -51,6 +59,13 @@ pub fn Stops.record(edit self, place: Place<Doc>) {
   @reached = @places.size
 }
 
+// The stops as they'd be after `record`. It's only for claims.
+pub fn Stops.recorded(self, place: Place<Doc>) -> Stops<Doc> {
+  var stops = copy self
+  stops.record(place)
+  stops
+}
+
 // Whether `place` is near the current stop.
 pub fn Stops.is_at(self, place: Place<Doc>) -> Bool {
   @reached > 0 and @nearness.joins(@places[@reached - 1], place)
@@ -61,6 +76,11 @@ pub fn Stops.move_current(edit self, place: Place<Doc>) {
   require @reached > 0
 
   claim @reached > 0 and @places[@reached - 1] == place and identical(@nearness, old @nearness)
+  claim every stop in @places { stop == place or (old @places).has(stop) }
+  claim every i, stop in old @places {
+    i == old @reached - 1 or @nearness.joins(stop, place) or @places.has(stop)
+  }
+
   claim @behind(@reached - 1, place) == (old self).behind(old @reached - 1, place)
   claim @ahead(place) == (old self).ahead(place)
   claim if place == (old @places)[old @reached - 1] { identical(self, old self) }

@@ -74,6 +74,16 @@ pub fn Trail.is_previewing(self) -> Bool { @view is :preview(_, _) | :cursor(_, 
 
 pub fn Trail.visit(edit self, place: Place<Doc>, now: MonotonicTime) {
   claim @view == :cursor(place, :visited)
+  claim if old @view is :nothing or (old @view is :preview(_, lingers_at) and now < lingers_at) {
+    identical(@stops, (old @stops).recorded(place))
+      and every later: MonotonicTime { @is_settled(later) }
+  }
+
+  claim if (old self).lingered_at(now) is some(start) and not @stops.nearness.joins(start, place) {
+    @stops.places.get(@stops.reached - 2) == start
+      and every later: MonotonicTime { @is_settled(later) }
+  }
+
   claim if old @view is :cursor(start, _) and not @stops.nearness.joins(start, place) {
     @back_target() == start
   }
@@ -94,6 +104,13 @@ pub fn Trail.visit(edit self, place: Place<Doc>, now: MonotonicTime) {
 
 pub fn Trail.preview(edit self, place: Place<Doc>, now: MonotonicTime) {
   claim @shown() == place and @is_previewing()
+  spec is_new = not ((old self).is_previewing()
+    and (old self).shown() is some(shown)
+    and (old @stops).nearness.joins(shown, place))
+  claim if is_new {
+    @view == :preview(place, now + @linger) and identical(@stops, (old self).settled_stops(now))
+  }
+
   claim every other: Doc {
     if @mentions(other) { (old self).mentions(other) or other == place.doc }
   }
@@ -111,6 +128,10 @@ pub fn Trail.preview(edit self, place: Place<Doc>, now: MonotonicTime) {
 
 pub fn Trail.close(edit self, doc: Doc, now: MonotonicTime) {
   claim @shown()?.doc != doc
+  claim if (old self).shown()?.doc == doc {
+    @view is :nothing and identical(@stops, (old self).settled_stops(now))
+  }
+
   claim every other: Doc {
     if @mentions(other) { (old self).mentions(other) }
   }
@@ -155,6 +176,15 @@ pub fn Trail.go_back(edit self, now: MonotonicTime) -> Place<Doc>? {
   }
 
   claim result == (old self).back_target()
+  claim if result is not none and (old self).lingered_at(now) is some(start) {
+    @stops.places.get(@stops.reached) == start
+  }
+
+  claim if result is not none {
+    @stops.places == (old self).settled_stops(now).places
+      and every later: MonotonicTime { @is_settled(later) }
+  }
+
   claim if result is none { identical(self, old self) } else { @shown() == result }
   claim if result is some(target) and (old self).shown() is some(start) {
     not @stops.nearness.joins(target, start)
@@ -182,6 +212,17 @@ pub fn Trail.go_forward(edit self, now: MonotonicTime) -> Place<Doc>? {
   }
 
   claim result == (old self).forward_target(now)
+  claim if result is not none
+      and old @left_preview is none
+      and (old self).lingered_at(now) is some(start) {
+    @stops.places.get(@stops.reached - 2) == start
+  }
+
+  claim if result is not none and old @left_preview is none {
+    @stops.places == (old self).settled_stops(now).places
+      and every later: MonotonicTime { @is_settled(later) }
+  }
+
   claim if result is none { identical(self, old self) } else { @shown() == result }
 
   if @left_preview.take() is some(left) {
@@ -200,8 +241,9 @@ pub fn Trail.go_forward(edit self, now: MonotonicTime) -> Place<Doc>? {
 // Returns the stops as they'd be if the person left now.
 pub fn Trail.settled_stops(self, now: MonotonicTime) -> Stops<Doc> {
   claim result.behind(result.reached, @shown()) == @back_target()
-  claim identical(result.nearness, @stops.nearness)
+  claim identical(result.nearness, @stops.nearness) and result.limit == @stops.limit
   claim if @is_settled(now) { identical(result, @stops) }
+  claim if @lingered_at(now) is some(place) { identical(result, @stops.recorded(place)) }
 
   var trail = copy self
   trail.settle(now)

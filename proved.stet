@@ -1,7 +1,7 @@
 // Laws about several calls, each as a function that makes them. This file is only here for its
 // proofs, and the package's users can't import it.
 
-import ./trail { Edit, History, Navigator, Place }
+import ./trail { Edit, History, Navigator, Place, Position, within_lines }
 
 type Editor = Navigator<Int, Int>
 
@@ -88,11 +88,25 @@ pub fn preview_then_preview(
   Histories { before, after: editor.history(glance.pane, later) }
 }
 
-// This returns none if the command has nowhere to go, so that the preview is still shown.
-pub fn preview_then_command(
+// These two return none if the command has nowhere to go, so that the preview is still shown.
+pub fn preview_then_back(edit editor: Editor, glance: Glance, later: MonotonicTime) -> Histories? {
+  claim if result is some(seen) and glance.is_brief(old editor) {
+    stops_in(seen.after) == stops_in(seen.before)
+  }
+
+  claim if result is some(seen) and glance.lingers(old editor) {
+    seen.after.ahead.first() == glance.place
+  }
+
+  before = editor.history(glance.pane, glance.shown_at)
+  editor.previewed(glance.pane, glance.place, glance.shown_at)
+  _ = try editor.go_back(glance.pane, glance.until)
+  Histories { before, after: editor.history(glance.pane, later) }
+}
+
+pub fn preview_then_forward(
   edit editor: Editor,
   glance: Glance,
-  is_back: Bool,
   later: MonotonicTime,
 ) -> Histories? {
   claim if result is some(seen) and glance.is_brief(old editor) {
@@ -100,19 +114,13 @@ pub fn preview_then_command(
   }
 
   claim if result is some(seen) and glance.lingers(old editor) {
-    glance.place
-      == if is_back {
-        seen.after.ahead.first()
-      } else {
-        seen.after.reached.get(seen.after.reached.size - 2)
-      }
+    seen.after.reached.get(seen.after.reached.size - 2) == glance.place
   }
 
   before = editor.history(glance.pane, glance.shown_at)
   editor.previewed(glance.pane, glance.place, glance.shown_at)
-  (pane, now) = (glance.pane, glance.until)
-  _ = try if is_back { editor.go_back(pane, now) } else { editor.go_forward(pane, now) }
-  Histories { before, after: editor.history(pane, later) }
+  _ = try editor.go_forward(glance.pane, glance.until)
+  Histories { before, after: editor.history(glance.pane, later) }
 }
 
 pub fn preview_then_visit(
@@ -169,6 +177,66 @@ pub fn edit_then_return(
   }
 
   editor.shown(pane) == site or editor.go_to_last_edit(pane, later) == site
+}
+
+// The claims on changes say that each stop goes where `Edit.follow` takes it, and these say what
+// that does. A replacement leaves the text before it alone, and what came after it comes after the
+// new text.
+pub proof fn replacement_keeps_order(
+  start: Position,
+  old_end: Position,
+  new_end: Position,
+  a: Position,
+  b: Position,
+) {
+  require start <= old_end and start <= new_end and a <= b
+
+  spec change = Edit.replace(start, old_end, new_end)
+  claim if a < start { change.follow(a) == a }
+  claim if start <= a < old_end {
+    change.follow(a) is some(moved) and start <= moved <= new_end
+  }
+
+  claim change.follow(old_end) == new_end
+  claim if change.follow(a) is some(first) and change.follow(b) is some(second) { first <= second }
+}
+
+// A position in text that's still there isn't lost, since undoing the edit brings it back.
+pub proof fn undoing_a_replacement(
+  start: Position,
+  old_end: Position,
+  new_end: Position,
+  position: Position,
+) {
+  require start <= old_end and start <= new_end
+
+  claim if position >= old_end
+      and Edit.replace(start, old_end, new_end).follow(position) is some(moved) {
+    Edit.replace(start, new_end, old_end).follow(moved) == position
+  }
+}
+
+// A moved block takes its start along, and no two positions end up as one.
+pub proof fn move_loses_no_position(
+  start: Position,
+  end: Position,
+  new_start: Position,
+  a: Position,
+  b: Position,
+) {
+  require start < end
+
+  spec change = Edit.move_text(start, end, new_start)
+  claim change.follow(start) == new_start
+  claim if a != b and change.follow(a) is some(moved) { change.follow(b) != moved }
+}
+
+// Every claim about nearness rests on this being the measure that the host asked for.
+pub fn nearness_by_lines(lines: Size, a: Place<Int>, b: Place<Int>) -> Editor {
+  claim result.is_near(a, b)
+    == (a.doc == b.doc and (a.position.line - b.position.line).abs() <= lines)
+
+  Editor.new(within_lines(lines))
 }
 
 pub type Call =

@@ -302,6 +302,12 @@ pub fn Navigator.history(self, pane: Pane, now: MonotonicTime) -> History<Doc> {
     not (@shown(pane) is some(shown) and @is_near(stop, shown))
   })
 
+  // Forward goes to the first such stop ahead, unless Back has just left a brief preview.
+  claim (@trails.get(pane) is some(trail) and trail.has_left_preview())
+    or @forward_target(pane, now) == result.ahead.first_where(stop => {
+      not (@shown(pane) is some(shown) and @is_near(stop, shown))
+    })
+
   claim if @max_stops is some(limit) { result.reached.size + result.ahead.size <= limit }
 
   // No two neighbors are near each other.

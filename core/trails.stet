@@ -35,6 +35,8 @@ pub spec fn Trail.mentions(self, doc: Doc) -> Bool {
     or (@left_preview is some(left) and left.place.doc == doc)
 }
 
+pub spec fn Trail.has_left_preview(self) -> Bool { @left_preview is not none }
+
 // Whether the stops are up to date with what's shown.
 pub spec fn Trail.is_settled(self, now: MonotonicTime) -> Bool {
   match @view {
@@ -108,7 +110,9 @@ pub fn Trail.preview(edit self, place: Place<Doc>, now: MonotonicTime) {
     and (old self).shown() is some(shown)
     and (old @stops).nearness.joins(shown, place))
   claim if is_new {
-    @view == :preview(place, now + @linger) and identical(@stops, (old self).settled_stops(now))
+    @view == :preview(place, now + @linger)
+      and @left_preview is none
+      and identical(@stops, (old self).settled_stops(now))
   }
 
   claim every other: Doc {
@@ -241,6 +245,7 @@ pub fn Trail.go_forward(edit self, now: MonotonicTime) -> Place<Doc>? {
 // Returns the stops as they'd be if the person left now.
 pub fn Trail.settled_stops(self, now: MonotonicTime) -> Stops<Doc> {
   claim result.behind(result.reached, @shown()) == @back_target()
+  claim @has_left_preview() or result.ahead(@shown()) == @forward_target(now)
   claim identical(result.nearness, @stops.nearness) and result.limit == @stops.limit
   claim if @is_settled(now) { identical(result, @stops) }
   claim if @lingered_at(now) is some(place) { identical(result, @stops.recorded(place)) }

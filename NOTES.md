@@ -24,7 +24,7 @@
 - A stop follows text that's moved within a document. A move to another document is a deletion and an insertion.
 - A preview is a stop from the moment that it has lingered. Small steps and changes then treat it like any other, though the pane still counts as previewing.
 - A preview near the one before it is the same preview, and keeps its time. Forward to a preview starts its time again.
-- An edit anywhere in the previewed document, in that pane, makes the preview a stop.
+- An edit anywhere in the previewed document, in that pane, makes the preview a stop. Like any visit, that discards the forward stops if it's a jump.
 - Back and Forward take a pane that shows nothing to be just after the stop that it last left, so Forward doesn't undo a Back from there.
 - The last edit is at the end of the new text, or the start of moved text. Successive edits that are near each other count as one.
 - Going to the last edit is a visit, and passes over an edit that the pane is exactly at. An edit by the person, or a visit elsewhere in that pane, starts it again from the latest edit. So may a change that removes edit sites, or using the command in another pane.

@@ -46,6 +46,8 @@ demo/main.stet plays a longer session.
 | `back_target(pane)`, `forward_target(pane, now)` | Where those commands would go, for buttons and tooltips. |
 | `shown(pane)`, `history(pane, now)` | Where the pane is, and its stops. |
 
+**`now`** is `Clock.monotonic()`. A change to a document needs it too, to tell whether a preview had become a stop by then.
+
 **Positions** are a line and a column, in your own units. If you only have offsets, keep to line 0.
 
 **An edit** is `Edit.insert(start, end)`, `Edit.delete(start, end)`, `Edit.replace(start, old_end, new_end)` or `Edit.move_text(start, end, new_start)`. Report several one at a time, each with positions in the document as the one before left it.
@@ -68,18 +70,31 @@ These hold for any measure, and for calls that return. The proofs are checked wi
 
 - After a document is deleted, Back, Forward and last edit never go there, until you report a visit, a preview, the person's edit or a rename that uses its identifier again.
 - Back goes to the latest reached stop in the history that isn't near what's shown, and gives none only if there's no such stop. After a jump from a place that wasn't a preview, that's exactly the place that was left.
+- Forward goes to the first forward stop in the history that isn't near what's shown, except when it returns to a brief preview.
 - If a pane shows a place, Back and then Forward returns exactly there, however long the wait, and whether or not you report Back's visit.
-- No two neighboring stops in a pane's history are ever near each other.
-- When a row of stops is adjusted for a change, each one whose document survives ends up as a stop or near one, and no stop is made up.
+- No two neighboring stops in a pane's history are ever near each other, and it never has more than `max_stops`. With `within_lines`, near means just that many lines in one document.
+- Compare any pane's history just before and after an edit, a rename or a deletion. Each stop whose document survives has gone where the change takes it, or is near a stop, and the current one is kept exactly. No stop is made up. Unless the change removes a stop or brings two together, all of them are kept, in order. The person's edit in a previewed document counts as a visit to the preview, and then the edit.
+- A replacement leaves earlier positions alone, keeps those inside it within the new text, and never swaps two. Undoing it brings back the later ones. A move takes the block's start along, and never makes two positions one.
+- An edit fails exactly when it would push a remembered place past line or column 2^56, and then changes nothing. That can't happen while all lines and columns are at most 2^54.
 - A new preview leaves the history as it was until the person has lingered, and from then on is its current stop.
+- If they leave it sooner, by a closure, another brief preview, Back or Forward, the history has the same stops as before it. A visit adds only its own stop, and drops only what that visit calls for. If they've lingered, the preview is still a stop afterward, unless the next visit or preview is near it and takes its place.
+- Straight after an edit, the last-edit command goes there from any pane that isn't exactly there.
+- Back, Forward and last edit each leave the pane showing the place that they return, and change nothing if they return none.
 - Visits, previews, closures and commands in one pane leave the other panes' trails alone.
 
 ## What's only tested
 
-- Where an edit takes a position. This is compared with edits to real text.
-- That edits and renames reach every pane, the order of the stops, which ones a collapse or `max_stops` drops, that an edit keeps a preview, and the order of last edits. Long random sessions are compared with a plain model.
+Long random sessions are compared with a plain model, on real text and with five different measures. They cover the rules above, and these that aren't proved:
+
+- That the line and column that an edit gives a position are those of the same character.
+- Which stops a collapse drops, and the order of the rest after a collapse or a removal.
+- That small steps only move the current stop, and which stops a jump discards when it isn't from a brief preview.
+- That a preview keeps its time through a change, and what it leaves if the last-edit command ends it.
+- When Forward returns to a brief preview, other than straight after Back, and that this starts its time again.
+- The order of earlier edits, and when the last-edit command starts again from the latest.
+- That your measure is only asked about two different positions, with the earlier one first.
 
 ## What's checked at run time
 
 - An edit whose range ends before it starts is the caller's mistake, and panics.
-- An edit that would push a remembered place past line or column 2^56 fails with `OutOfRange`, and changes nothing.
+- An edit that would push a remembered place past line or column 2^56 fails with `OutOfRange`.

@@ -77,7 +77,7 @@ These hold for any measure, and for calls that return. The proofs are checked wi
 - A replacement leaves earlier positions alone, keeps those inside it within the new text, and never swaps two. Undoing it brings back the later ones. A move takes the block's start along, and never makes two positions one.
 - An edit fails exactly when it would push a remembered place past line or column 2^56, and then changes nothing. That can't happen while all lines and columns are at most 2^54.
 - A new preview leaves the history as it was until the person has lingered, and from then on is its current stop.
-- If they leave it sooner, by a closure, another brief preview, Back or Forward, the history has the same stops as before it. A visit adds only its own stop, and drops only what that visit calls for. If they've lingered, the preview is still a stop afterward, unless the next visit or preview is near it and takes its place.
+- If they leave it sooner, by a closure, another brief preview, Back or Forward, the history has the same stops as before it. A visit adds only its own stop, and drops only what that visit calls for. If they've lingered, it's still a stop after any of those five, except a visit or a preview that's near it.
 - Straight after an edit, the last-edit command goes there from any pane that isn't exactly there.
 - Back, Forward and last edit each leave the pane showing the place that they return, and change nothing if they return none.
 - Visits, previews, closures and commands in one pane leave the other panes' trails alone.

@@ -113,3 +113,22 @@ test "a change doesn't make a stop of a brief preview, or lose the forward ones"
   sim.sleep(1h)
   expect stops(editor) == "a:0 | b:0"
 }
+
+test "Forward undoes Back from a preview, though a file that was never visited is deleted" {
+  var editor = after_visits("a:0 b:0")
+  _ = editor.go_back(:left, now())
+  editor.previewed(:left, at("c:0"), now())
+  expect editor.go_back(:left, now()) == at("a:0")
+  editor.deleted("build.tmp", now())
+  expect editor.go_forward(:left, now()) == at("c:0")
+}
+
+test "walking past a stop doesn't lose it, though a log is growing" {
+  var editor = after_visits("a:20 a:40")
+  for place in ["a:30", "a:20", "a:10", "a:0"] {
+    editor.visited(:left, at(place), now())
+    editor.changed("log", add_lines(0, 1), now())
+  }
+
+  expect editor.go_back(:left, now()) == at("a:20")
+}

@@ -103,6 +103,13 @@ spec fn Navigator.has_followed(
   }
 }
 
+// Whether each trail in which the change moves nothing is exactly as it was in `before`.
+spec fn Navigator.has_spared(self, before: Navigator<Doc, Pane>, change: Change<Doc>) -> Bool {
+  every pane, trail in before.trails {
+    if trail.is_clear_of(change) { @trails.has(pane) and identical(@trails[pane], trail) }
+  }
+}
+
 // The navigator as it would be if the person had accepted the pane's preview of this document, if
 // it has one. It's only for claims.
 fn Navigator.accepting(self, pane: Pane, doc: Doc, now: MonotonicTime) -> Navigator<Doc, Pane> {
@@ -170,6 +177,10 @@ pub fn Navigator.edited(edit self, pane: Pane, doc: Doc, change: Edit, now: Mono
     @has_followed((old self).accepting(pane, doc, now), :edited(doc, change), now)
   }
 
+  claim if succeeds {
+    @has_spared((old self).accepting(pane, doc, now), :edited(doc, change))
+  }
+
   @check_room(:edited(doc, change))
   if @is_previewing(pane) and @shown(pane) is some(place) and place.doc == doc {
     @visited(pane, place, now)
@@ -186,6 +197,7 @@ pub fn Navigator.changed(edit self, doc: Doc, change: Edit, now: MonotonicTime) 
   claim fails == (old self).would_overflow(doc, change)
   claim if fails { identical(self, old self) }
   claim if succeeds { @has_followed(old self, :edited(doc, change), now) }
+  claim if succeeds { @has_spared(old self, :edited(doc, change)) }
 
   @check_room(:edited(doc, change))
   @follow(:edited(doc, change), now)
@@ -194,6 +206,7 @@ pub fn Navigator.changed(edit self, doc: Doc, change: Edit, now: MonotonicTime) 
 // If another document had the new name, it counts as deleted.
 pub fn Navigator.renamed(edit self, old_name: Doc, new_name: Doc, now: MonotonicTime) {
   claim @has_followed(old self, :renamed(old_name, new_name), now)
+  claim @has_spared(old self, :renamed(old_name, new_name))
 
   @follow(:renamed(old_name, new_name), now)
 }
@@ -202,6 +215,7 @@ pub fn Navigator.renamed(edit self, old_name: Doc, new_name: Doc, now: Monotonic
 pub fn Navigator.deleted(edit self, doc: Doc, now: MonotonicTime) {
   claim not @mentions(doc)
   claim @has_followed(old self, :deleted(doc), now)
+  claim @has_spared(old self, :deleted(doc))
 
   @follow(:deleted(doc), now)
 }
@@ -349,6 +363,7 @@ fn Navigator.follow(edit self, change: Change<Doc>, now: MonotonicTime) {
 
   claim if change is :deleted(doc) { not @mentions(doc) }
   claim @has_followed(old self, change, now)
+  claim @has_spared(old self, change)
   claim every pane: Pane {
     if @is_previewing(pane) {
       (old self).is_previewing(pane)

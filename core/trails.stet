@@ -46,6 +46,13 @@ pub spec fn Trail.is_settled(self, now: MonotonicTime) -> Bool {
   }
 }
 
+// Whether the change leaves every place that the trail remembers where it is.
+pub spec fn Trail.is_clear_of(self, change: Change<Doc>) -> Bool {
+  (every stop in @stops.places { change.carry(stop) == stop })
+    and not (@shown() is some(place) and change.carry(place) != place)
+    and not (@left_preview is some(left) and change.carry(left.place) != left.place)
+}
+
 // What a change may do to the stops that a host sees.
 pub spec fn Trail.has_followed(
   self,
@@ -157,6 +164,7 @@ pub fn Trail.follow(edit self, change: Change<Doc>, now: MonotonicTime) {
 
   claim if change is :deleted(doc) { not @mentions(doc) }
   claim @has_followed(old self, change, now)
+  claim if (old self).is_clear_of(change) { identical(self, old self) }
 
   @settle(now)
   if @shown() is some(place) and change.removes(place.doc) { @show(:nothing) }

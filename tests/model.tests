@@ -164,6 +164,9 @@ pub fn ModelPane.go_forward(edit self) -> Spot? {
 }
 
 pub fn ModelPane.change(edit self, moved: fn(Spot) -> Spot?) {
+  spots = @back + @forward + [@here, @undo.map(undo => undo.0)].filter_map(spot => spot)
+  if spots.all(spot => moved(spot) == spot) { return }
+
   @absorb_neighbors()
   @undo = none
   @here = if @here is some(spot) { moved(spot) } else { none }

@@ -1,7 +1,7 @@
 # Notes
 
 ## Open questions about the spec
-- **Does Forward return to a brief preview?** The spec says both that such a preview leaves no stop, and that Back followed by Forward returns to the same place. Here, a Forward straight after that Back shows the preview again, still as a preview. Anything else forgets it.
+- **Does Forward return to a brief preview?** The spec says both that such a preview leaves no stop, and that Back followed by Forward returns to the same place. Here, a Forward straight after that Back shows the preview again, still as a preview. Any other move in that pane forgets it, and so does a change that moves or removes a place in that pane's trail.
 - **Is a closed document a deleted one?** Here it isn't: its stops stay, and Back asks the host to reopen it. A host reports an unsaved buffer that it throws away as deleted.
 - **Is the last edit the pane's, or the person's?** Here it's the person's, in whichever pane they made it.
 - **What is "the place already shown"?** Here it's anywhere near what the pane shows, by the host's measure.
@@ -14,10 +14,11 @@
 5. A stop stays with its content, and no edit or rename loses it, except into a stop that's near it.
 6. A preview leaves no stop, unless I linger or edit there.
 7. Moving around in one pane never changes another pane's trail.
+8. A change that moves nothing in a pane's trail leaves that trail exactly as it was.
 
 ## Other rules that a user would notice
 - Small steps never add a stop, however far they go in all. The stop is where they ended.
-- Walking past a neighboring stop doesn't absorb it. Being near it does, at the time of a jump, a preview, a closure, Back or Forward, or a change to any document.
+- Walking past a neighboring stop doesn't absorb it. Being near it does, at the time of a jump, a preview, a closure, Back or Forward, or a change that moves or removes a place in that trail.
 - When stops collapse, the one that's closer along the trail to the current stop is kept. Stops that aren't neighbors never collapse.
 - Text that's inserted exactly at a stop pushes the stop along.
 - A stop in deleted text goes to where that text was. One in replaced text goes to the start of its line, if the new text has that line, and never outside the new text.

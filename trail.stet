@@ -386,7 +386,11 @@ proof fn histories_follow_trails<Doc: Key + Copy + Owned, Pane: Key + Copy + Own
   now: MonotonicTime,
 ) {
   require every pane: Pane { after.trails.has(pane) == before.trails.has(pane) }
-  require every pane, trail in after.trails { trail.has_followed(before.trails[pane], change, now) }
+  require every pane, trail in after.trails {
+    if before.trails[pane].settled_stops(now) returns _ {
+      trail.has_followed(before.trails[pane], change, now)
+    }
+  }
 
   claim after.has_followed(before, change, now)
 
@@ -398,9 +402,8 @@ proof fn histories_follow_trails<Doc: Key + Copy + Owned, Pane: Key + Copy + Own
     if after.trails.get(pane) is some(trail) {
       spec settled = before.trails[pane].settled_stops(now)
       prove trail.has_followed(before.trails[pane], change, now)
-      prove trail.is_settled(now)
-        and trail.stops.row().has_followed(settled.row(), change, after.nearness)
-      prove identical(after.history(pane, now).row(), trail.stops.row())
+      prove trail.settled_stops(now).row().has_followed(settled.row(), change, after.nearness)
+      prove identical(after.history(pane, now).row(), trail.settled_stops(now).row())
       prove identical(before.history(pane, now).row(), settled.row())
     } else {
       prove after.history(pane, now).row().places.size == 0

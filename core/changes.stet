@@ -14,6 +14,17 @@ pub fn Change.removes(self, doc: Doc) -> Bool {
   }
 }
 
+// Whether the change moves, renames or removes this place.
+pub fn Change.affects(self, place: Place<Doc>) -> Bool {
+  claim result != @spares(place)
+
+  match self {
+    :edited(doc, change) => place.doc == doc and change.follow(place.position) != place.position
+    :renamed(old_name, new_name) => (place.doc == old_name) != (place.doc == new_name)
+    :deleted(doc) => place.doc == doc
+  }
+}
+
 // Whether the place would stay within the largest line and column.
 pub fn Change.has_room_for(self, place: Place<Doc>) -> Bool {
   not (self is :edited(doc, change) and place.doc == doc and change.follow(place.position) is none)
@@ -45,6 +56,10 @@ pub spec fn Change.carry(self, place: Place<Doc>) -> Place<Doc>? {
     :renamed(_, doc) | :deleted(doc) if place.doc == doc => none
     else => place
   }
+}
+
+pub spec fn Change.spares(self, place: Place<Doc>) -> Bool {
+  @has_room_for(place) and @carry(place) == place
 }
 
 // Whether a place may be in `doc` after the change, if none was before.

@@ -76,7 +76,10 @@ pub fn Stops.move_current(edit self, place: Place<Doc>) {
   require @reached > 0
 
   claim @reached > 0 and @places[@reached - 1] == place and identical(@nearness, old @nearness)
-  claim every stop in @places { stop == place or (old @places).has(stop) }
+  claim every stop in @places {
+    stop == place or any i, other in old @places { i != old @reached - 1 and other == stop }
+  }
+
   claim every i, stop in old @places {
     i == old @reached - 1 or @nearness.joins(stop, place) or @places.has(stop)
   }
@@ -189,6 +192,16 @@ pub spec fn Row.has_followed(
   }
 
   keeps_current and loses_none and invents_none and (keeps_all or removes_one or joins_two)
+}
+
+pub proof fn spared_row_has_followed<Doc: Key + Copy + Owned>(
+  row: Row<Doc>,
+  change: Change<Doc>,
+  nearness: Nearness<Doc>,
+) {
+  require every stop in row.places { change.spares(stop) }
+
+  claim row.has_followed(row, change, nearness)
 }
 
 spec fn covers<Doc: Key + Copy + Owned>(

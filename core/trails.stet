@@ -2,7 +2,7 @@
 
 import ./changes { Change }
 import ./places { Nearness, Place }
-import ./stops { StopLimit, Stops }
+import ./stops { StopLimit, Stops, spared_row_has_followed }
 
 type View<Doc: Owned> =
   | nothing
@@ -25,7 +25,7 @@ pub type Trail<Doc: Key + Copy + Owned> {
   view: View<Doc> = :nothing,
   left_preview: LeftPreview<Doc>? = none,
 }
-  claim if @view is :cursor(_, _) { @stops.reached > 0 }
+  claim if @view is :cursor(place, _) { @stops.places.get(@stops.reached - 1)?.doc == place.doc }
   claim if @left_preview is some(left) { left.reached <= @stops.places.size }
 
 // Whether the trail remembers any place in this document.
@@ -48,9 +48,9 @@ pub spec fn Trail.is_settled(self, now: MonotonicTime) -> Bool {
 
 // Whether the change leaves every place that the trail remembers where it is.
 pub spec fn Trail.is_clear_of(self, change: Change<Doc>) -> Bool {
-  (every stop in @stops.places { change.carry(stop) == stop })
-    and not (@shown() is some(place) and change.carry(place) != place)
-    and not (@left_preview is some(left) and change.carry(left.place) != left.place)
+  (every stop in @stops.places { change.spares(stop) })
+    and not (@shown() is some(place) and not change.spares(place))
+    and not (@left_preview is some(left) and not change.spares(left.place))
 }
 
 // What a change may do to the stops that a host sees.
@@ -62,10 +62,7 @@ pub spec fn Trail.has_followed(
 ) -> Bool {
   opaque
 
-  @is_settled(now)
-    and @shown() == (if before.shown() is some(place) { change.carry(place) } else { none })
-    and @is_previewing() == (before.is_previewing() and @shown() is not none)
-    and @stops.row().has_followed(before.settled_stops(now).row(), change, @stops.nearness)
+  @settled_stops(now).row().has_followed(before.settled_stops(now).row(), change, @stops.nearness)
 }
 
 pub fn Trail.new(take nearness: Nearness<Doc>, linger: Duration, limit: StopLimit?) -> Trail<Doc> {
@@ -163,13 +160,50 @@ pub fn Trail.follow(edit self, change: Change<Doc>, now: MonotonicTime) {
   }
 
   claim if change is :deleted(doc) { not @mentions(doc) }
-  claim @has_followed(old self, change, now)
+  claim @shown() == (if (old self).shown() is some(place) { change.carry(place) } else { none })
+  claim @is_previewing() == ((old self).is_previewing() and @shown() is not none)
+  claim if (old self).settled_stops(now) returns _ { @has_followed(old self, change, now) }
   claim if (old self).is_clear_of(change) { identical(self, old self) }
+
+  // Settling forgets a left preview and absorbs the stops that the cursor is passing, which a log
+  // that grows in the background mustn't do.
+  if not @is_affected_by(change) {
+    proof spared_trail_has_followed(self, change, now)
+    return
+  }
 
   @settle(now)
   if @shown() is some(place) and change.removes(place.doc) { @show(:nothing) }
   if edit @view is :cursor(place, _) | :preview(place, _) { change.adjust(edit place) }
   @stops.follow(change)
+  prove @is_settled(now)
+}
+
+// The cursor stands for the current stop here too.
+fn Trail.is_affected_by(self, change: Change<Doc>) -> Bool {
+  (@shown() is some(place) and change.affects(place))
+    or (@left_preview is some(left) and change.affects(left.place))
+    or @stops.places[..@count_behind()].any(stop => change.affects(stop))
+    or @stops.places[@stops.reached..].any(stop => change.affects(stop))
+}
+
+proof fn spared_trail_has_followed<Doc: Key + Copy + Owned>(
+  trail: Trail<Doc>,
+  change: Change<Doc>,
+  now: MonotonicTime,
+) {
+  require not trail.is_affected_by(change)
+
+  claim if trail.settled_stops(now) returns _ { trail.has_followed(trail, change, now) }
+
+  if trail.settled_stops(now) returns settled {
+    prove every i, stop in trail.stops.places {
+      (trail.view is :cursor(_, _) and i == trail.stops.reached - 1) or change.spares(stop)
+    }
+
+    prove every stop in settled.places { change.spares(stop) } by { cases trail.view }
+    spared_row_has_followed(settled.row(), change, trail.stops.nearness)
+  }
 }
 
 pub fn Trail.back_target(self) -> Place<Doc>? { @stops.behind(@count_behind(), @shown()) }
@@ -309,12 +343,15 @@ fn Trail.land_on(edit self, index: Size) -> Place<Doc> {
 
   place = @stops.places[index]
   @stops.set_reached(index + 1)
-  @show(:cursor(place, :visited))
+  @view = :cursor(place, :visited)
+  @left_preview = none
   place
 }
 
 fn Trail.show(edit self, take view: View<Doc>) {
-  require not (view is :cursor(_, _)) or @stops.reached > 0
+  proved require if view is :cursor(place, _) {
+    @stops.places.get(@stops.reached - 1)?.doc == place.doc
+  }
 
   @view = view
   @left_preview = none

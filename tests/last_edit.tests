@@ -53,6 +53,16 @@ test "a visit starts again from the latest edit even when it comes by way of a p
   expect editor.go_to_last_edit(:left, now()) == at("c:0")
 }
 
+test "Back starts again from the latest edit, whether or not the host reports its visit" {
+  is_reported = each(true, false)
+  var editor = after_edits("a:0 b:0 c:0")
+  expect editor.go_to_last_edit(:left, now()) == at("b:0")
+  expect editor.go_back(:left, now()) == at("c:0")
+  if is_reported { editor.visited(:left, at("c:0"), now()) }
+  expect editor.go_forward(:left, now()) == at("b:0")
+  expect editor.go_to_last_edit(:left, now()) == at("c:0")
+}
+
 test "a new pane with a closed one's name starts from the latest edit" {
   var editor = after_edits("a:0 b:0 c:0")
   expect editor.go_to_last_edit(:left, now()) == at("b:0")

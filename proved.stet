@@ -22,6 +22,30 @@ pub fn back_then_forward(
   editor.go_forward(pane, later) == start and editor.shown(pane) == start
 }
 
+pub type Command = back | forward | last_edit
+
+// A host needn't report the place that a command sends it to, because that changes nothing. This
+// returns the navigator as it would be without the report.
+pub fn command_then_report(
+  edit editor: Editor,
+  pane: Int,
+  command: Command,
+  now: MonotonicTime,
+  later: MonotonicTime,
+) -> Editor {
+  claim identical(editor, result)
+
+  target = match command {
+    :back => editor.go_back(pane, now)
+    :forward => editor.go_forward(pane, now)
+    :last_edit => editor.go_to_last_edit(pane, now)
+  }
+
+  unreported = copy editor
+  if target is some(place) and not editor.is_previewing(pane) { editor.visited(pane, place, later) }
+  unreported
+}
+
 // A preview, and the time at which the person leaves it or looks at the history.
 pub data Glance { pane: Int, place: Place<Int>, shown_at: MonotonicTime, until: MonotonicTime }
 

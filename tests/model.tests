@@ -198,9 +198,13 @@ pub fn ModelEdits.add(edit self, spot: Spot) {
   @walk = none
 }
 
-pub fn ModelEdits.walked_to(self, pane: Bool, shown: Spot?) -> Int? {
+fn ModelEdits.walked_to(self, pane: Bool, shown: Spot?) -> Int? {
   (walker, index) = try @walk
   if walker == pane and shown is not none and @sites.get(index) == shown { index } else { none }
+}
+
+pub fn ModelEdits.arrive(edit self, pane: Bool, spot: Spot) {
+  if @walked_to(pane, spot) is none { @end_walk(pane) }
 }
 
 pub fn ModelEdits.end_walk(edit self, pane: Bool) {

@@ -163,10 +163,14 @@ fn Session.act(edit self, pane: Bool, action: Action) {
       @panes[slot] = ModelPane { ruler: @ruler, limit: @panes[slot].limit }
     }
     :back => {
-      expect @real.go_back(pane, now).map(spot_of) == @panes[slot].go_back()
+      target = @panes[slot].go_back()
+      expect @real.go_back(pane, now).map(spot_of) == target
+      if target is some(spot) { @edits.arrive(pane, spot) }
     }
     :forward => {
-      expect @real.go_forward(pane, now).map(spot_of) == @panes[slot].go_forward()
+      target = @panes[slot].go_forward()
+      expect @real.go_forward(pane, now).map(spot_of) == target
+      if target is some(spot) { @edits.arrive(pane, spot) }
     }
     :last_edit => {
       site = @edits.next(pane, @panes[slot].here)
@@ -183,7 +187,7 @@ fn Session.act(edit self, pane: Bool, action: Action) {
 
 fn Session.visit(edit self, pane: Bool, spot: Spot) {
   @real.visited(pane, place_of(spot), @now())
-  if @edits.walked_to(pane, spot) is none { @edits.end_walk(pane) }
+  @edits.arrive(pane, spot)
   @panes[Int(pane)].visit(spot)
 }
 
@@ -277,6 +281,23 @@ test "a long session agrees with the model" (seed: u64, is_limited: Bool) {
   var rng = random.new(seed)
   steps = List.filled_by(400, _ => (rng.below(5) == 0, random_action(edit rng)))
   run(steps, each(Ruler.all), is_limited)
+}
+
+// An even mix seldom has several commands in a row, as a walk through earlier edits needs.
+test "a session that's mostly commands agrees with the model" (seed: u64, is_limited: Bool) {
+  var rng = random.new(seed)
+  steps = List.filled_by(200, _ => (rng.below(10) == 0, random_command(edit rng)))
+  run(steps, each(Ruler.all), is_limited)
+}
+
+fn random_command(edit rng: random.Rng) -> Action {
+  match rng.below(8) {
+    0 => :back
+    1 => :forward
+    2..=4 => :last_edit
+    5 => :insert(rng.below(3), rng.below(16), rng.below(2), true)
+    else => random_action(edit rng)
+  }
 }
 
 fn random_action(edit rng: random.Rng) -> Action {

@@ -28,4 +28,4 @@
 - An edit anywhere in the previewed document, in that pane, makes the preview a stop. Like any visit, that discards the forward stops if it's a jump.
 - Back and Forward take a pane that shows nothing to be just after the stop that it last left, so Forward doesn't undo a Back from there.
 - The last edit is at the end of the new text, or the start of moved text. Successive edits that are near each other count as one.
-- Going to the last edit is a visit, and passes over an edit that the pane is exactly at. An edit by the person, or a visit elsewhere in that pane, starts it again from the latest edit. So may a change that removes edit sites, or using the command in another pane.
+- Going to the last edit is a visit, and passes over an edit that the pane is exactly at. An edit by the person, or a visit, Back or Forward to anywhere else in that pane, starts it again from the latest edit. So may a change that removes edit sites, or using the command in another pane.

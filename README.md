@@ -80,7 +80,7 @@ These hold for any measure, and for calls that return. The proofs are checked wi
 - A new preview leaves the history as it was until the person has lingered, and from then on is its current stop.
 - If they leave it sooner, by a closure, another brief preview, Back or Forward, the history has the same stops as before it. A visit adds only its own stop, and drops only what that visit calls for. If they've lingered, it's still a stop after any of those five, except a visit or a preview that's near it.
 - Straight after an edit, the last-edit command goes there from any pane that isn't exactly there.
-- Back, Forward and last edit each leave the pane showing the place that they return, and change nothing if they return none.
+- Back, Forward and last edit each leave the pane showing the place that they return, and change nothing if they return none. Unless that place is a preview, reporting the visit changes nothing.
 - Visits, previews, closures and commands in one pane leave the other panes' trails alone.
 
 ## What's only tested

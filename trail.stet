@@ -151,7 +151,7 @@ pub fn Navigator.visited(edit self, pane: Pane, place: Place<Doc>, now: Monotoni
   claim @shown(pane) == place and not @is_previewing(pane)
   claim @differs_only_in(pane, old self)
 
-  if @last_offer?.pane == pane and @offer_at(pane, place) is none { @last_offer = none }
+  @end_offer_unless_at(pane, place)
   @open_pane(pane)
   @trails[pane].visit(place, now)
 }
@@ -249,7 +249,9 @@ pub fn Navigator.go_back(edit self, pane: Pane, now: MonotonicTime) -> Place<Doc
   claim @differs_only_in(pane, old self)
 
   edit trail = try @trails.get(pane)
-  trail.go_back(now)
+  target = try trail.go_back(now)
+  @end_offer_unless_at(pane, target)
+  target
 }
 
 // Goes to the first forward stop that isn't near what the pane shows, or to the brief preview that
@@ -260,7 +262,9 @@ pub fn Navigator.go_forward(edit self, pane: Pane, now: MonotonicTime) -> Place<
   claim @differs_only_in(pane, old self)
 
   edit trail = try @trails.get(pane)
-  trail.go_forward(now)
+  target = try trail.go_forward(now)
+  @end_offer_unless_at(pane, target)
+  target
 }
 
 // Visits the place of the person's latest edit, or the one before if the pane is exactly there.
@@ -349,6 +353,11 @@ fn Navigator.offer_at(self, pane: Pane, place: Place<Doc>?) -> Size? {
   offer = try @last_offer
   site = try @edit_sites.places.get(offer.index)
   if offer.pane == pane and place == site { offer.index } else { none }
+}
+
+// Going anywhere else makes the last-edit command start again from the latest edit.
+fn Navigator.end_offer_unless_at(edit self, pane: Pane, place: Place<Doc>) {
+  if @last_offer?.pane == pane and @offer_at(pane, place) is none { @last_offer = none }
 }
 
 fn Navigator.check_room(self, change: Change<Doc>) fails OutOfRange {

@@ -91,3 +91,14 @@ test "the host's measure can depend on the document, and work with offsets" {
   )
   expect stops(editor) == "a.pdf:1 a.pdf:2 b:0" and editor.shown(:left) == Place("b", 0, 600)
 }
+
+test "a host that has only offsets keeps its stops when a formatter rewrites the file" {
+  var editor = Editor.new(is_same_passage)
+  for offset in [1000, 4000, 8000] { editor.visited(:left, Place("a", 0, offset), now()) }
+  start = Position { line: 0 }
+  formatted =
+    Edit.replace(start, Position { ..start, column: 9000 }, Position { ..start, column: 9010 })
+  editor.changed("a", formatted, now())
+  expect editor.go_back(:left, now()) == Place("a", 0, 4000)
+  expect editor.go_back(:left, now()) == Place("a", 0, 1000)
+}

@@ -225,6 +225,21 @@ pub proof fn replacement_keeps_order(
   claim if change.follow(a) is some(first) and change.follow(b) is some(second) { first <= second }
 }
 
+// A formatter that rewrites a whole file doesn't pile its stops up at the top, whether the host has
+// lines or only offsets.
+pub proof fn rewriting_keeps_positions_apart(
+  start: Position,
+  old_end: Position,
+  new_end: Position,
+  position: Position,
+) {
+  require start <= position < old_end and position <= new_end
+
+  spec moved = Edit.replace(start, old_end, new_end).follow(position)
+  claim moved?.line == position.line
+  claim if start.line == new_end.line { moved == position }
+}
+
 // A position in text that's still there isn't lost, since undoing the edit brings it back.
 pub proof fn undoing_a_replacement(
   start: Position,

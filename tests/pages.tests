@@ -93,7 +93,12 @@ pub fn Revision.follow(self, point: Point) -> Point {
   offset = @before.offset_of(point) else panic("a remembered position isn't in the text")
   if @sources.find(offset) is some(new_offset) { return @after.point_at(new_offset) }
 
-  // Its character is gone, so it goes to the first of the new text that's on its line, if any is.
+  // Its character is gone. If the new text has no line break, it stays put as long as it's in that.
+  if not @after.letters[@new_start..@new_end].has(:newline) {
+    return @after.point_at(min(@after.offset_of(point) else @new_end, @new_end))
+  }
+
+  // Otherwise it goes to the first of the new text that's on its line, if any is.
   for new_offset in @new_start..=@new_end {
     if @after.point_at(new_offset).0 == point.0 { return @after.point_at(new_offset) }
   }

@@ -21,7 +21,7 @@
 - Walking past a neighboring stop doesn't absorb it. Being near it does, at the time of a jump, a preview, a closure, Back or Forward, or a change that moves or removes a place in that trail.
 - When stops collapse, the one that's closer along the trail to the current stop is kept. Stops that aren't neighbors never collapse.
 - Text that's inserted exactly at a stop pushes the stop along.
-- A stop in deleted text goes to where that text was. One in replaced text goes to the start of its line, if the new text has that line, and never outside the new text.
+- A stop in deleted text goes to where that text was. One in replaced text stays put if the new text is within one line, as it always is for a host with only offsets. Otherwise it goes to the start of its line, if the new text has that line. It never goes outside the new text.
 - A stop follows text that's moved within a document. A move to another document is a deletion and an insertion.
 - A preview is a stop from the moment that it has lingered. Small steps and changes then treat it like any other, though the pane still counts as previewing.
 - A preview near the one before it is the same preview, and keeps its time. Forward to a preview starts its time again.

@@ -75,7 +75,7 @@ These hold for any measure, and for calls that return. The proofs are checked wi
 - No two neighboring stops in a pane's history are ever near each other, and it never has more than `max_stops`. With `within_lines`, near means just that many lines in one document.
 - Compare any pane's history just before and after an edit, a rename or a deletion. Each stop whose document survives has gone where the change takes it, or is near a stop, and the current one is kept exactly. No stop is made up. Unless the change removes a stop or brings two together, all of them are kept, in order. The person's edit in a previewed document counts as a visit to the preview, and then the edit.
 - An edit, a rename or a deletion that moves or removes none of the places that a pane remembers leaves its trail exactly as it was, and so doesn't stop Forward from undoing Back.
-- A replacement leaves earlier positions alone, keeps those inside it within the new text, and never swaps two. Undoing it brings back the later ones. A move takes the block's start along, and never makes two positions one.
+- A replacement leaves earlier positions alone, keeps those inside it within the new text, and never swaps two. One that the new text reaches keeps its line, and its column too if the new text is within one line. Undoing a replacement brings back the later ones. A move takes the block's start along, and never makes two positions one.
 - An edit fails exactly when it would push a remembered place past line or column 2^56, and then changes nothing. That can't happen while all lines and columns are at most 2^54.
 - A new preview leaves the history as it was until the person has lingered, and from then on is its current stop.
 - If they leave it sooner, by a closure, another brief preview, Back or Forward, the history has the same stops as before it. A visit adds only its own stop, and drops only what that visit calls for. If they've lingered, it's still a stop after any of those five, except a visit or a preview that's near it.

@@ -74,8 +74,11 @@ fn Replacement.follow(self, position: Position) -> Position? {
   if position < @start { return position }
   if position >= @old_end { return carried(position, @old_end, @new_end) }
 
-  // The content is gone. Staying on its line keeps stops apart when a formatter replaces a whole
-  // file. Only the line's start is sure to exist.
+  // The content is gone. Staying put keeps stops apart when a formatter replaces a whole file,
+  // which is a single line to a host that has only offsets.
+  if @start.line == @new_end.line { return min(position, @new_end) }
+
+  // The lengths of the new lines aren't known, so only their starts are sure to exist.
   if position.line == @start.line {
     @start
   } else {

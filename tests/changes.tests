@@ -132,3 +132,17 @@ test "walking past a stop doesn't lose it, though a log is growing" {
 
   expect editor.go_back(:left, now()) == at("a:20")
 }
+
+test "a host whose columns count from 1 is never sent to column 0" {
+  var editor = after_visits("")
+  for place in [Place("a", 40, 5), Place("b", 1, 1)] { editor.visited(:left, place, now()) }
+  formatted = Edit.replace(line_start(1), line_start(100), line_start(100))
+  editor.changed("a", formatted, now())
+  expect editor.back_target(:left) == Place("a", 40, 1)
+
+  // At column 0, the stop would be just before this block, and be left behind.
+  editor.changed("a", Edit.move_text(line_start(40), line_start(45), line_start(80)), now())
+  expect editor.back_target(:left) == Place("a", 80, 1)
+}
+
+fn line_start(line: Size) -> Position { Position { line, column: 1 } }

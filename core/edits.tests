@@ -36,12 +36,13 @@ test "nothing is pushed past the largest line or column" {
 type Letter = letter | newline
 type Page = List<Letter> where it.size <= 12
 
-fn position_in(page: [Letter], offset: Int) -> Position {
-  var line = 0, column = 0
+// Lines and columns count from `first`.
+fn position_in(page: [Letter], offset: Int, first: Size) -> Position {
+  var line = first, column = first
   for letter in page[..offset] {
     if letter == :newline {
       line += 1
-      column = 0
+      column = first
     } else {
       column += 1
     }
@@ -51,28 +52,30 @@ fn position_in(page: [Letter], offset: Int) -> Position {
 }
 
 test "a replacement agrees with real text" (head: Page, removed: Page, added: Page, tail: Page) {
+  first = each(0, 1)
   before = head + removed + tail
   after = head + added + tail
   (old_end, new_end) = (head.size + removed.size, head.size + added.size)
   change = Edit.replace(
-    position_in(before, head.size),
-    position_in(before, old_end),
-    position_in(after, new_end),
+    position_in(before, head.size, first),
+    position_in(before, old_end, first),
+    position_in(after, new_end, first),
   )
 
   for offset in 0..=before.size {
-    moved = change.follow(position_in(before, offset))
+    moved = change.follow(position_in(before, offset, first))
     if offset < head.size {
-      expect moved == position_in(after, offset)
+      expect moved == position_in(after, offset, first)
     } else if offset >= old_end {
-      expect moved == position_in(after, offset - old_end + new_end)
+      expect moved == position_in(after, offset - old_end + new_end, first)
     } else {
-      expect any inside in head.size..=new_end { moved == position_in(after, inside) }
+      expect any inside in head.size..=new_end { moved == position_in(after, inside, first) }
     }
   }
 }
 
 test "a move agrees with real text" (head: Page, block: Page, tail: Page, pick: u8) {
+  first = each(0, 1)
   before = head + block + tail
   end = head.size + block.size
 
@@ -84,12 +87,13 @@ test "a move agrees with real text" (head: Page, block: Page, tail: Page, pick: 
 
   after = order[..before.size].map(offset => before[offset])
   change = Edit.move_text(
-    position_in(before, head.size),
-    position_in(before, end),
-    position_in(after, new_start),
+    position_in(before, head.size, first),
+    position_in(before, end, first),
+    position_in(after, new_start, first),
   )
 
   for new_offset, offset in order {
-    expect change.follow(position_in(before, offset)) == position_in(after, new_offset)
+    expect change.follow(position_in(before, offset, first))
+      == position_in(after, new_offset, first)
   }
 }

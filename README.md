@@ -48,7 +48,7 @@ demo/main.stet plays a longer session.
 
 **`now`** is `Clock.monotonic()`. A change to a document needs it too, to tell whether a preview had become a stop by then.
 
-**Positions** are a line and a column, in your own units. If you only have offsets, keep to line 0.
+**Positions** are a line and a column, in your own units. If you only have offsets, keep to line 0. If your columns count from 1, pass `first_column: 1` to `Edit.replace`.
 
 **An edit** is `Edit.insert(start, end)`, `Edit.delete(start, end)`, `Edit.replace(start, old_end, new_end)` or `Edit.move_text(start, end, new_start)`. Report several one at a time, each with positions in the document as the one before left it.
 

@@ -210,12 +210,13 @@ pub proof fn replacement_keeps_order(
   start: Position,
   old_end: Position,
   new_end: Position,
+  first_column: Size,
   a: Position,
   b: Position,
 ) {
   require start <= old_end and start <= new_end and a <= b
 
-  spec change = Edit.replace(start, old_end, new_end)
+  spec change = Edit.replace(start, old_end, new_end, first_column)
   claim if a < start { change.follow(a) == a }
   claim if start <= a < old_end {
     change.follow(a) is some(moved) and start <= moved <= new_end
@@ -231,11 +232,12 @@ pub proof fn rewriting_keeps_positions_apart(
   start: Position,
   old_end: Position,
   new_end: Position,
+  first_column: Size,
   position: Position,
 ) {
   require start <= position < old_end and position <= new_end
 
-  spec moved = Edit.replace(start, old_end, new_end).follow(position)
+  spec moved = Edit.replace(start, old_end, new_end, first_column).follow(position)
   claim moved?.line == position.line
   claim if start.line == new_end.line { moved == position }
 }
@@ -245,13 +247,14 @@ pub proof fn undoing_a_replacement(
   start: Position,
   old_end: Position,
   new_end: Position,
+  first_column: Size,
   position: Position,
 ) {
   require start <= old_end and start <= new_end
 
   claim if position >= old_end
-      and Edit.replace(start, old_end, new_end).follow(position) is some(moved) {
-    Edit.replace(start, new_end, old_end).follow(moved) == position
+      and Edit.replace(start, old_end, new_end, first_column).follow(position) is some(moved) {
+    Edit.replace(start, new_end, old_end, first_column).follow(moved) == position
   }
 }
 

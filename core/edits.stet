@@ -4,8 +4,12 @@ import ./places { Position }
 
 // What was between `start` and `old_end` is now between `start` and `new_end`. An insertion has
 // `old_end == start`, and a deletion has `new_end == start`.
-pub data Replacement { start: Position, old_end: Position, new_end: Position }
-  where start <= old_end and start <= new_end
+pub data Replacement {
+  start: Position,
+  old_end: Position,
+  new_end: Position,
+  first_column: Size = 0,
+} where start <= old_end and start <= new_end
 
 // What was between `start` and `end` was taken out whole, and now begins at `new_start`, which is a
 // position in the document as it is after the move.
@@ -25,10 +29,17 @@ pub fn Edit.delete(start: Position, end: Position) -> Edit {
   Edit.replace(start, end, start)
 }
 
-pub fn Edit.replace(start: Position, old_end: Position, new_end: Position) -> Edit {
+// A position in the old text may go to the start of its line, so a host whose columns count from 1
+// has to say so. `insert`, `delete` and `move_text` work either way.
+pub fn Edit.replace(
+  start: Position,
+  old_end: Position,
+  new_end: Position,
+  first_column: Size = 0,
+) -> Edit {
   require start <= old_end and start <= new_end
 
-  :replacement(Replacement { start, old_end, new_end })
+  :replacement(Replacement { start, old_end, new_end, first_column })
 }
 
 pub fn Edit.move_text(start: Position, end: Position, new_start: Position) -> Edit {
@@ -82,7 +93,7 @@ fn Replacement.follow(self, position: Position) -> Position? {
   if position.line == @start.line {
     @start
   } else {
-    min(Position { line: position.line }, @new_end)
+    min(Position { line: position.line, column: @first_column }, @new_end)
   }
 }
 

@@ -60,6 +60,7 @@ test "a replacement agrees with real text" (head: Page, removed: Page, added: Pa
     position_in(before, head.size, first),
     position_in(before, old_end, first),
     position_in(after, new_end, first),
+    first_column: first,
   )
 
   for offset in 0..=before.size {

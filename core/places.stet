@@ -1,7 +1,7 @@
 // Places in documents, and what it means for two of them to be near each other.
 
-// A point in a document. The host chooses the units, and whether they start at 0 or 1. One that has
-// only offsets can keep to line 0.
+// A point in a document. The host chooses the units, and whether they start at 0 or 1, which
+// `Edit.replace` has to be told. One that has only offsets can keep to line 0.
 pub data Position { line: Size, column: Size = 0 }
 
 Position is Ordered

@@ -136,7 +136,7 @@ test "walking past a stop doesn't lose it, though a log is growing" {
 test "a host whose columns count from 1 is never sent to column 0" {
   var editor = after_visits("")
   for place in [Place("a", 40, 5), Place("b", 1, 1)] { editor.visited(:left, place, now()) }
-  formatted = Edit.replace(line_start(1), line_start(100), line_start(100))
+  formatted = Edit.replace(line_start(1), line_start(100), line_start(100), first_column: 1)
   editor.changed("a", formatted, now())
   expect editor.back_target(:left) == Place("a", 40, 1)
 

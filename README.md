@@ -71,9 +71,12 @@ These hold for any measure, and for calls that return. The proofs are checked wi
 - After a document is deleted, Back, Forward and last edit never go there, until you report a visit, a preview, the person's edit or a rename that uses its identifier again.
 - Back goes to the latest reached stop in the history that isn't near what's shown, and gives none only if there's no such stop. After a jump from a place that wasn't a preview, that's exactly the place that was left.
 - Forward goes to the first forward stop in the history that isn't near what's shown, except when it returns to a brief preview.
+- A jump from a place that wasn't a preview keeps every reached stop in order, except the oldest at `max_stops`, and discards the forward ones. A small step from one moves the current stop, and loses no other unless it ends near it.
+- Back and Forward only change which stop is current, unless Forward returns to a preview.
 - If a pane shows a place, Back and then Forward returns exactly there, however long the wait, and whether or not you report Back's visit.
-- No two neighboring stops in a pane's history are ever near each other, and it never has more than `max_stops`. With `within_lines`, near means just that many lines in one document.
+- No two neighboring stops in a pane's history are ever near each other, and it never has more than `max_stops`. The measure, `linger` and `max_stops` start as those that you gave. With `within_lines`, near means just that many lines in one document.
 - Compare any pane's history just before and after an edit, a rename or a deletion. Each stop whose document survives has gone where the change takes it, or is near a stop, and the current one is kept exactly. No stop is made up. Unless the change removes a stop or brings two together, all of them are kept, in order. The person's edit in a previewed document counts as a visit to the preview, and then the edit.
+- The places of the person's edits are carried in the same way through `changed`, `renamed` and `deleted`. After a rename, nothing is remembered under the old name.
 - An edit, a rename or a deletion that moves or removes none of the places that a pane remembers leaves its trail exactly as it was, and so doesn't stop Forward from undoing Back.
 - A replacement leaves earlier positions alone, keeps those inside it within the new text, and never swaps two. One that the new text reaches keeps its line, and its column too if the new text is within one line. Undoing a replacement brings back the later ones. A move takes the block's start along, and never makes two positions one.
 - An edit fails exactly when it would push a remembered place past line or column 2^56, and then changes nothing. That can't happen while all lines and columns are at most 2^54.
@@ -89,10 +92,10 @@ Long random sessions are compared with a plain model, on real text and with five
 
 - That the line and column that an edit gives a position are those of the same character.
 - Which stops a collapse drops, and the order of the rest after a collapse or a removal.
-- That small steps only move the current stop, and which stops a jump discards when it isn't from a brief preview.
+- That small steps never add a stop, and what a visit does to the other stops when the pane shows nothing, or a preview that has lingered.
 - That a preview keeps its time through a change, and what it leaves if the last-edit command ends it.
 - When Forward returns to a brief preview, other than straight after Back, and that this starts its time again.
-- The order of earlier edits, and when the last-edit command starts again from the latest.
+- That the person's edit keeps their earlier ones, the order of those, and when the last-edit command starts again from the latest.
 - That your measure is only asked about two different positions, with the earlier one first.
 
 ## What's checked at run time

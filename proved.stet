@@ -22,6 +22,54 @@ pub fn back_then_forward(
   editor.go_forward(pane, later) == start and editor.shown(pane) == start
 }
 
+// A jump keeps the whole way back, and a small step only costs the stops that it comes near.
+pub fn visit_then_look(
+  edit editor: Editor,
+  pane: Int,
+  next: Place<Int>,
+  now: MonotonicTime,
+  later: MonotonicTime,
+) -> Histories {
+  spec start = if (old editor).is_previewing(pane) { none } else { (old editor).shown(pane) }
+
+  claim result.after.reached.last() == next
+  claim if start is some(place) and editor.is_near(place, next) {
+    every stop in stops_in(result.before) {
+      stop == place or editor.is_near(stop, next) or stops_in(result.after).has(stop)
+    }
+  }
+
+  claim if start is some(place) and not editor.is_near(place, next) {
+    dropped = if editor.max_stops == result.before.reached.size { 1 } else { 0 }
+    result.after.reached == result.before.reached[dropped..] + [next]
+      and result.after.ahead.is_empty()
+  }
+
+  before = editor.history(pane, now)
+  editor.visited(pane, next, now)
+  Histories { before, after: editor.history(pane, later) }
+}
+
+// Back and Forward only change which stop is current. This returns none if the command has nowhere
+// to go, or returns to a preview.
+pub fn retrace_then_look(
+  edit editor: Editor,
+  pane: Int,
+  is_back: Bool,
+  now: MonotonicTime,
+  later: MonotonicTime,
+) -> Histories? {
+  claim if result is some(seen) {
+    stops_in(seen.after) == stops_in(seen.before)
+      and seen.after.reached.last() == editor.shown(pane)
+  }
+
+  before = editor.history(pane, now)
+  _ = try if is_back { editor.go_back(pane, now) } else { editor.go_forward(pane, now) }
+  if editor.is_previewing(pane) { return none }
+  Histories { before, after: editor.history(pane, later) }
+}
+
 pub type Command = back | forward | last_edit
 
 // A host needn't report the place that a command sends it to, because that changes nothing. This

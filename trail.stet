@@ -103,6 +103,14 @@ spec fn Navigator.has_followed(
   }
 }
 
+spec fn Navigator.has_carried_edits(
+  self,
+  before: Navigator<Doc, Pane>,
+  change: Change<Doc>,
+) -> Bool {
+  @edit_sites.row().has_followed(before.edit_sites.row(), change, @nearness)
+}
+
 // Whether each trail in which the change moves nothing is exactly as it was in `before`.
 spec fn Navigator.has_spared(self, before: Navigator<Doc, Pane>, change: Change<Doc>) -> Bool {
   every pane, trail in before.trails {
@@ -134,6 +142,9 @@ pub fn Navigator.new(
   linger: Duration = 2s,
   max_stops: StopLimit? = none,
 ) -> Navigator<Doc, Pane> {
+  claim result.linger == linger and result.max_stops == max_stops
+  claim identical(result.nearness.measure, measure) and every doc: Doc { not result.mentions(doc) }
+
   nearness = Nearness { measure }
   Navigator { nearness, linger, max_stops, edit_sites: Stops.new(nearness, max_stops) }
 }
@@ -198,6 +209,7 @@ pub fn Navigator.changed(edit self, doc: Doc, change: Edit, now: MonotonicTime) 
   claim if fails { identical(self, old self) }
   claim if succeeds { @has_followed(old self, :edited(doc, change), now) }
   claim if succeeds { @has_spared(old self, :edited(doc, change)) }
+  claim if succeeds { @has_carried_edits(old self, :edited(doc, change)) }
 
   @check_room(:edited(doc, change))
   @follow(:edited(doc, change), now)
@@ -207,6 +219,8 @@ pub fn Navigator.changed(edit self, doc: Doc, change: Edit, now: MonotonicTime) 
 pub fn Navigator.renamed(edit self, old_name: Doc, new_name: Doc, now: MonotonicTime) {
   claim @has_followed(old self, :renamed(old_name, new_name), now)
   claim @has_spared(old self, :renamed(old_name, new_name))
+  claim @has_carried_edits(old self, :renamed(old_name, new_name))
+  claim old_name == new_name or not @mentions(old_name)
 
   @follow(:renamed(old_name, new_name), now)
 }
@@ -216,6 +230,7 @@ pub fn Navigator.deleted(edit self, doc: Doc, now: MonotonicTime) {
   claim not @mentions(doc)
   claim @has_followed(old self, :deleted(doc), now)
   claim @has_spared(old self, :deleted(doc))
+  claim @has_carried_edits(old self, :deleted(doc))
 
   @follow(:deleted(doc), now)
 }
@@ -371,6 +386,10 @@ fn Navigator.follow(edit self, change: Change<Doc>, now: MonotonicTime) {
   }
 
   claim if change is :deleted(doc) { not @mentions(doc) }
+  claim if change is :renamed(old_name, new_name) and old_name != new_name {
+    not @mentions(old_name)
+  }
+
   claim @has_followed(old self, change, now)
   claim @has_spared(old self, change)
   claim every pane: Pane {
@@ -381,7 +400,7 @@ fn Navigator.follow(edit self, change: Change<Doc>, now: MonotonicTime) {
     }
   }
 
-  claim @edit_sites.row().has_followed((old @edit_sites).row(), change, @nearness)
+  claim @has_carried_edits(old self, change)
 
   for _, edit trail in @trails { trail.follow(change, now) }
   @edit_sites.follow(change)

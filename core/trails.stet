@@ -94,6 +94,18 @@ pub fn Trail.visit(edit self, place: Place<Doc>, now: MonotonicTime) {
     @back_target() == start
   }
 
+  claim if old @view is :cursor(start, _) {
+    if @stops.nearness.joins(start, place) {
+      identical(@stops, old @stops)
+    } else {
+      settled = (old self).settled_stops(now)
+      dropped = if @stops.limit == settled.reached { 1 } else { 0 }
+      @stops.places == settled.places[dropped..settled.reached] + [place]
+        and @stops.is_at_end()
+        and every later: MonotonicTime { @is_settled(later) }
+    }
+  }
+
   claim every other: Doc {
     if @mentions(other) { (old self).mentions(other) or other == place.doc }
   }
@@ -160,6 +172,10 @@ pub fn Trail.follow(edit self, change: Change<Doc>, now: MonotonicTime) {
   }
 
   claim if change is :deleted(doc) { not @mentions(doc) }
+  claim if change is :renamed(old_name, new_name) and old_name != new_name {
+    not @mentions(old_name)
+  }
+
   claim @shown() == (if (old self).shown() is some(place) { change.carry(place) } else { none })
   claim @is_previewing() == ((old self).is_previewing() and @shown() is not none)
   claim if (old self).settled_stops(now) returns _ { @has_followed(old self, change, now) }
@@ -290,6 +306,17 @@ pub fn Trail.settled_stops(self, now: MonotonicTime) -> Stops<Doc> {
   claim @has_left_preview() or result.ahead(@shown()) == @forward_target(now)
   claim identical(result.nearness, @stops.nearness) and result.limit == @stops.limit
   claim if @is_settled(now) { identical(result, @stops) }
+  claim if @view is :cursor(place, _) {
+    result.reached > 0
+      and result.places[result.reached - 1] == place
+      and (every stop in result.places {
+        stop == place or any i, other in @stops.places { i != @stops.reached - 1 and other == stop }
+      })
+      and every i, stop in @stops.places {
+        i == @stops.reached - 1 or @stops.nearness.joins(stop, place) or result.places.has(stop)
+      }
+  }
+
   claim if @lingered_at(now) is some(place) { identical(result, @stops.recorded(place)) }
 
   var trail = copy self

@@ -5,6 +5,10 @@
 - **Is a closed document a deleted one?** Here it isn't: its stops stay, and Back asks the host to reopen it. A host reports an unsaved buffer that it throws away as deleted.
 - **Is the last edit the pane's, or the person's?** Here it's the person's, in whichever pane they made it.
 - **What is "the place already shown"?** Here it's anywhere near what the pane shows, by the host's measure.
+- **Is skimming close results lingering?** Here it is: previews that are each near the one before share one timer, so a quick run through them leaves a stop and discards the forward ones. Starting the time again at each would mean that scrolling within a preview never counts.
+- **Is a file that's overwritten by a rename deleted?** Here it is, so a host that reports a save by way of a temporary file as a rename, or reports one rename twice, loses that file's stops. Keeping them would let Back go into text that's gone.
+- **Should each pane keep its place in the walk through earlier edits?** Here there's one walk, so two panes that take turns never get past the latest two edits, and a change that removes edit sites can make it repeat some. The alternative is a walk for each pane that follows changes.
+- **Should there be a limit on stops by default?** Here there's none, so no place is forgotten, but each edit costs more as a session goes on.
 
 ## Rules that must always hold
 1. Back never takes me to a deleted document.
@@ -28,4 +32,4 @@
 - An edit anywhere in the previewed document, in that pane, makes the preview a stop. Like any visit, that discards the forward stops if it's a jump.
 - Back and Forward take a pane that shows nothing to be just after the stop that it last left, so Forward doesn't undo a Back from there.
 - The last edit is at the end of the new text, or the start of moved text. Successive edits that are near each other count as one.
-- Going to the last edit is a visit, and passes over an edit that the pane is exactly at. An edit by the person, or a visit, Back or Forward to anywhere else in that pane, starts it again from the latest edit. So may a change that removes edit sites, or using the command in another pane.
+- Going to the last edit is a visit, and passes over an edit that the pane is exactly at. An edit by the person, or a visit, Back or Forward to anywhere else in that pane, starts it again from the latest edit. So does using the command in another pane. After a change that removes edit sites, it may go on from a later edit than it had reached.

@@ -62,7 +62,7 @@ fn is_near(doc: Text, earlier: Position, later: Position, bytes: Int) -> Bool {
 }
 ```
 
-**Cost.** A visit, Back or Forward takes about 100 ns. An edit, a rename or a deletion looks at every stop, which took about 1 ms with 100,000 of them.
+**Cost.** A visit, Back or Forward takes about 100 ns. An edit, a rename or a deletion looks at every stop and the place of every earlier edit, which took 1 to 3 ms with 100,000 of them. So with no `max_stops`, a replace-all that's reported as 20,000 scattered calls of `edited` takes about 5 s. Once a pane has `max_stops` stops, a jump shifts them all, which took 0.2 ms with 100,000.
 
 ## What's proved
 
@@ -79,7 +79,7 @@ These hold for any measure, and for calls that return. The proofs are checked wi
 - The places of the person's edits are carried in the same way through `changed`, `renamed` and `deleted`. After a rename, nothing is remembered under the old name.
 - An edit, a rename or a deletion that moves or removes none of the places that a pane remembers leaves its trail exactly as it was, and so doesn't stop Forward from undoing Back.
 - A replacement leaves earlier positions alone, keeps those inside it within the new text, and never swaps two. One that the new text reaches keeps its line, and its column too if the new text is within one line. Undoing a replacement brings back the later ones. A move takes the block's start along, and never makes two positions one.
-- An edit fails exactly when it would push a remembered place past line or column 2^56, and then changes nothing. That can't happen while all lines and columns are at most 2^54.
+- An edit that would push a stop, an edit's place or what's shown past line or column 2^56 fails, and one that fails changes nothing. None fails while all lines and columns are at most 2^54.
 - A new preview leaves the history as it was until the person has lingered, and from then on is its current stop.
 - If they leave it sooner, by a closure, another brief preview, Back or Forward, the history has the same stops as before it. A visit adds only its own stop, and drops only what that visit calls for. If they've lingered, it's still a stop after any of those five, except a visit or a preview that's near it.
 - Straight after an edit, the last-edit command goes there from any pane that isn't exactly there.
@@ -101,4 +101,4 @@ Long random sessions are compared with a plain model, on real text and with five
 ## What's checked at run time
 
 - An edit whose range ends before it starts is the caller's mistake, and panics.
-- An edit that would push a remembered place past line or column 2^56 fails with `OutOfRange`.
+- An edit that would push a remembered place past line or column 2^56 fails with `OutOfRange`. Above 2^54, so may one that would just fit.

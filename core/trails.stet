@@ -217,6 +217,7 @@ proof fn spared_trail_has_followed<Doc: Key + Copy + Owned>(
       (trail.view is :cursor(_, _) and i == trail.stops.reached - 1) or change.spares(stop)
     }
 
+    // Settling only adds what's shown, and replaces the one stop that wasn't looked at.
     prove every stop in settled.places { change.spares(stop) } by { cases trail.view }
     spared_row_has_followed(settled.row(), change, trail.stops.nearness)
   }

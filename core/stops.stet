@@ -71,6 +71,22 @@ pub fn Stops.is_at(self, place: Place<Doc>) -> Bool {
   @reached > 0 and @nearness.joins(@places[@reached - 1], place)
 }
 
+// Whether these are the stops from `before`, with the current one moved to `place`, and at most the
+// ones near it dropped.
+pub spec fn Stops.has_moved_current(self, before: Stops<Doc>, place: Place<Doc>) -> Bool {
+  opaque
+
+  invents_none = every stop in @places {
+    stop == place or any i, other in before.places { i != before.reached - 1 and other == stop }
+  }
+
+  loses_none = every i, stop in before.places {
+    i == before.reached - 1 or @nearness.joins(stop, place) or @places.has(stop)
+  }
+
+  @places.get(@reached - 1) == place and invents_none and loses_none
+}
+
 // Moves the current stop, which absorbs the neighbors that it's then near.
 pub fn Stops.move_current(edit self, place: Place<Doc>) {
   require @reached > 0

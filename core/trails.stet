@@ -307,17 +307,7 @@ pub fn Trail.settled_stops(self, now: MonotonicTime) -> Stops<Doc> {
   claim @has_left_preview() or result.ahead(@shown()) == @forward_target(now)
   claim identical(result.nearness, @stops.nearness) and result.limit == @stops.limit
   claim if @is_settled(now) { identical(result, @stops) }
-  claim if @view is :cursor(place, _) {
-    result.reached > 0
-      and result.places[result.reached - 1] == place
-      and (every stop in result.places {
-        stop == place or any i, other in @stops.places { i != @stops.reached - 1 and other == stop }
-      })
-      and every i, stop in @stops.places {
-        i == @stops.reached - 1 or @stops.nearness.joins(stop, place) or result.places.has(stop)
-      }
-  }
-
+  claim if @view is :cursor(place, _) { result.has_moved_current(@stops, place) }
   claim if @lingered_at(now) is some(place) { identical(result, @stops.recorded(place)) }
 
   var trail = copy self

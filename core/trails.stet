@@ -218,7 +218,7 @@ proof fn spared_trail_has_followed<Doc: Key + Copy + Owned>(
     }
 
     // Settling only adds what's shown, and replaces the one stop that wasn't looked at.
-    prove every stop in settled.places { change.spares(stop) } by { cases trail.view }
+    prove every stop in settled.places { change.spares(stop) }
     spared_row_has_followed(settled.row(), change, trail.stops.nearness)
   }
 }

@@ -98,6 +98,8 @@ Long random sessions are compared with a plain model, on real text and with five
 - That the person's edit keeps their earlier ones, the order of those, and when the last-edit command starts again from the latest.
 - That your measure is only asked about two different positions, with the earlier one first.
 
+Counting columns from 1 is tested on real text too, but one edit at a time.
+
 ## What's checked at run time
 
 - An edit whose range ends before it starts is the caller's mistake, and panics.

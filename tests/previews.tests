@@ -96,3 +96,46 @@ test "small steps from a preview that has lingered only move its stop" {
   editor.visited(:left, at("a:20"), now())
   expect stops(editor) == "a:20 | b:0" and not editor.is_previewing(:left)
 }
+
+// Previews each of these places in the left pane for `time`.
+fn skim(edit editor: Editor, route: Str, time: Duration) {
+  for word in route.words() {
+    editor.previewed(:left, at(word), now())
+    sim.sleep(time)
+  }
+}
+
+test "skimming close results leaves no stop, and keeps the forward ones" {
+  var editor = after_visits("a:100 b:200")
+  _ = editor.go_back(:left, now())
+  skim(edit editor, "c:10 c:18 c:26 c:34 c:42 c:50 c:58 c:66", 300ms)
+  editor.visited(:left, at("a:100"), now())
+  expect stops(editor) == "a:100 | b:200"
+}
+
+test "skimming on from a result that was read doesn't drag its stop away" {
+  var editor = after_visits("a:100")
+  skim(edit editor, "c:10", 5s)
+  skim(edit editor, "c:18 c:26 c:34 c:42 c:50 c:58 c:66", 300ms)
+  editor.visited(:left, at("a:100"), now())
+  expect stops(editor) == "a:100 c:18 a:100"
+}
+
+test "staying near where a preview started is lingering" {
+  var editor = after_visits("a:100")
+  skim(edit editor, "c:10", 1s)
+  skim(edit editor, "c:14", 500ms)
+  skim(edit editor, "c:18", 1s)
+  editor.visited(:left, at("d:1"), now())
+  expect stops(editor) == "a:100 c:18 d:1"
+}
+
+test "the place where a preview started follows its content" {
+  var editor = after_visits("a:100")
+  skim(edit editor, "c:10", 1s)
+  editor.changed("c", add_lines(0, 50), now())
+  sim.sleep(500ms)
+  skim(edit editor, "c:62", 1s)
+  editor.visited(:left, at("d:1"), now())
+  expect stops(editor) == "a:100 c:62 d:1"
+}

@@ -44,7 +44,8 @@ pub data ModelPane {
   limit: Int,
   back: List<Spot> = [],
   here: Spot? = none,
-  is_previewing: Bool = false,
+  // Where the preview's time started, if `here` came as a preview.
+  started_at: Spot? = none,
   // While `here` isn't a stop yet, the seconds until it becomes one.
   timer: Int? = none,
   forward: List<Spot> = [],
@@ -69,7 +70,7 @@ pub fn ModelPane.leave(edit self) {
   }
 
   @here = none
-  @is_previewing = false
+  @started_at = none
   @timer = none
   @undo = none
 }
@@ -88,7 +89,7 @@ fn ModelPane.arrive(edit self, spot: Spot) {
 }
 
 pub fn ModelPane.visit(edit self, spot: Spot) {
-  @is_previewing = false
+  @started_at = none
   if @stop() == spot { return }
   @undo = none
   if @ruler.is_near(@stop(), spot) {
@@ -101,9 +102,9 @@ pub fn ModelPane.visit(edit self, spot: Spot) {
 }
 
 pub fn ModelPane.preview(edit self, spot: Spot) {
-  if not @is_previewing or not @ruler.is_near(@here, spot) {
+  if not @ruler.is_near(@started_at, spot) {
     @leave()
-    @is_previewing = true
+    @started_at = spot
     @timer = linger_seconds
   }
 
@@ -140,7 +141,7 @@ pub fn ModelPane.go_forward(edit self) -> Spot? {
       limit: @limit,
       back,
       here: spot,
-      is_previewing: true,
+      started_at: spot,
       timer: linger_seconds,
       forward,
     }
@@ -164,16 +165,14 @@ pub fn ModelPane.go_forward(edit self) -> Spot? {
 }
 
 pub fn ModelPane.change(edit self, moved: fn(Spot) -> Spot?) {
+  if @started_at is some(spot) { @started_at = moved(spot) }
   spots = @back + @forward + [@here, @undo.map(undo => undo.0)].filter_map(spot => spot)
   if spots.all(spot => moved(spot) == spot) { return }
 
   @absorb_neighbors()
   @undo = none
   @here = if @here is some(spot) { moved(spot) } else { none }
-  if @here is none {
-    @is_previewing = false
-    @timer = none
-  }
+  if @here is none { @timer = none }
 
   @back = @ruler.thinned(@back.filter_map(moved), @stop())
   @forward = @ruler.thinned(@forward.filter_map(moved), @stop() else @back.last())

@@ -1,5 +1,5 @@
 import sim
-import trail { within_lines }
+import trail { Place, within_lines }
 import ./helpers { Editor, add_lines, after_visits, at, now, stops }
 
 test "brief previews leave no stop, and keep the forward ones" {
@@ -138,4 +138,26 @@ test "the place where a preview started follows its content" {
   skim(edit editor, "c:62", 1s)
   editor.visited(:left, at("d:1"), now())
   expect stops(editor) == "a:100 c:62 d:1"
+}
+
+type Line = Int where 0 <= it < 40
+type Tenths = Int where 0 <= it < 20
+
+// Whether some of these previews in a row stay near the first of them for two seconds.
+fn stays_near_one_place(glances: [(Line, Tenths)]) -> Bool {
+  any first, (start, _) in glances {
+    rest = glances[first..]
+    end = rest.find_where(((line, _)) => (line - start).abs() > 10) else rest.size
+    rest[..end].sum(((_, tenths)) => tenths) >= 20
+  }
+}
+
+test "previews only cost anything if they stay near one place" (glances: List<(Line, Tenths)>) {
+  var editor = after_visits("a:0 b:0")
+  _ = editor.go_back(:left, now())
+  for index, (line, tenths) in glances {
+    editor.previewed(:left, Place("c", line), now())
+    sim.sleep(100ms * tenths)
+    expect stops(editor) == "a:0 | b:0" or stays_near_one_place(glances[..index + 1])
+  }
 }

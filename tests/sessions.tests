@@ -237,7 +237,7 @@ fn Session.change_model(edit self, moved: fn(Spot) -> Spot?) {
 fn Session.compare(self, pane: Bool) {
   model = @panes[Int(pane)]
   expect @real.shown(pane).map(spot_of) == model.here
-  expect @real.is_previewing(pane) == model.is_previewing
+  expect @real.is_previewing(pane) == (model.started_at is not none)
 
   var left = copy model, backed = copy model, advanced = copy model
   left.leave()
@@ -288,6 +288,22 @@ test "a session that's mostly commands agrees with the model" (seed: u64, is_lim
   var rng = random.new(seed)
   steps = List.filled_by(200, _ => (rng.below(10) == 0, random_command(edit rng)))
   run(steps, each(Ruler.all), is_limited)
+}
+
+// Nor does it often have a run of close previews, with time and changes between them.
+test "a session that's mostly previews agrees with the model" (seed: u64, is_limited: Bool) {
+  var rng = random.new(seed)
+  steps = List.filled_by(200, _ => (rng.below(10) == 0, random_glance(edit rng)))
+  run(steps, each(Ruler.all), is_limited)
+}
+
+fn random_glance(edit rng: random.Rng) -> Action {
+  match rng.below(10) {
+    0..=3 => :peek(rng.below(16), rng.below(5))
+    4..=5 => :wait
+    6 => :insert(rng.below(3), rng.below(16), rng.below(4), false)
+    else => random_action(edit rng)
+  }
 }
 
 fn random_command(edit rng: random.Rng) -> Action {

@@ -5,7 +5,6 @@
 - **Is a closed document a deleted one?** Here it isn't: its stops stay, and Back asks the host to reopen it. A host reports an unsaved buffer that it throws away as deleted.
 - **Is the last edit the pane's, or the person's?** Here it's the person's, in whichever pane they made it.
 - **What is "the place already shown"?** Here it's anywhere near what the pane shows, by the host's measure.
-- **Is skimming close results lingering?** Here it is: previews that are each near the one before share one timer, so a quick run through them leaves a stop and discards the forward ones. Starting the time again at each would mean that scrolling within a preview never counts.
 - **Is a file that's overwritten by a rename deleted?** Here it is, so a host that reports a save by way of a temporary file as a rename, or reports one rename twice, loses that file's stops. Keeping them would let Back go into text that's gone.
 - **Should each pane keep its place in the walk through earlier edits?** Here there's one walk, so two panes that take turns never get past the latest two edits, and a change that removes edit sites can make it repeat some. The alternative is a walk for each pane that follows changes.
 - **Should there be a limit on stops by default?** Here there's none, so no place is forgotten, but each edit costs more as a session goes on.
@@ -16,7 +15,7 @@
 3. Back and then Forward puts me exactly where I was, if nothing changed in between.
 4. Two neighboring stops are never near each other, even after an edit brings them together.
 5. A stop stays with its content, and no edit or rename loses it, except into a stop that's near it.
-6. A preview leaves no stop, unless I linger or edit there.
+6. A preview leaves no stop, and costs me no forward stop, unless I edit there, accept it, or stay near one place for the whole lingering time.
 7. Moving around in one pane never changes another pane's trail.
 8. A change that moves nothing in a pane's trail leaves that trail exactly as it was.
 
@@ -27,8 +26,9 @@
 - Text that's inserted exactly at a stop pushes the stop along.
 - A stop in deleted text goes to where that text was. One in replaced text stays put if the new text is within one line, as it always is for a host with only offsets. Otherwise it goes to the start of its line, if the new text has that line. It never goes outside the new text.
 - A stop follows text that's moved within a document. A move to another document is a deletion and an insertion.
-- A preview is a stop from the moment that it has lingered. Small steps and changes then treat it like any other, though the pane still counts as previewing.
-- A preview near the one before it is the same preview, and keeps its time. Forward to a preview starts its time again.
+- A preview near the place where the time started is the same preview, and keeps that time. Any other is a new one, whose time starts again. Whether it's near the one before it doesn't matter.
+- The place where the time started follows its content through changes, and a change never starts the time again. Forward to a preview does, at the place that it returns to.
+- A preview is a stop from the moment that it has lingered, though the pane still counts as previewing. The stop moves with that preview, and stays at the last place shown before a new one.
 - An edit anywhere in the previewed document, in that pane, makes the preview a stop. Like any visit, that discards the forward stops if it's a jump.
 - Back and Forward take a pane that shows nothing to be just after the stop that it last left, so Forward doesn't undo a Back from there.
 - The last edit is at the end of the new text, or the start of moved text. Successive edits that are near each other count as one.

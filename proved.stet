@@ -97,11 +97,9 @@ pub fn command_then_report(
 // A preview, and the time at which the person leaves it or looks at the history.
 pub data Glance { pane: Int, place: Place<Int>, shown_at: MonotonicTime, until: MonotonicTime }
 
-// A preview that's near the one before it isn't new, and goes on with that one's time.
+// A preview that's near where the time started isn't new, and goes on with that time.
 spec fn Glance.is_new(self, editor: Editor) -> Bool {
-  not (editor.is_previewing(@pane)
-    and editor.shown(@pane) is some(shown)
-    and editor.is_near(shown, @place))
+  not (editor.anchor(@pane) is some(anchor) and editor.is_near(anchor, @place))
 }
 
 spec fn Glance.is_brief(self, editor: Editor) -> Bool {

@@ -74,11 +74,15 @@ pub spec fn Navigator.mentions(self, doc: Doc) -> Bool {
 // Whether two places are near each other by the host's measure. It's only for claims.
 pub spec fn Navigator.is_near(self, a: Place<Doc>, b: Place<Doc>) -> Bool { @nearness.joins(a, b) }
 
+// Where the time of the pane's preview started. It's only for claims.
+pub spec fn Navigator.anchor(self, pane: Pane) -> Place<Doc>? { (try @trails.get(pane)).anchor() }
+
 // Whether the edit would push a remembered place past the largest line or column.
 spec fn Navigator.would_overflow(self, doc: Doc, change: Edit) -> Bool {
   (any site in @edit_sites.places { overflows(site, doc, change) }) or any _, trail in @trails {
     (any stop in trail.stops.places { overflows(stop, doc, change) })
       or (trail.shown() is some(shown) and overflows(shown, doc, change))
+      or (trail.anchor() is some(anchor) and overflows(anchor, doc, change))
   }
 }
 
@@ -135,8 +139,8 @@ spec fn Navigator.differs_only_in(self, pane: Pane, before: Navigator<Doc, Pane>
   }
 }
 
-// A preview becomes a stop once it has been shown for `linger`. With `max_stops`, each pane keeps
-// only that many of its latest stops, and the navigator that many edit sites.
+// A preview becomes a stop once it has stayed near where it started for `linger`. With `max_stops`,
+// each pane keeps only that many of its latest stops, and the navigator that many edit sites.
 pub fn Navigator.new(
   take measure: Measure<Doc>,
   linger: Duration = 2s,

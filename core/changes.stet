@@ -1,7 +1,7 @@
 // What can happen to a document, and what that does to a remembered place.
 
 import ./edits { Edit }
-import ./places { Place }
+import ./places { Place, Position }
 
 pub type Change<Doc: Key + Copy + Owned> = edited(Doc, Edit) | renamed(Doc, Doc) | deleted(Doc)
 
@@ -34,12 +34,14 @@ pub fn Change.has_room_for(self, place: Place<Doc>) -> Bool {
 pub fn Change.adjust(self, edit place: Place<Doc>) {
   claim @removes((old place).doc) or @carry(old place) == place
 
-  match self {
-    :edited(doc, change) => if place.doc == doc {
-      place.position = change.follow(place.position) else panic("an edit is checked for room first")
-    }
-    :renamed(old_name, new_name) => if place.doc == old_name { place.doc = new_name }
-    :deleted(_) => {}
+  @shift(place.doc, edit place.position)
+  if self is :renamed(old_name, new_name) and place.doc == old_name { place.doc = new_name }
+}
+
+// Updates a position in `doc`.
+pub fn Change.shift(self, doc: Doc, edit position: Position) {
+  if self is :edited(edited, change) and doc == edited {
+    position = change.follow(position) else panic("an edit is checked for room first")
   }
 }
 

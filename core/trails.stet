@@ -1,7 +1,7 @@
 // One pane's trail: its stops, and what it shows now.
 
 import ./changes { Change }
-import ./places { Nearness, Place }
+import ./places { Nearness, Place, Position }
 import ./stops { StopLimit, Stops, spared_row_has_followed }
 
 type View<Doc: Owned> =
@@ -11,10 +11,13 @@ type View<Doc: Owned> =
   | cursor(Place<Doc>, Origin)
   // The stops are as they were before the preview. It has lingered from the given time on, and has
   // to be made a cursor before it or the stops move, since that could change which stops it leaves.
-  | preview(Place<Doc>, MonotonicTime)
+  | preview(Place<Doc>, Anchor, MonotonicTime)
+
+// Where in its document a preview's time started. Any place near that is the same preview.
+type Anchor = Position
 
 // A preview that has lingered is a stop like any other, but the host still shows it as a preview.
-type Origin = visited | lingered
+type Origin = visited | lingered(Anchor)
 
 // A brief preview that Back has just left. It isn't a stop, but Forward has to return to it.
 type LeftPreview<Doc: Owned> { place: Place<Doc>, reached: Size }
@@ -42,7 +45,7 @@ pub spec fn Trail.is_settled(self, now: MonotonicTime) -> Bool {
   match @view {
     :nothing => true
     :cursor(place, _) => @stops.places[@stops.reached - 1] == place
-    :preview(_, lingers_at) => now < lingers_at
+    :preview(_, _, lingers_at) => now < lingers_at
   }
 }
 
@@ -50,6 +53,7 @@ pub spec fn Trail.is_settled(self, now: MonotonicTime) -> Bool {
 pub spec fn Trail.is_clear_of(self, change: Change<Doc>) -> Bool {
   (every stop in @stops.places { change.spares(stop) })
     and not (@shown() is some(place) and not change.spares(place))
+    and not (@anchor() is some(anchor) and not change.spares(anchor))
     and not (@left_preview is some(left) and not change.spares(left.place))
 }
 
@@ -72,15 +76,26 @@ pub fn Trail.new(take nearness: Nearness<Doc>, linger: Duration, limit: StopLimi
 pub fn Trail.shown(self) -> Place<Doc>? {
   match @view {
     :nothing => none
-    :cursor(place, _) | :preview(place, _) => place
+    :cursor(place, _) | :preview(place, _, _) => place
   }
 }
 
-pub fn Trail.is_previewing(self) -> Bool { @view is :preview(_, _) | :cursor(_, :lingered) }
+pub fn Trail.is_previewing(self) -> Bool { @view is :preview(_, _, _) | :cursor(_, :lingered(_)) }
+
+// Where the time started, if what's shown came as a preview.
+pub fn Trail.anchor(self) -> Place<Doc>? {
+  match @view {
+    :preview(place, position, _) | :cursor(place, :lingered(position)) => Place {
+      ..place,
+      position,
+    }
+    :cursor(_, :visited) | :nothing => none
+  }
+}
 
 pub fn Trail.visit(edit self, place: Place<Doc>, now: MonotonicTime) {
   claim @view == :cursor(place, :visited)
-  claim if old @view is :nothing or (old @view is :preview(_, lingers_at) and now < lingers_at) {
+  claim if old @view is :nothing or (old @view is :preview(_, _, lingers_at) and now < lingers_at) {
     identical(@stops, (old @stops).recorded(place))
       and every later: MonotonicTime { @is_settled(later) }
   }
@@ -122,13 +137,14 @@ pub fn Trail.visit(edit self, place: Place<Doc>, now: MonotonicTime) {
 
 pub fn Trail.preview(edit self, place: Place<Doc>, now: MonotonicTime) {
   claim @shown() == place and @is_previewing()
-  spec is_new = not ((old self).is_previewing()
-    and (old self).shown() is some(shown)
-    and (old @stops).nearness.joins(shown, place))
+  spec is_new =
+    not ((old self).anchor() is some(anchor) and (old @stops).nearness.joins(anchor, place))
   claim if is_new {
-    @view == :preview(place, now + @linger)
+    @view == :preview(place, place.position, now + @linger)
       and @left_preview is none
       and identical(@stops, (old self).settled_stops(now))
+  } else {
+    @anchor() == (old self).anchor()
   }
 
   claim every other: Doc {
@@ -136,14 +152,14 @@ pub fn Trail.preview(edit self, place: Place<Doc>, now: MonotonicTime) {
   }
 
   @keep_lingered(now)
-  if edit @view is :preview(previewed, _) | :cursor(previewed, :lingered)
-      and @stops.nearness.joins(previewed, place) {
+  is_same = @anchor() is some(anchor) and @stops.nearness.joins(anchor, place)
+  if is_same and edit @view is :preview(previewed, _, _) | :cursor(previewed, _) {
     previewed = place
     return
   }
 
   @catch_up()
-  @show(:preview(place, now + @linger))
+  @show(:preview(place, place.position, now + @linger))
 }
 
 pub fn Trail.close(edit self, doc: Doc, now: MonotonicTime) {
@@ -163,7 +179,9 @@ pub fn Trail.close(edit self, doc: Doc, now: MonotonicTime) {
 }
 
 pub fn Trail.has_room_for(self, change: Change<Doc>) -> Bool {
-  @stops.has_room_for(change) and not (@shown() is some(place) and not change.has_room_for(place))
+  @stops.has_room_for(change)
+    and not (@shown() is some(place) and not change.has_room_for(place))
+    and not (@anchor() is some(anchor) and not change.has_room_for(anchor))
 }
 
 pub fn Trail.follow(edit self, change: Change<Doc>, now: MonotonicTime) {
@@ -177,9 +195,15 @@ pub fn Trail.follow(edit self, change: Change<Doc>, now: MonotonicTime) {
   }
 
   claim @shown() == (if (old self).shown() is some(place) { change.carry(place) } else { none })
+  claim @anchor() == (if (old self).anchor() is some(start) { change.carry(start) } else { none })
   claim @is_previewing() == ((old self).is_previewing() and @shown() is not none)
   claim if (old self).settled_stops(now) returns _ { @has_followed(old self, change, now) }
   claim if (old self).is_clear_of(change) { identical(self, old self) }
+
+  // No stop depends on the anchor, so moving that is no reason to settle.
+  if edit @view is :preview(place, anchor, _) | :cursor(place, :lingered(anchor)) {
+    change.shift(place.doc, edit anchor)
+  }
 
   // Settling forgets a left preview and absorbs the stops that the cursor is passing, which a log
   // that grows in the background mustn't do.
@@ -190,7 +214,7 @@ pub fn Trail.follow(edit self, change: Change<Doc>, now: MonotonicTime) {
 
   @settle(now)
   if @shown() is some(place) and change.removes(place.doc) { @show(:nothing) }
-  if edit @view is :cursor(place, _) | :preview(place, _) { change.adjust(edit place) }
+  if edit @view is :cursor(place, _) | :preview(place, _, _) { change.adjust(edit place) }
   @stops.follow(change)
   prove @is_settled(now)
 }
@@ -256,7 +280,7 @@ pub fn Trail.go_back(edit self, now: MonotonicTime) -> Place<Doc>? {
 
   if @back_target() is none { return none }
   @settle(now)
-  left: LeftPreview<Doc>? = if @view is :preview(place, _) {
+  left: LeftPreview<Doc>? = if @view is :preview(place, _, _) {
     LeftPreview { place, reached: @stops.reached }
   } else {
     none
@@ -289,7 +313,7 @@ pub fn Trail.go_forward(edit self, now: MonotonicTime) -> Place<Doc>? {
   claim if result is none { identical(self, old self) } else { @shown() == result }
 
   if @left_preview.take() is some(left) {
-    @view = :preview(left.place, now + @linger)
+    @view = :preview(left.place, left.place.position, now + @linger)
     @stops.set_reached(left.reached)
     return left.place
   }
@@ -331,7 +355,9 @@ fn Trail.settle(edit self, now: MonotonicTime) {
 }
 
 fn Trail.keep_lingered(edit self, now: MonotonicTime) {
-  if @lingered_at(now) is some(place) { @stop_at(place, :lingered) }
+  if @lingered_at(now) is some(place) and @view is :preview(_, anchor, _) {
+    @stop_at(place, :lingered(anchor))
+  }
 }
 
 fn Trail.stop_at(edit self, place: Place<Doc>, origin: Origin) {
@@ -353,7 +379,7 @@ fn Trail.count_behind(self) -> Size {
 }
 
 fn Trail.lingered_at(self, now: MonotonicTime) -> Place<Doc>? {
-  if @view is :preview(place, lingers_at) and now >= lingers_at { place } else { none }
+  if @view is :preview(place, _, lingers_at) and now >= lingers_at { place } else { none }
 }
 
 fn Trail.land_on(edit self, index: Size) -> Place<Doc> {

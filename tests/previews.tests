@@ -1,5 +1,5 @@
 import sim
-import trail { Place, within_lines }
+import trail { OutOfRange, Place, within_lines }
 import ./helpers { Editor, add_lines, after_visits, at, now, stops }
 
 test "brief previews leave no stop, and keep the forward ones" {
@@ -91,8 +91,10 @@ test "small steps from a preview that has lingered only move its stop" {
   _ = editor.go_back(:left, now())
   editor.previewed(:left, at("a:5"), now())
   sim.sleep(3s)
-  for place in ["a:12", "a:20"] { editor.previewed(:left, at(place), now()) }
-  expect stops(editor) == "a:20 | b:0" and editor.is_previewing(:left)
+  for place in ["a:12", "a:15"] { editor.previewed(:left, at(place), now()) }
+  expect stops(editor) == "a:15 | b:0" and editor.is_previewing(:left)
+  editor.previewed(:left, at("a:20"), now())
+  expect stops(editor) == "a:15 | b:0" and editor.is_previewing(:left)
   editor.visited(:left, at("a:20"), now())
   expect stops(editor) == "a:20 | b:0" and not editor.is_previewing(:left)
 }
@@ -138,6 +140,39 @@ test "the place where a preview started follows its content" {
   skim(edit editor, "c:62", 1s)
   editor.visited(:left, at("d:1"), now())
   expect stops(editor) == "a:100 c:62 d:1"
+}
+
+test "a preview keeps its time from one side of where it started to the other" {
+  var editor = after_visits("a:0")
+  skim(edit editor, "c:20 c:12 c:28", 700ms)
+  expect stops(editor) == "a:0 c:28"
+}
+
+test "Forward to a preview starts its time again, at the place that it returns to" {
+  var editor = after_visits("a:0")
+  skim(edit editor, "c:10 c:18", 900ms)
+  _ = editor.go_back(:left, now())
+  expect editor.go_forward(:left, now()) == at("c:18")
+  sim.sleep(1s)
+  expect stops(editor) == "a:0"
+  skim(edit editor, "c:26", 1s)
+  expect stops(editor) == "a:0 c:26"
+}
+
+test "a change that moves only where a preview started doesn't absorb the stop that it's passing" {
+  var editor = after_visits("a:10 a:28")
+  skim(edit editor, "a:28", 3s)
+  skim(edit editor, "a:19", 0s)
+  editor.changed("a", add_lines(25, 1), now())
+  skim(edit editor, "a:39", 0s)
+  expect stops(editor) == "a:10 a:39"
+}
+
+test "an edit that would push where a preview started out of range changes nothing" {
+  var editor = after_visits("")
+  for line in [1 << 56, (1 << 56) - 5] { editor.previewed(:left, Place("a", line), now()) }
+  expect editor.changed("a", add_lines(0, 1), now()) fails OutOfRange {}
+  expect editor.shown(:left) == Place("a", (1 << 56) - 5)
 }
 
 type Line = Int where 0 <= it < 40

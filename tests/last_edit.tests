@@ -1,5 +1,5 @@
 import trail { Edit, OutOfRange, Place, Position, within_lines }
-import ./helpers { Editor, add_lines, after_visits, at, cut_lines, now, stops }
+import ./helpers { Editor, Pane, add_lines, after_visits, at, cut_lines, now, stops }
 
 // Returns a navigator whose left pane has made an edit that ends at each of these places.
 fn after_edits(route: Str) -> Editor {
@@ -134,4 +134,30 @@ test "after the person moves a block, the last edit is at its new start" {
     now(),
   )
   expect editor.go_to_last_edit(:left, now()) == at("a:70")
+}
+
+// Returns a navigator in which a character was typed at each of these places, with no visits.
+fn after_typing(route: Str) -> Editor {
+  var editor = after_visits("")
+  for word in route.words() {
+    Place { doc, position } = at(word)
+    editor.edited(:left, doc, Edit.insert(position, Position { ..position, column: 1 }), now())
+  }
+
+  editor
+}
+
+// Expects the command to go just after the character that was typed at each of these places.
+fn expect_walk(edit editor: Editor, route: Str, pane: Pane = :left) {
+  for word in route.words() {
+    place = if word == "none" { none } else { some(Place(at(word).doc, at(word).position.line, 1)) }
+    expect editor.go_to_last_edit(pane, now()) == place
+  }
+}
+
+test "two panes that take turns each walk through all the edits" {
+  var editor = after_typing("a:10 b:20 c:30 d:40")
+  for place in ["d:40", "c:30", "b:20", "a:10", "none"] {
+    for pane in Pane.all { expect_walk(edit editor, place, pane) }
+  }
 }

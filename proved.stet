@@ -397,3 +397,16 @@ pub fn delete_then_navigate(
 
   true
 }
+
+// Moving around in one pane never changes where the last-edit command goes in another.
+pub fn move_then_last_edit(edit editor: Editor, step: Step, pane: Int, now: MonotonicTime) -> Bool {
+  claim if step.pane != pane and not step.call.is_change() { result }
+
+  var unmoved = copy editor
+  _ = perform(edit editor, step)
+  editor.go_to_last_edit(pane, now) == unmoved.go_to_last_edit(pane, now)
+}
+
+spec fn Call.is_change(self) -> Bool {
+  self is :edited(_, _) | :changed(_, _) | :renamed(_, _) | :deleted(_)
+}

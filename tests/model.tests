@@ -188,32 +188,35 @@ pub fn Ruler.thinned(self, stack: [Spot], start: Spot?) -> List<Spot> {
   kept
 }
 
-// The places that the person has edited, and how far a pane has walked back through them.
-pub data ModelEdits { ruler: Ruler, limit: Int, sites: List<Spot> = [], walk: (Bool, Int)? = none }
+// The places that the person has edited, and how far each pane has walked back through them.
+pub data ModelEdits {
+  ruler: Ruler,
+  limit: Int,
+  sites: List<Spot> = [],
+  walks: List<Int?> = [none, none],
+}
 
 pub fn ModelEdits.add(edit self, spot: Spot) {
   while @ruler.is_near(@sites.last(), spot) { _ = @sites.pop() }
   @sites = (@sites + [spot]).last_items(@limit)
-  @walk = none
+  @walks = [none, none]
 }
 
 fn ModelEdits.walked_to(self, pane: Bool, shown: Spot?) -> Int? {
-  (walker, index) = try @walk
-  if walker == pane and shown is not none and @sites.get(index) == shown { index } else { none }
+  index = try @walks[Int(pane)]
+  if shown is not none and @sites.get(index) == shown { index } else { none }
 }
 
 pub fn ModelEdits.arrive(edit self, pane: Bool, spot: Spot) {
   if @walked_to(pane, spot) is none { @end_walk(pane) }
 }
 
-pub fn ModelEdits.end_walk(edit self, pane: Bool) {
-  if @walk is some((walker, _)) and walker == pane { @walk = none }
-}
+pub fn ModelEdits.end_walk(edit self, pane: Bool) { @walks[Int(pane)] = none }
 
 pub fn ModelEdits.next(edit self, pane: Bool, shown: Spot?) -> Spot? {
   for index in reverse 0..(@walked_to(pane, shown) else @sites.size) {
     if @sites[index] != shown {
-      @walk = (pane, index)
+      @walks[Int(pane)] = index
       return @sites[index]
     }
   }

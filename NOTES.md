@@ -18,6 +18,7 @@
 6. A preview leaves no stop, and costs me no forward stop, unless I edit there, accept it, or stay near one place for the whole lingering time.
 7. Moving around in one pane never changes another pane's trail.
 8. A change that moves nothing in a pane's trail leaves that trail exactly as it was.
+9. Moving around in one pane never changes where the last-edit command goes in another.
 
 ## Other rules that a user would notice
 - Small steps never add a stop, however far they go in all. The stop is where they ended.
@@ -32,4 +33,5 @@
 - An edit anywhere in the previewed document, in that pane, makes the preview a stop. Like any visit, that discards the forward stops if it's a jump.
 - Back and Forward take a pane that shows nothing to be just after the stop that it last left, so Forward doesn't undo a Back from there.
 - The last edit is at the end of the new text, or the start of moved text. Successive edits that are near each other count as one.
-- Going to the last edit is a visit, and passes over an edit that the pane is exactly at. An edit by the person, or a visit, Back or Forward to anywhere else in that pane, starts it again from the latest edit. So does using the command in another pane. After a change that removes edit sites, it may go on from a later edit than it had reached.
+- Going to the last edit is a visit, and passes over an edit that the pane is exactly at.
+- Each pane has its own walk through the edits, which is forgotten when the pane is closed. An edit by the person starts every pane's walk again from the latest. A visit, Back or Forward to anywhere else starts that pane's again. After a change that removes edit sites, it may go on from a later edit than it had reached.

@@ -34,7 +34,8 @@ pub type Navigator<Doc: Key + Copy + Owned, Pane: Key + Copy + Owned> {
   trails: Map<Pane, Trail<Doc>> = Map(),
   // Where the person has edited, in any pane.
   edit_sites: Stops<Doc>,
-  last_offer: Offer<Pane>? = none,
+  // The index of the edit site that `go_to_last_edit` last sent each pane to.
+  walks: Map<Pane, Size> = Map(),
 }
   claim every _, trail in @trails {
     identical(trail.stops.nearness, @nearness)
@@ -42,9 +43,6 @@ pub type Navigator<Doc: Key + Copy + Owned, Pane: Key + Copy + Owned> {
       and trail.stops.limit == @max_stops
   }
   claim @edit_sites.is_at_end() and identical(@edit_sites.nearness, @nearness)
-
-// The edit site that `go_to_last_edit` last sent a pane to.
-type Offer<Pane: Owned> { pane: Pane, index: Size }
 
 // A pane's stops, oldest first, as a history menu would list them.
 pub data History<Doc: Owned> {
@@ -135,7 +133,10 @@ fn Navigator.accepting(self, pane: Pane, doc: Doc, now: MonotonicTime) -> Naviga
 
 spec fn Navigator.differs_only_in(self, pane: Pane, before: Navigator<Doc, Pane>) -> Bool {
   every other: Pane {
-    other == pane or identical(@trails.get(other), before.trails.get(other))
+    if other != pane {
+      identical(@trails.get(other), before.trails.get(other))
+        and @walks.get(other) == before.walks.get(other)
+    }
   }
 }
 
@@ -203,7 +204,7 @@ pub fn Navigator.edited(edit self, pane: Pane, doc: Doc, change: Edit, now: Mono
 
   @follow(:edited(doc, change), now)
   @edit_sites.record(Place { doc, position: change.site() })
-  @last_offer = none
+  @walks.clear()
 }
 
 // Something else changed a document, such as a formatter or a collaborator. Places in it follow
@@ -247,13 +248,13 @@ pub fn Navigator.closed(edit self, pane: Pane, doc: Doc, now: MonotonicTime) {
   if edit @trails.get(pane) is some(trail) { trail.close(doc, now) }
 }
 
-// The pane is gone, and so is its trail.
+// The pane is gone, and so are its trail and its walk through the edits.
 pub fn Navigator.pane_closed(edit self, pane: Pane) {
-  claim not @trails.has(pane)
+  claim not @trails.has(pane) and not @walks.has(pane)
   claim @differs_only_in(pane, old self)
 
   _ = @trails.swap_remove(pane)
-  if @last_offer?.pane == pane { @last_offer = none }
+  _ = @walks.swap_remove(pane)
 }
 
 // Goes to the latest earlier stop that isn't near what the pane shows. If there's none, nothing
@@ -312,7 +313,7 @@ pub fn Navigator.go_to_last_edit(edit self, pane: Pane, now: MonotonicTime) -> P
   site = @edit_sites.places[index]
   @open_pane(pane)
   @trails[pane].visit(site, now)
-  @last_offer = Offer { pane, index }
+  @walks[pane] = index
   site
 }
 
@@ -369,14 +370,14 @@ fn Navigator.open_pane(edit self, pane: Pane) {
 
 // Returns the index of the edit site that this pane was last sent to, if that site is at `place`.
 fn Navigator.offer_at(self, pane: Pane, place: Place<Doc>?) -> Size? {
-  offer = try @last_offer
-  site = try @edit_sites.places.get(offer.index)
-  if offer.pane == pane and place == site { offer.index } else { none }
+  index = try @walks.get(pane)
+  site = try @edit_sites.places.get(index)
+  if place == site { index } else { none }
 }
 
 // Going anywhere else makes the last-edit command start again from the latest edit.
 fn Navigator.end_offer_unless_at(edit self, pane: Pane, place: Place<Doc>) {
-  if @last_offer?.pane == pane and @offer_at(pane, place) is none { @last_offer = none }
+  if @offer_at(pane, place) is none { _ = @walks.swap_remove(pane) }
 }
 
 fn Navigator.check_room(self, change: Change<Doc>) fails OutOfRange {

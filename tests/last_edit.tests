@@ -161,3 +161,40 @@ test "two panes that take turns each walk through all the edits" {
     for pane in Pane.all { expect_walk(edit editor, place, pane) }
   }
 }
+
+test "a walk goes on after an older edit's file is deleted" {
+  var editor = after_typing("a:10 b:20 c:30 d:40")
+  expect_walk(edit editor, "d:40 c:30")
+  editor.deleted("a", now())
+  expect_walk(edit editor, "b:20 none")
+}
+
+test "a walk goes on after the edit that it had reached is deleted" {
+  var editor = after_typing("a:10 b:20 c:30 d:40")
+  expect_walk(edit editor, "d:40 c:30")
+  editor.deleted("c", now())
+  expect_walk(edit editor, "b:20 a:10 none")
+}
+
+test "a walk goes on after older edits collapse" {
+  var editor = after_typing("a:10 a:100 b:20 c:30 d:40")
+  expect_walk(edit editor, "d:40 c:30")
+  editor.changed("a", cut_lines(12, 85), now())
+  expect_walk(edit editor, "b:20 a:15 none")
+}
+
+test "a walk goes on after the edit that it had reached collapses into a later one" {
+  is_reported = each(true, false)
+  var editor = after_typing("b:20 a:10 a:100 d:40")
+  expect_walk(edit editor, "d:40 a:100 a:10")
+  editor.changed("a", cut_lines(12, 85), now())
+  if is_reported { editor.visited(:left, Place("a", 10, 1), now()) }
+  expect_walk(edit editor, "b:20 none")
+}
+
+test "an edit that collapses into one that a walk has passed isn't offered" {
+  var editor = after_typing("b:20 a:10 c:30 a:15")
+  expect_walk(edit editor, "a:15 c:30")
+  editor.renamed("x", "c", now())
+  expect_walk(edit editor, "b:20 none")
+}

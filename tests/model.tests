@@ -179,7 +179,7 @@ pub fn ModelPane.change(edit self, moved: fn(Spot) -> Spot?) {
 }
 
 // Goes down a stack from its top, and drops each spot that's near the one kept before it.
-pub fn Ruler.thinned(self, stack: [Spot], start: Spot?) -> List<Spot> {
+fn Ruler.thinned(self, stack: [Spot], start: Spot?) -> List<Spot> {
   var kept = List<Spot>()
   for spot in reverse stack {
     if not @is_near(kept.first() else start, spot) { kept.insert(0, spot) }
@@ -188,38 +188,56 @@ pub fn Ruler.thinned(self, stack: [Spot], start: Spot?) -> List<Spot> {
   kept
 }
 
-// The places that the person has edited, and how far each pane has walked back through them.
+// An edit, and the panes whose walks have got to it or past it.
+pub data ModelEdit { spot: Spot, passed_by: List<Bool> = [] }
+
 pub data ModelEdits {
   ruler: Ruler,
   limit: Int,
-  sites: List<Spot> = [],
-  walks: List<Int?> = [none, none],
+  edits: List<ModelEdit> = [],
+  // Where each pane's walk left it, unless that's gone.
+  left_at: List<Spot?> = [none, none],
 }
 
 pub fn ModelEdits.add(edit self, spot: Spot) {
-  while @ruler.is_near(@sites.last(), spot) { _ = @sites.pop() }
-  @sites = (@sites + [spot]).last_items(@limit)
-  @walks = [none, none]
+  while @ruler.is_near(@edits.last()?.spot, spot) { _ = @edits.pop() }
+  @edits = (@edits + [ModelEdit { spot }]).last_items(@limit)
+  for pane in [false, true] { @end_walk(pane) }
 }
 
-fn ModelEdits.walked_to(self, pane: Bool, shown: Spot?) -> Int? {
-  index = try @walks[Int(pane)]
-  if shown is not none and @sites.get(index) == shown { index } else { none }
-}
-
-pub fn ModelEdits.arrive(edit self, pane: Bool, spot: Spot) {
-  if @walked_to(pane, spot) is none { @end_walk(pane) }
-}
-
-pub fn ModelEdits.end_walk(edit self, pane: Bool) { @walks[Int(pane)] = none }
-
-pub fn ModelEdits.next(edit self, pane: Bool, shown: Spot?) -> Spot? {
-  for index in reverse 0..(@walked_to(pane, shown) else @sites.size) {
-    if @sites[index] != shown {
-      @walks[Int(pane)] = index
-      return @sites[index]
+pub fn ModelEdits.change(edit self, moved: fn(Spot) -> Spot?) {
+  @left_at = @left_at.map(spot => moved(try spot))
+  var kept = List<ModelEdit>()
+  for earlier in reverse @edits {
+    if moved(earlier.spot) is some(spot) and not @ruler.is_near(kept.first()?.spot, spot) {
+      kept.insert(0, ModelEdit { ..earlier, spot })
     }
   }
 
+  @edits = kept
+}
+
+pub fn ModelEdits.arrive(edit self, pane: Bool, spot: Spot) {
+  if @left_at[Int(pane)] != spot { @end_walk(pane) }
+}
+
+pub fn ModelEdits.end_walk(edit self, pane: Bool) {
+  @left_at[Int(pane)] = none
+  for edit made in @edits { made.passed_by.retain(walker => walker != pane) }
+}
+
+pub fn ModelEdits.next(edit self, pane: Bool, shown: Spot?) -> Spot? {
+  start = copy self
+  if @left_at[Int(pane)] != shown { @end_walk(pane) }
+  for index in reverse 0..@edits.size {
+    if @edits[index].passed_by.has(pane) { continue }
+    @edits[index].passed_by.push(pane)
+    if @edits[index].spot != shown {
+      @left_at[Int(pane)] = @edits[index].spot
+      return @edits[index].spot
+    }
+  }
+
+  self = start
   none
 }

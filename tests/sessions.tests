@@ -231,7 +231,7 @@ fn Session.revise(
 
 fn Session.change_model(edit self, moved: fn(Spot) -> Spot?) {
   for edit pane in @panes { pane.change(moved) }
-  @edits.sites = @ruler.thinned(@edits.sites.filter_map(moved), none)
+  @edits.change(moved)
 }
 
 fn Session.compare(self, pane: Bool) {
@@ -295,6 +295,30 @@ test "a session that's mostly previews agrees with the model" (seed: u64, is_lim
   var rng = random.new(seed)
   steps = List.filled_by(200, _ => (rng.below(10) == 0, random_glance(edit rng)))
   run(steps, each(Ruler.all), is_limited)
+}
+
+// Each round makes some edits, and then both panes walk through them while the documents change.
+test "walks through changing documents agree with the model" (seed: u64, is_limited: Bool) {
+  var rng = random.new(seed), steps = List<(Bool, Action)>()
+  for _ in 0..5 {
+    for _ in 0..12 {
+      steps.push((false, :insert(rng.below(3), rng.below(16), 0, true)))
+    }
+
+    for _ in 0..24 { steps.push((rng.below(2) == 0, random_walk_step(edit rng))) }
+  }
+
+  run(steps, each(Ruler.all), is_limited)
+}
+
+fn random_walk_step(edit rng: random.Rng) -> Action {
+  match rng.below(16) {
+    0..=8 => :last_edit
+    9..=11 => :cut(rng.below(3), rng.below(16), rng.below(12), false)
+    12 => :rename(rng.below(3), rng.below(3))
+    13 => :delete(rng.below(3))
+    else => random_action(edit rng)
+  }
 }
 
 fn random_glance(edit rng: random.Rng) -> Action {

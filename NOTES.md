@@ -6,7 +6,6 @@
 - **Is the last edit the pane's, or the person's?** Here it's the person's, in whichever pane they made it.
 - **What is "the place already shown"?** Here it's anywhere near what the pane shows, by the host's measure.
 - **Is a file that's overwritten by a rename deleted?** Here it is, so a host that reports a save by way of a temporary file as a rename, or reports one rename twice, loses that file's stops. Keeping them would let Back go into text that's gone.
-- **Should each pane keep its place in the walk through earlier edits?** Here there's one walk, so two panes that take turns never get past the latest two edits, and a change that removes edit sites can make it repeat some. The alternative is a walk for each pane that follows changes.
 - **Should there be a limit on stops by default?** Here there's none, so no place is forgotten, but each edit costs more as a session goes on.
 
 ## Rules that must always hold
@@ -19,6 +18,7 @@
 7. Moving around in one pane never changes another pane's trail.
 8. A change that moves nothing in a pane's trail leaves that trail exactly as it was.
 9. Moving around in one pane never changes where the last-edit command goes in another.
+10. One walk through my edits never offers the same edit twice, and never skips one that remains, unless I'm exactly at it.
 
 ## Other rules that a user would notice
 - Small steps never add a stop, however far they go in all. The stop is where they ended.
@@ -34,4 +34,5 @@
 - Back and Forward take a pane that shows nothing to be just after the stop that it last left, so Forward doesn't undo a Back from there.
 - The last edit is at the end of the new text, or the start of moved text. Successive edits that are near each other count as one.
 - Going to the last edit is a visit, and passes over an edit that the pane is exactly at.
-- Each pane has its own walk through the edits, which is forgotten when the pane is closed. An edit by the person starts every pane's walk again from the latest. A visit, Back or Forward to anywhere else starts that pane's again. After a change that removes edit sites, it may go on from a later edit than it had reached.
+- Each pane has its own walk through the edits, which is forgotten when the pane is closed. An edit by the person starts every pane's walk again from the latest. A visit, Back or Forward to anywhere else starts that pane's again. So does using the command while the pane previews somewhere else, or has closed the document that the walk reached.
+- A change that isn't the person's edit, a rename or a deletion never starts a walk again. It goes on with the latest remaining edit that's older than the one that it had reached, even if that one is gone. Edits that have collapsed count as the later of them.

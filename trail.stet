@@ -12,7 +12,8 @@ must only panic explicitly
 import ./core/changes { Change }
 import ./core/edits
 import ./core/places { Nearness }
-import ./core/stops { Row, Stops }
+import ./core/sites { Site, Sites, Walk }
+import ./core/stops { Row }
 import ./core/trails { Trail }
 
 pub type Position = places.Position
@@ -33,16 +34,15 @@ pub type Navigator<Doc: Key + Copy + Owned, Pane: Key + Copy + Owned> {
   pub readonly max_stops: StopLimit?,
   trails: Map<Pane, Trail<Doc>> = Map(),
   // Where the person has edited, in any pane.
-  edit_sites: Stops<Doc>,
-  // The index of the edit site that `go_to_last_edit` last sent each pane to.
-  walks: Map<Pane, Size> = Map(),
+  edit_sites: Sites<Doc>,
+  walks: Map<Pane, Walk<Doc>> = Map(),
 }
   claim every _, trail in @trails {
     identical(trail.stops.nearness, @nearness)
       and trail.linger == @linger
       and trail.stops.limit == @max_stops
   }
-  claim @edit_sites.is_at_end() and identical(@edit_sites.nearness, @nearness)
+  claim identical(@edit_sites.nearness, @nearness)
 
 // A pane's stops, oldest first, as a history menu would list them.
 pub data History<Doc: Owned> {
@@ -66,7 +66,9 @@ OutOfRange is Shown {
 
 // Whether the navigator remembers any place in this document. It's only for claims.
 pub spec fn Navigator.mentions(self, doc: Doc) -> Bool {
-  @edit_sites.mentions(doc) or any _, trail in @trails { trail.mentions(doc) }
+  @edit_sites.mentions(doc)
+    or (any _, walk in @walks { walk.place?.doc == doc })
+    or any _, trail in @trails { trail.mentions(doc) }
 }
 
 // Whether two places are near each other by the host's measure. It's only for claims.
@@ -77,11 +79,13 @@ pub spec fn Navigator.anchor(self, pane: Pane) -> Place<Doc>? { (try @trails.get
 
 // Whether the edit would push a remembered place past the largest line or column.
 spec fn Navigator.would_overflow(self, doc: Doc, change: Edit) -> Bool {
-  (any site in @edit_sites.places { overflows(site, doc, change) }) or any _, trail in @trails {
-    (any stop in trail.stops.places { overflows(stop, doc, change) })
-      or (trail.shown() is some(shown) and overflows(shown, doc, change))
-      or (trail.anchor() is some(anchor) and overflows(anchor, doc, change))
-  }
+  (any site in @edit_sites.all { overflows(site.place, doc, change) })
+    or (any _, walk in @walks { walk.place is some(place) and overflows(place, doc, change) })
+    or any _, trail in @trails {
+      (any stop in trail.stops.places { overflows(stop, doc, change) })
+        or (trail.shown() is some(shown) and overflows(shown, doc, change))
+        or (trail.anchor() is some(anchor) and overflows(anchor, doc, change))
+    }
 }
 
 spec fn overflows<Doc: Key + Copy + Owned>(place: Place<Doc>, doc: Doc, change: Edit) -> Bool {
@@ -151,7 +155,7 @@ pub fn Navigator.new(
   claim identical(result.nearness.measure, measure) and every doc: Doc { not result.mentions(doc) }
 
   nearness = Nearness { measure }
-  Navigator { nearness, linger, max_stops, edit_sites: Stops.new(nearness, max_stops) }
+  Navigator { nearness, linger, max_stops, edit_sites: Sites.new(nearness, max_stops) }
 }
 
 // The person is now at `place`. Report every move of the cursor: one that's near the last only
@@ -167,7 +171,7 @@ pub fn Navigator.visited(edit self, pane: Pane, place: Place<Doc>, now: Monotoni
   claim @shown(pane) == place and not @is_previewing(pane)
   claim @differs_only_in(pane, old self)
 
-  @end_offer_unless_at(pane, place)
+  @end_walk_unless_at(pane, place)
   @open_pane(pane)
   @trails[pane].visit(place, now)
 }
@@ -270,7 +274,7 @@ pub fn Navigator.go_back(edit self, pane: Pane, now: MonotonicTime) -> Place<Doc
 
   edit trail = try @trails.get(pane)
   target = try trail.go_back(now)
-  @end_offer_unless_at(pane, target)
+  @end_walk_unless_at(pane, target)
   target
 }
 
@@ -283,12 +287,13 @@ pub fn Navigator.go_forward(edit self, pane: Pane, now: MonotonicTime) -> Place<
 
   edit trail = try @trails.get(pane)
   target = try trail.go_forward(now)
-  @end_offer_unless_at(pane, target)
+  @end_walk_unless_at(pane, target)
   target
 }
 
 // Visits the place of the person's latest edit, or the one before if the pane is exactly there.
-// Asking again goes on to earlier edits, until there are none, and then nothing changes.
+// Asking again in that pane goes on to earlier edits, until there are none, and then nothing
+// changes. `changed`, `renamed` and `deleted` don't start that walk again.
 pub fn Navigator.go_to_last_edit(edit self, pane: Pane, now: MonotonicTime) -> Place<Doc>? {
   claim if result is some(site) {
     @shown(pane) == site and not @is_previewing(pane) and (old self).shown(pane) != site
@@ -297,7 +302,10 @@ pub fn Navigator.go_to_last_edit(edit self, pane: Pane, now: MonotonicTime) -> P
   }
 
   // It's a visit to an edit site, so Back undoes it.
-  claim if result is some(site) { @edit_sites.places.has(site) }
+  claim if result is some(site) {
+    any edited in @edit_sites.all { edited.place == site }
+  }
+
   claim if result is some(site)
       and (old self).shown(pane) is some(start)
       and not (old self).is_previewing(pane)
@@ -307,14 +315,11 @@ pub fn Navigator.go_to_last_edit(edit self, pane: Pane, now: MonotonicTime) -> P
 
   claim identical(@edit_sites, old @edit_sites) and @differs_only_in(pane, old self)
 
-  shown = @shown(pane)
-  end = @offer_at(pane, shown) else @edit_sites.places.size
-  index = try @edit_sites.places[..end].find_last_where(site => site != shown)
-  site = @edit_sites.places[index]
+  Site { place, number } = try @edit_sites.latest_before(@reached_edit(pane), @shown(pane))
   @open_pane(pane)
-  @trails[pane].visit(site, now)
-  @walks[pane] = index
-  site
+  @trails[pane].visit(place, now)
+  @walks[pane] = Walk { reached: number, place }
+  place
 }
 
 // Where `go_back` would go, for a button's state or its tooltip.
@@ -368,20 +373,21 @@ fn Navigator.open_pane(edit self, pane: Pane) {
   if not @trails.has(pane) { @trails[pane] = Trail.new(@nearness, @linger, @max_stops) }
 }
 
-// Returns the index of the edit site that this pane was last sent to, if that site is at `place`.
-fn Navigator.offer_at(self, pane: Pane, place: Place<Doc>?) -> Size? {
-  index = try @walks.get(pane)
-  site = try @edit_sites.places.get(index)
-  if place == site { index } else { none }
+// Returns the number of the edit that the pane's walk goes on from. There's none if the pane has
+// since closed that document or is previewing elsewhere, but coming back resumes the walk.
+fn Navigator.reached_edit(self, pane: Pane) -> Int? {
+  walk = try @walks.get(pane)
+  if walk.place == @shown(pane) { walk.reached } else { none }
 }
 
 // Going anywhere else makes the last-edit command start again from the latest edit.
-fn Navigator.end_offer_unless_at(edit self, pane: Pane, place: Place<Doc>) {
-  if @offer_at(pane, place) is none { _ = @walks.swap_remove(pane) }
+fn Navigator.end_walk_unless_at(edit self, pane: Pane, place: Place<Doc>) {
+  if @walks.get(pane) is some(walk) and walk.place != place { _ = @walks.swap_remove(pane) }
 }
 
 fn Navigator.check_room(self, change: Change<Doc>) fails OutOfRange {
   if not @trails.all((_, trail) => trail.has_room_for(change)) { fail OutOfRange {} }
+  if not @walks.all((_, walk) => walk.has_room_for(change)) { fail OutOfRange {} }
   if not @edit_sites.has_room_for(change) { fail OutOfRange {} }
 }
 
@@ -408,6 +414,7 @@ fn Navigator.follow(edit self, change: Change<Doc>, now: MonotonicTime) {
   claim @has_carried_edits(old self, change)
 
   for _, edit trail in @trails { trail.follow(change, now) }
+  for _, edit walk in @walks { walk.follow(change) }
   @edit_sites.follow(change)
   proof histories_follow_trails(old self, self, change, now)
 }

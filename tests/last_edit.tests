@@ -198,3 +198,13 @@ test "an edit that collapses into one that a walk has passed isn't offered" {
   editor.renamed("x", "c", now())
   expect_walk(edit editor, "b:20 none")
 }
+
+test "the command starts again from a preview of elsewhere, but not once the pane is back" {
+  var editor = after_typing("a:10 b:20 c:30 d:40")
+  expect_walk(edit editor, "d:40 c:30")
+  editor.previewed(:left, at("e:0"), now())
+  expect editor.go_back(:left, now()) == Place("c", 30, 1)
+  expect_walk(edit editor, "b:20")
+  editor.previewed(:left, at("e:0"), now())
+  expect_walk(edit editor, "d:40")
+}

@@ -199,30 +199,45 @@ pub fn preview_then_visit(
   next: Place<Int>,
   later: MonotonicTime,
 ) -> Histories {
-  claim if glance.is_brief(old editor) {
-    every stop in stops_in(result.after) { stop == next or stops_in(result.before).has(stop) }
-  }
-
-  // Nor does a brief preview cost a stop. The visit either moves the current one, or is a jump from
-  // it.
-  claim if glance.is_brief(old editor) {
-    (before, after) = (result.before, result.after)
-    if before.reached.last() is some(current) and editor.is_near(current, next) {
-      every stop in stops_in(before) { editor.is_near(stop, next) or stops_in(after).has(stop) }
-    } else {
-      dropped = if editor.max_stops == before.reached.size { 1 } else { 0 }
-      after.reached == before.reached[dropped..] + [next] and after.ahead.is_empty()
-    }
-  }
-
+  claim if glance.is_brief(old editor) { result.has_only_visited(next, editor) }
   claim if glance.lingers(old editor) and not editor.is_near(glance.place, next) {
     result.after.reached.get(result.after.reached.size - 2) == glance.place
   }
 
   before = editor.history(glance.pane, glance.shown_at)
   editor.previewed(glance.pane, glance.place, glance.shown_at)
-  editor.visited(glance.pane, next, glance.until)
-  Histories { before, after: editor.history(glance.pane, later) }
+  prove if glance.is_new(old editor) { editor.is_glancing(glance.pane, glance.shown_at, before) }
+  leave_by_visit(edit editor, glance.pane, glance.shown_at, before, next, glance.until, later)
+}
+
+// Whether the visit added only its own stop, and either moved the current one or was a jump from
+// it.
+spec fn Histories.has_only_visited(self, next: Place<Int>, editor: Editor) -> Bool {
+  (every stop in stops_in(@after) { stop == next or stops_in(@before).has(stop) })
+    and if @before.reached.last() is some(current) and editor.is_near(current, next) {
+      every stop in stops_in(@before) { editor.is_near(stop, next) or stops_in(@after).has(stop) }
+    } else {
+      dropped = if editor.max_stops == @before.reached.size { 1 } else { 0 }
+      @after.reached == @before.reached[dropped..] + [next] and @after.ahead.is_empty()
+    }
+}
+
+// A visit that ends a brief preview does what it would have done to the stops from before it.
+fn leave_by_visit(
+  edit editor: Editor,
+  pane: Int,
+  since: MonotonicTime,
+  before: History<Int>,
+  next: Place<Int>,
+  now: MonotonicTime,
+  later: MonotonicTime,
+) -> Histories {
+  claim if (old editor).is_glancing(pane, since, before) and now < since + editor.linger {
+    result.has_only_visited(next, editor)
+  }
+
+  editor.visited(pane, next, now)
+  Histories { before, after: editor.history(pane, later) }
 }
 
 // Straight after an edit, the command goes to it from any pane that isn't exactly there.

@@ -74,8 +74,23 @@ pub spec fn Navigator.mentions(self, doc: Doc) -> Bool {
 // Whether two places are near each other by the host's measure. It's only for claims.
 pub spec fn Navigator.is_near(self, a: Place<Doc>, b: Place<Doc>) -> Bool { @nearness.joins(a, b) }
 
-// Where the time of the pane's preview started. It's only for claims.
-pub spec fn Navigator.anchor(self, pane: Pane) -> Place<Doc>? { (try @trails.get(pane)).anchor() }
+// Where the time of the pane's preview started.
+internal spec fn Navigator.anchor(self, pane: Pane) -> Place<Doc>? {
+  (try @trails.get(pane)).anchor()
+}
+
+// Whether the pane shows a preview whose time started at `since`, over exactly these stops.
+internal spec fn Navigator.is_glancing(
+  self,
+  pane: Pane,
+  since: MonotonicTime,
+  history: History<Doc>,
+) -> Bool {
+  @trails.get(pane) is some(trail)
+    and trail.lingers_at() == since + @linger
+    and trail.stops.places[..trail.stops.reached] == history.reached
+    and trail.stops.places[trail.stops.reached..] == history.ahead
+}
 
 // Whether the edit would push a remembered place past the largest line or column.
 spec fn Navigator.would_overflow(self, doc: Doc, change: Edit) -> Bool {
@@ -115,6 +130,14 @@ spec fn Navigator.has_carried_edits(
   change: Change<Doc>,
 ) -> Bool {
   @edit_sites.row().has_followed(before.edit_sites.row(), change, @nearness)
+    and @edit_sites.has_kept_numbers(before.edit_sites, change)
+}
+
+// Whether each walk through the edits goes on from the one that it had reached in `before`.
+spec fn Navigator.has_kept_walks(self, before: Navigator<Doc, Pane>) -> Bool {
+  every pane: Pane {
+    if before.reached_edit(pane) is some(number) { @reached_edit(pane) == number }
+  }
 }
 
 // Whether each trail in which the change moves nothing is exactly as it was in `before`.
@@ -192,6 +215,7 @@ pub fn Navigator.edited(edit self, pane: Pane, doc: Doc, change: Edit, now: Mono
     fails OutOfRange {
   claim fails == (old self).would_overflow(doc, change)
   claim if fails { identical(self, old self) }
+  claim if succeeds { @walks.is_empty() }
   claim if succeeds { not (@is_previewing(pane) and @shown(pane)?.doc == doc) }
   claim if succeeds {
     @has_followed((old self).accepting(pane, doc, now), :edited(doc, change), now)
@@ -218,7 +242,9 @@ pub fn Navigator.changed(edit self, doc: Doc, change: Edit, now: MonotonicTime) 
   claim if fails { identical(self, old self) }
   claim if succeeds { @has_followed(old self, :edited(doc, change), now) }
   claim if succeeds { @has_spared(old self, :edited(doc, change)) }
-  claim if succeeds { @has_carried_edits(old self, :edited(doc, change)) }
+  claim if succeeds {
+    @has_carried_edits(old self, :edited(doc, change)) and @has_kept_walks(old self)
+  }
 
   @check_room(:edited(doc, change))
   @follow(:edited(doc, change), now)
@@ -228,7 +254,7 @@ pub fn Navigator.changed(edit self, doc: Doc, change: Edit, now: MonotonicTime) 
 pub fn Navigator.renamed(edit self, old_name: Doc, new_name: Doc, now: MonotonicTime) {
   claim @has_followed(old self, :renamed(old_name, new_name), now)
   claim @has_spared(old self, :renamed(old_name, new_name))
-  claim @has_carried_edits(old self, :renamed(old_name, new_name))
+  claim @has_carried_edits(old self, :renamed(old_name, new_name)) and @has_kept_walks(old self)
   claim old_name == new_name or not @mentions(old_name)
 
   @follow(:renamed(old_name, new_name), now)
@@ -239,7 +265,7 @@ pub fn Navigator.deleted(edit self, doc: Doc, now: MonotonicTime) {
   claim not @mentions(doc)
   claim @has_followed(old self, :deleted(doc), now)
   claim @has_spared(old self, :deleted(doc))
-  claim @has_carried_edits(old self, :deleted(doc))
+  claim @has_carried_edits(old self, :deleted(doc)) and @has_kept_walks(old self)
 
   @follow(:deleted(doc), now)
 }
@@ -301,11 +327,22 @@ pub fn Navigator.go_to_last_edit(edit self, pane: Pane, now: MonotonicTime) -> P
     identical(self, old self)
   }
 
-  // It's a visit to an edit site, so Back undoes it.
-  claim if result is some(site) {
-    any edited in @edit_sites.all { edited.place == site }
+  // It goes to an edit that's older than the one that the walk had reached, and skips none.
+  spec reached = (old self).reached_edit(pane)
+  spec shown = (old self).shown(pane)
+  claim if result is some(place) {
+    any site in @edit_sites.all {
+      site.place == place and site.is_due(reached, shown) and @reached_edit(pane) == site.number
+    }
   }
 
+  claim every site in @edit_sites.all {
+    if site.is_due(reached, shown) {
+      result is not none and @reached_edit(pane) is some(number) and number >= site.number
+    }
+  }
+
+  // It's a visit, so Back undoes it.
   claim if result is some(site)
       and (old self).shown(pane) is some(start)
       and not (old self).is_previewing(pane)
@@ -412,9 +449,21 @@ fn Navigator.follow(edit self, change: Change<Doc>, now: MonotonicTime) {
   }
 
   claim @has_carried_edits(old self, change)
+  claim @has_kept_walks(old self)
 
   for _, edit trail in @trails { trail.follow(change, now) }
   for _, edit walk in @walks { walk.follow(change) }
+  prove every pane: Pane { @walks.has(pane) == (old @walks).has(pane) }
+  prove every pane, walk in @walks {
+    walk.reached == (old @walks)[pane].reached
+      and walk.place
+        == (if (old @walks)[pane].place is some(place) { change.carry(place) } else { none })
+  }
+
+  prove every pane: Pane {
+    @shown(pane) == (if (old self).shown(pane) is some(place) { change.carry(place) } else { none })
+  }
+
   @edit_sites.follow(change)
   proof histories_follow_trails(old self, self, change, now)
 }

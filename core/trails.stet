@@ -40,6 +40,11 @@ pub spec fn Trail.mentions(self, doc: Doc) -> Bool {
 
 pub spec fn Trail.has_left_preview(self) -> Bool { @left_preview is not none }
 
+// When the preview that's shown becomes a stop, unless the stops already have it.
+pub spec fn Trail.lingers_at(self) -> MonotonicTime? {
+  if @view is :preview(_, _, time) { time } else { none }
+}
+
 // Whether the stops are up to date with what's shown.
 pub spec fn Trail.is_settled(self, now: MonotonicTime) -> Bool {
   match @view {

@@ -31,7 +31,7 @@ demo/main.stet plays a longer session.
 | Report | When |
 |-|-|
 | `visited(pane, place, now)` | The cursor moved. A step near the last place only moves the current stop. Anything else is a jump, which adds a stop and discards the forward ones. |
-| `previewed(pane, place, now)` | A place is shown in passing, such as a search result. It becomes a stop only if the person lingers or edits there, or you report a visit. |
+| `previewed(pane, place, now)` | A place is shown in passing, such as a search result. It becomes a stop only if the person lingers or edits there, or you report a visit. Lingering is staying near the place where the preview's time started, and a preview of anywhere else is a new one. |
 | `edited(pane, doc, change, now)` | The person edited a document. Report this before the cursor's move. |
 | `changed(doc, change, now)` | Something else did, such as a formatter or a reload. It doesn't count as a last edit. |
 | `renamed(old_name, new_name, now)` | A document has a new identifier. One that had it before counts as deleted. |
@@ -82,6 +82,7 @@ These hold for any measure, and for calls that return. The proofs are checked wi
 - An edit that would push a stop, an edit's place or what's shown past line or column 2^56 fails, and one that fails changes nothing. None fails while all lines and columns are at most 2^54.
 - A new preview leaves the history as it was until the person has lingered, and from then on is its current stop.
 - If they leave it sooner, by a closure, another brief preview, Back or Forward, the history has the same stops as before it. A visit adds only its own stop, and drops only what that visit calls for. If they've lingered, it's still a stop after any of those five, except a visit or a preview that's near it.
+- Any number of previews in a row, starting with a new one, leave the history as it was, unless they stay near one place for the whole lingering time. A visit after them adds only its own stop, and drops only what that visit calls for.
 - Straight after an edit, the last-edit command goes there from any pane that isn't exactly there.
 - Back, Forward and last edit each leave the pane showing the place that they return, and change nothing if they return none. Unless that place is a preview, reporting the visit changes nothing.
 - Visits, previews, closures and commands in one pane leave the other panes' trails alone.
@@ -93,7 +94,8 @@ Long random sessions are compared with a plain model, on real text and with five
 - That the line and column that an edit gives a position are those of the same character.
 - Which stops a collapse drops, and the order of the rest after a collapse or a removal.
 - That small steps never add a stop, and what a visit does to the other stops when the pane shows nothing, or a preview that has lingered.
-- That a preview keeps its time through a change, and what it leaves if the last-edit command ends it.
+- That a preview keeps its time through a change, and that the place where the time started follows its content.
+- What a preview leaves if the last-edit command ends it, and what several in a row leave if they linger, or end with anything but a visit.
 - When Forward returns to a brief preview, other than straight after Back, and that this starts its time again.
 - That the person's edit keeps their earlier ones, the order of those, and when the last-edit command starts again from the latest.
 - That your measure is only asked about two different positions, with the earlier one first.

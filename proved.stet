@@ -206,8 +206,8 @@ pub fn preview_then_visit(
 
   before = editor.history(glance.pane, glance.shown_at)
   editor.previewed(glance.pane, glance.place, glance.shown_at)
-  prove if glance.is_new(old editor) { editor.is_glancing(glance.pane, glance.shown_at, before) }
-  leave_by_visit(edit editor, glance.pane, glance.shown_at, before, next, glance.until, later)
+  prove if glance.is_brief(old editor) { editor.is_glancing(glance.pane, glance.until, before) }
+  leave_by_visit(edit editor, glance.pane, before, next, glance.until, later)
 }
 
 // Whether the visit added only its own stop, and either moved the current one or was a jump from
@@ -226,18 +226,95 @@ spec fn Histories.has_only_visited(self, next: Place<Int>, editor: Editor) -> Bo
 fn leave_by_visit(
   edit editor: Editor,
   pane: Int,
-  since: MonotonicTime,
   before: History<Int>,
   next: Place<Int>,
   now: MonotonicTime,
   later: MonotonicTime,
 ) -> Histories {
-  claim if (old editor).is_glancing(pane, since, before) and now < since + editor.linger {
-    result.has_only_visited(next, editor)
-  }
+  claim if (old editor).is_glancing(pane, now, before) { result.has_only_visited(next, editor) }
 
   editor.visited(pane, next, now)
   Histories { before, after: editor.history(pane, later) }
+}
+
+// Whether these previews come one after another in a pane, starting with a new one, and never stay
+// near one place for the whole lingering time.
+spec fn is_skim(glances: [Glance], editor: Editor) -> Bool {
+  is_one_run = every i in 1..glances.size {
+    glances[i].pane == glances[0].pane and glances[i].shown_at == glances[i - 1].until
+  }
+
+  never_lingers = every last in 0..glances.size, first in 0..=last {
+    if stay_near(glances, first, last + 1, editor) {
+      glances[last].until < glances[first].shown_at + editor.linger
+    }
+  }
+
+  glances.size > 0 and glances[0].is_new(editor) and is_one_run and never_lingers
+}
+
+// Whether the previews from `first` up to `end` are all near the first of them.
+spec fn stay_near(glances: [Glance], first: Int, end: Int, editor: Editor) -> Bool {
+  every i, glance in glances {
+    if 0 <= first <= i < end { editor.is_near(glances[first].place, glance.place) }
+  }
+}
+
+// Skimming leaves no stop and costs none, however many previews there are and however close.
+pub fn skim_then_look(edit editor: Editor, glances: [Glance]) -> Histories {
+  require glances.size > 0
+
+  claim if is_skim(glances, old editor) {
+    result.after == result.before
+      and editor.is_glancing(glances[0].pane, glances[glances.size - 1].until, result.before)
+  }
+
+  pane = glances[0].pane
+  before = editor.history(pane, glances[0].shown_at)
+  spec var first = 0
+  for at, glance in glances {
+    invariant 0 <= first < glances.size and first <= at
+    invariant if at == 0 { identical(editor, old editor) }
+    invariant editor.linger == (old editor).linger
+    invariant every a: Place<Int>, b: Place<Int> {
+      editor.is_near(a, b) == (old editor).is_near(a, b)
+    }
+
+    invariant if is_skim(glances, old editor) and at > 0 {
+      first < at
+        and stay_near(glances, first, at, old editor)
+        and editor.anchor(pane) == glances[first].place
+        and every now: MonotonicTime {
+          if now < glances[first].shown_at + editor.linger { editor.is_glancing(pane, now, before) }
+        }
+    }
+
+    prove if is_skim(glances, old editor) and at > 0 {
+      glance.shown_at < glances[first].shown_at + editor.linger
+        and editor.is_glancing(pane, glance.shown_at, before)
+    }
+
+    spec first = if editor.is_near(glances[first].place, glance.place) { first } else { at }
+    editor.previewed(glance.pane, glance.place, glance.shown_at)
+  }
+
+  now = glances[glances.size - 1].until
+  prove if is_skim(glances, old editor) { now < glances[first].shown_at + editor.linger }
+  Histories { before, after: editor.history(pane, now) }
+}
+
+pub fn skim_then_visit(
+  edit editor: Editor,
+  glances: [Glance],
+  next: Place<Int>,
+  later: MonotonicTime,
+) -> Histories {
+  require glances.size > 0
+
+  claim if is_skim(glances, old editor) { result.has_only_visited(next, editor) }
+
+  before = skim_then_look(edit editor, glances).before
+  leave_by_visit(edit editor, glances[0].pane, before, next, glances[glances.size - 1].until, later)
 }
 
 // Straight after an edit, the command goes to it from any pane that isn't exactly there.

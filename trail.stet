@@ -79,15 +79,16 @@ internal spec fn Navigator.anchor(self, pane: Pane) -> Place<Doc>? {
   (try @trails.get(pane)).anchor()
 }
 
-// Whether the pane shows a preview whose time started at `since`, over exactly these stops.
+// Whether the pane shows a preview that's still brief at `now`, over exactly these stops.
 internal spec fn Navigator.is_glancing(
   self,
   pane: Pane,
-  since: MonotonicTime,
+  now: MonotonicTime,
   history: History<Doc>,
 ) -> Bool {
   @trails.get(pane) is some(trail)
-    and trail.lingers_at() == since + @linger
+    and trail.lingers_at() is some(time)
+    and now < time
     and trail.stops.places[..trail.stops.reached] == history.reached
     and trail.stops.places[trail.stops.reached..] == history.ahead
 }

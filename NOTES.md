@@ -1,13 +1,5 @@
 # Notes
 
-## Open questions about the spec
-- **Does Forward return to a brief preview?** The spec says both that such a preview leaves no stop, and that Back followed by Forward returns to the same place. Here, a Forward straight after that Back shows the preview again, still as a preview. Any other move in that pane forgets it, and so does a change that moves or removes a place in that pane's trail.
-- **Is a closed document a deleted one?** Here it isn't: its stops stay, and Back asks the host to reopen it. A host reports an unsaved buffer that it throws away as deleted.
-- **Is the last edit the pane's, or the person's?** Here it's the person's, in whichever pane they made it.
-- **What is "the place already shown"?** Here it's anywhere near what the pane shows, by the host's measure.
-- **Is a file that's overwritten by a rename deleted?** Here it is, so a host that reports a save by way of a temporary file as a rename, or reports one rename twice, loses that file's stops. Keeping them would let Back go into text that's gone.
-- **Should there be a limit on stops by default?** Here there's none, so no place is forgotten, but each edit costs more as a session goes on.
-
 ## Rules that must always hold
 1. Back never takes me to a deleted document.
 2. Back never takes me to where I already am, and it works whenever there's somewhere else to go back to.
@@ -21,6 +13,10 @@
 10. One walk through my edits never offers the same edit twice, and never skips one that remains, unless I'm exactly at it.
 
 ## Other rules that a user would notice
+- "The place already shown" is anywhere near what the pane shows, by the host's measure.
+- There's no limit on stops by default.
+- A closed document isn't a deleted one: its stops stay, and Back asks the host to reopen it. A host reports an unsaved buffer that it throws away as deleted.
+- A file that a rename overwrites is deleted. The package can't tell that from a save, so README.md has to tell hosts to report each rename once, and a save by way of a temporary file as a change, or not at all if the text is the same.
 - Small steps never add a stop, however far they go in all. The stop is where they ended.
 - Walking past a neighboring stop doesn't absorb it. Being near it does, at the time of a jump, a preview, a closure, Back or Forward, or a change that moves or removes a place in that trail.
 - When stops collapse, the one that's closer along the trail to the current stop is kept. Stops that aren't neighbors never collapse.
@@ -30,9 +26,10 @@
 - A preview near the place where the time started is the same preview, and keeps that time. Any other is a new one, whose time starts again. Whether it's near the one before it doesn't matter.
 - The place where the time started follows its content through changes, and a change never starts the time again. Forward to a preview does, at the place that it returns to.
 - A preview is a stop from the moment that it has lingered, though the pane still counts as previewing. The stop moves with that preview, and stays at the last place shown before a new one.
-- An edit anywhere in the previewed document, in that pane, makes the preview a stop. Like any visit, that discards the forward stops if it's a jump.
+- A Forward straight after Back from a brief preview shows it again, still as a preview. Any other move in that pane forgets it, and so does a change that moves or removes a place in that pane's trail.
+- An edit anywhere in the previewed document, in that pane, makes the preview a stop. Like any visit, that discards the forward stops if it's a jump, however brief the preview was.
 - Back and Forward take a pane that shows nothing to be just after the stop that it last left, so Forward doesn't undo a Back from there.
-- The last edit is at the end of the new text, or the start of moved text. Successive edits that are near each other count as one.
+- The last edit is the person's, in whichever pane they made it. It's at the end of the new text, or the start of moved text. Successive edits that are near each other count as one.
 - Going to the last edit is a visit, and passes over an edit that the pane is exactly at.
 - Each pane has its own walk through the edits, which is forgotten when the pane is closed. An edit by the person starts every pane's walk again from the latest. A visit, Back or Forward to anywhere else starts that pane's again. So does using the command while the pane previews somewhere else, or has closed the document that the walk reached.
 - A change that isn't the person's edit, a rename or a deletion never starts a walk again. It goes on with the latest remaining edit that's older than the one that it had reached, even if that one is gone. Edits that have collapsed count as the later of them.

@@ -34,15 +34,15 @@ demo/main.stet plays a longer session.
 | `previewed(pane, place, now)` | A place is shown in passing, such as a search result. It becomes a stop only if the person lingers or edits there, or you report a visit. Lingering is staying near the place where the preview's time started, and a preview of anywhere else is a new one. |
 | `edited(pane, doc, change, now)` | The person edited a document. Report this before the cursor's move. |
 | `changed(doc, change, now)` | Something else did, such as a formatter or a reload. It doesn't count as a last edit. |
-| `renamed(old_name, new_name, now)` | A document has a new identifier. One that had it before counts as deleted. |
+| `renamed(old_name, new_name, now)` | A document has a new identifier. One that had it before counts as deleted, so see **Renames and saves** below. |
 | `deleted(doc, now)` | A document is gone, or an unsaved buffer was thrown away. |
 | `closed(pane, doc, now)` | A document was closed. Its stops stay, so Back may ask you to reopen it. |
-| `pane_closed(pane)` | A pane is gone, and its trail with it. |
+| `pane_closed(pane)` | A pane is gone, and with it its trail and its walk through the edits. |
 
 | Ask | For |
 |-|-|
 | `go_back(pane, now)`, `go_forward(pane, now)` | The place to show, or none. You needn't report that visit. If `is_previewing(pane)` is true afterward, open it as a preview. |
-| `go_to_last_edit(pane, now)` | The person's latest edit in any pane. Ask again for earlier ones. |
+| `go_to_last_edit(pane, now)` | The person's latest edit in any pane. Ask again for earlier ones. Each pane keeps its own place in that walk, whatever is changed, renamed or deleted meanwhile. |
 | `back_target(pane)`, `forward_target(pane, now)` | Where those commands would go, for buttons and tooltips. |
 | `shown(pane)`, `history(pane, now)` | Where the pane is, and its stops. |
 
@@ -51,6 +51,8 @@ demo/main.stet plays a longer session.
 **Positions** are a line and a column, in your own units. If you only have offsets, keep to line 0. If your columns count from 1, pass `first_column: 1` to `Edit.replace`.
 
 **An edit** is `Edit.insert(start, end)`, `Edit.delete(start, end)`, `Edit.replace(start, old_end, new_end)` or `Edit.move_text(start, end, new_start)`. Report several one at a time, each with positions in the document as the one before left it.
+
+**Renames and saves.** A file that a rename overwrites is deleted, with its stops and edits, and the package can't tell that from a save. So report each rename once. Report a save by way of a temporary file as a change, with `changed`, or not at all if the text is the same.
 
 **Options.** `Navigator.new(measure, linger: 500ms, max_stops: 100)` sets how long lingering takes (2 seconds by default) and how many stops each pane keeps (all by default).
 
@@ -84,20 +86,22 @@ These hold for any measure, and for calls that return. The proofs are checked wi
 - If they leave it sooner, by a closure, another brief preview, Back or Forward, the history has the same stops as before it. A visit adds only its own stop, and drops only what that visit calls for. If they've lingered, it's still a stop after any of those five, except a visit or a preview that's near it.
 - Any number of previews in a row, starting with a new one, leave the history as it was, unless they stay near one place for the whole lingering time. A visit after them adds only its own stop, and drops only what that visit calls for.
 - Straight after an edit, the last-edit command goes there from any pane that isn't exactly there.
+- The last-edit command goes to the latest remembered edit that's older than the one that the pane's walk had reached, passing over any that the pane is exactly at. It gives none only if there's no such edit. So a walk repeats no edit and skips none.
+- `changed`, `renamed` and `deleted` never start a walk again, or change which of two edits is the older. An edit that they drop went with its document, or is near a later one that's kept. The person's edit starts every walk again, and a pane that's closed forgets its own.
 - Back, Forward and last edit each leave the pane showing the place that they return, and change nothing if they return none. Unless that place is a preview, reporting the visit changes nothing.
-- Visits, previews, closures and commands in one pane leave the other panes' trails alone.
+- Visits, previews, closures and commands in one pane leave the other panes' trails alone, and never change where the last-edit command goes in them.
 
 ## What's only tested
 
 Long random sessions are compared with a plain model, on real text and with five different measures. They cover the rules above, and these that aren't proved:
 
 - That the line and column that an edit gives a position are those of the same character.
-- Which stops a collapse drops, and the order of the rest after a collapse or a removal.
+- Which stops or edits a collapse drops, and the order of the other stops after a collapse or a removal.
 - That small steps never add a stop, and what a visit does to the other stops when the pane shows nothing, or a preview that has lingered.
 - That a preview keeps its time through a change, and that the place where the time started follows its content.
 - What a preview leaves if the last-edit command ends it, and what several in a row leave if they linger, or end with anything but a visit.
 - When Forward returns to a brief preview, other than straight after Back, and that this starts its time again.
-- That the person's edit keeps their earlier ones, the order of those, and when the last-edit command starts again from the latest.
+- That the person's edit keeps their earlier ones, and which visits, previews, closures, Backs and Forwards in a pane start its own walk again.
 - That your measure is only asked about two different positions, with the earlier one first.
 
 Counting columns from 1 is tested on real text too, but one edit at a time.

@@ -251,7 +251,8 @@ pub fn Navigator.changed(edit self, doc: Doc, change: Edit, now: MonotonicTime) 
   @follow(:edited(doc, change), now)
 }
 
-// If another document had the new name, it counts as deleted.
+// If another document had the new name, it counts as deleted. So report each rename once, and a
+// save by way of a temporary file with `changed`, or not at all if the text is the same.
 pub fn Navigator.renamed(edit self, old_name: Doc, new_name: Doc, now: MonotonicTime) {
   claim @has_followed(old self, :renamed(old_name, new_name), now)
   claim @has_spared(old self, :renamed(old_name, new_name))

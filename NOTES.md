@@ -18,7 +18,7 @@
 - A closed document isn't a deleted one: its stops stay, and Back asks the host to reopen it. A host reports an unsaved buffer that it throws away as deleted.
 - A file that a rename overwrites is deleted. The package can't tell that from a save, so README.md has to tell hosts to report each rename once, and a save by way of a temporary file as a change, or not at all if the text is the same.
 - Small steps never add a stop, however far they go in all. The stop is where they ended.
-- Walking past a neighboring stop doesn't absorb it. Being near it does, at the time of a jump, a preview, a closure, Back or Forward, or a change that moves or removes a place in that trail.
+- Walking past a neighboring stop doesn't absorb it. Being near it does, at the time of a jump, a preview, a closure, Back or Forward, or a change that moves or removes a stop, what's shown, or a preview that Forward would return to.
 - When stops collapse, the one that's closer along the trail to the current stop is kept. Stops that aren't neighbors never collapse.
 - Text that's inserted exactly at a stop pushes the stop along.
 - A stop in deleted text goes to where that text was. One in replaced text stays put if the new text is within one line, as it always is for a host with only offsets. Otherwise it goes to the start of its line, if the new text has that line. It never goes outside the new text.

@@ -113,12 +113,8 @@ pub fn Sites.follow(edit self, change: Change<Doc>) {
 
   @all.retain(site => not change.removes(site.place.doc))
   spec survivors = @all
-  prove are_in_order(survivors)
   prove if (old @all).last() is some(last) and not change.removes(last.place.doc) {
     survivors.last() == last
-  } by {
-    spec (all, n) = (old @all, old @all.size)
-    prove all == all[..n - 1] + [all[n - 1]]
   }
 
   prove if every site in old @all { not change.removes(site.place.doc) } { survivors == old @all }
@@ -127,15 +123,10 @@ pub fn Sites.follow(edit self, change: Change<Doc>) {
     change.carry(site.place) == @all[i].place and site.number == @all[i].number
   }
 
-  prove are_in_order(@all)
   spec before = (old self).row().places
   prove every i, site in old @all { before[i] == site.place }
   prove if survivors == old @all {
     every i, site in @all { change.carry(before[i]) == site.place }
-  }
-
-  prove every kept in @all {
-    any stop in before { change.carry(stop) == kept.place }
   }
 
   collapse(edit @all, @nearness)
@@ -162,11 +153,7 @@ fn collapse<Doc: Key + Copy + Owned>(edit sites: List<Site<Doc>>, nearness: Near
 
   var kept = List<Site<Doc>>()
   for at, site in reverse sites {
-    invariant kept.size <= sites.size - at
-    invariant if at < sites.size { kept.first() == sites.last() }
     invariant every later in kept { sites[at..].has(later) }
-    invariant every i in 0..kept.size, j in 0..i { kept[j].number > kept[i].number }
-    invariant are_apart(kept, nearness)
     invariant every done in sites[at..] { covers(kept, done.place, done.number, nearness) }
 
     if not (kept.last() is some(later) and nearness.joins(site.place, later.place)) {

@@ -11,6 +11,7 @@ must only panic explicitly
 
 import ./core/changes { Change }
 import ./core/edits
+import ./core/forms { SavedPane, write_place }
 import ./core/places { Nearness }
 import ./core/sites { Site, Sites, Walk }
 import ./core/stops { Row }
@@ -406,6 +407,27 @@ pub fn Navigator.history(self, pane: Pane, now: MonotonicTime) -> History<Doc> {
   trail = @trails.get(pane) else return History {}
   settled = trail.settled_stops(now)
   History { reached: settled.places[..settled.reached], ahead: settled.places[settled.reached..] }
+}
+
+// Returns each pane's history, what it shows and the person's edits, as a text for `restore`. An
+// identifier may be written as any text. Brief previews and walks through the edits aren't saved.
+pub fn Navigator.save(
+  self,
+  write_doc: fn(Doc) -> Text,
+  write_pane: fn(Pane) -> Text,
+  now: MonotonicTime,
+) -> Text {
+  panes = @trails.map((pane, trail) => {
+    history = @history(pane, now)
+    SavedPane {
+      name: write_pane(pane),
+      reached: history.reached.map(place => write_place(place, write_doc)),
+      ahead: history.ahead.map(place => write_place(place, write_doc)),
+      shows_stop: trail.shows_stop(now),
+    }
+  })
+
+  forms.encode(panes, @edit_sites.all.map(site => write_place(site.place, write_doc)))
 }
 
 fn Navigator.open_pane(edit self, pane: Pane) {

@@ -87,6 +87,11 @@ pub fn Trail.shown(self) -> Place<Doc>? {
 
 pub fn Trail.is_previewing(self) -> Bool { @view is :preview(_, _, _) | :cursor(_, :lingered(_)) }
 
+// Whether what's shown is the current stop, once the stops are settled. A brief preview isn't.
+pub fn Trail.shows_stop(self, now: MonotonicTime) -> Bool {
+  @view is :cursor(_, _) or @lingered_at(now) is not none
+}
+
 // Where the time started, if what's shown came as a preview.
 pub fn Trail.anchor(self) -> Place<Doc>? {
   match @view {

@@ -11,10 +11,10 @@ must only panic explicitly
 
 import ./core/changes { Change }
 import ./core/edits
-import ./core/forms { SavedPane, write_place }
+import ./core/forms { SavedPane, read_places, write_place }
 import ./core/places { Nearness }
 import ./core/sites { Site, Sites, Walk }
-import ./core/stops { Row }
+import ./core/stops { Row, Stops }
 import ./core/trails { Trail }
 
 pub type Position = places.Position
@@ -24,6 +24,7 @@ pub type Edit = edits.Edit
 pub type Replacement = edits.Replacement
 pub type Move = edits.Move
 pub type StopLimit = stops.StopLimit
+pub type RestoreError = forms.RestoreError
 
 // A ready-made measure, for which positions are near if they're at most `lines` lines apart.
 pub fn within_lines<Doc>(lines: Size) -> Measure<Doc> { places.within_lines(lines) }
@@ -428,6 +429,37 @@ pub fn Navigator.save(
   })
 
   forms.encode(panes, @edit_sites.all.map(site => write_place(site.place, write_doc)))
+}
+
+// Makes a navigator from a text that `save` returned, or a file's bytes, with options as for `new`.
+// `read_doc` and `read_pane` return none for an identifier that's gone. Places come back as they
+// were saved, so report any changes and renames since then, or one may be past its document's end.
+pub fn Navigator.restore(
+  text: [u8],
+  read_doc: fn(Str) -> Doc?,
+  read_pane: fn(Str) -> Pane?,
+  take measure: Measure<Doc>,
+  linger: Duration = 2s,
+  max_stops: StopLimit? = none,
+) -> Navigator<Doc, Pane> fails RestoreError {
+  saved = forms.decode(text)
+  nearness = Nearness { measure }
+  var docs = Map<Text, Doc?>(), trails = Map<Pane, Trail<Doc>>()
+  for saved_pane in saved.panes {
+    pane = read_pane(saved_pane.name) else continue
+    if trails.has(pane) { fail :same_pane }
+    reached = read_places(saved_pane.reached, read_doc, edit docs)
+    ahead = read_places(saved_pane.ahead, read_doc, edit docs)
+
+    // As after a deletion, a pane shows nothing if the document that it showed is gone.
+    shows_stop = saved_pane.shows_stop
+      and saved_pane.reached.last() is some((name, _, _))
+      and docs[name] is not none
+    trails[pane] = Trail.of(Stops.of(reached, ahead, nearness, max_stops), linger, shows_stop)
+  }
+
+  edit_sites = Sites.of(read_places(saved.edits, read_doc, edit docs), nearness, max_stops)
+  Navigator { nearness, linger, max_stops, trails, edit_sites }
 }
 
 fn Navigator.open_pane(edit self, pane: Pane) {

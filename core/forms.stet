@@ -32,10 +32,63 @@ pub data Saved {
 
 Saved is Json { is_saved = true }
 
+// What every version of the form has.
+data Header is Json { form: Text, version: Int }
+
+pub type RestoreError =
+  // The text is damaged or cut short, or isn't a saved navigator.
+  | damaged
+  // A later version of the package saved it, in a form that this one can't read.
+  | later_version
+  // Two saved panes were read back as the same pane.
+  | same_pane
+
+RestoreError is Shown {
+  fn text(self) -> Text {
+    match self {
+      :damaged => "the text is damaged, or isn't a saved navigator"
+      :later_version => "the navigator was saved by a later version"
+      :same_pane => "two saved panes were read back as the same pane"
+    }
+  }
+}
+
 pub fn encode(take panes: List<SavedPane>, take edits: List<SavedPlace>) -> Text {
   json.encode(Saved { form: form_name, version: form_version, panes, edits })
 }
 
+pub fn decode(text: [u8]) -> Saved fails RestoreError {
+  if (json.decode_saved<Saved>(text) catch _ { none }) is some(saved)
+      and saved.form == form_name
+      and saved.version == form_version {
+    return saved
+  }
+
+  // A later version may have any other fields, so only these two can tell it from damage.
+  header = json.decode<Header>(text) catch _ { fail :damaged }
+  fail if header.form == form_name and header.version > form_version {
+    :later_version
+  } else {
+    :damaged
+  }
+}
+
 pub fn write_place<Doc: Owned>(place: Place<Doc>, write_doc: fn(Doc) -> Text) -> SavedPlace {
   (write_doc(place.doc), place.position.line, place.position.column)
+}
+
+// Returns the places whose documents aren't gone. `known` keeps the host's answers, so that it's
+// asked once about each document, and one can't be gone for only some of its places.
+pub fn read_places<Doc: Copy + Owned>(
+  saved: [SavedPlace],
+  read_doc: fn(Str) -> Doc?,
+  edit known: Map<Text, Doc?>,
+) -> List<Place<Doc>> {
+  var places = List<Place<Doc>>()
+  for (name, line, column) in saved {
+    if not known.has(name) { known[name] = read_doc(name) }
+    if known[name] is some(doc) { places.push(Place(doc, line, column)) }
+  }
+
+  places
 }

@@ -70,6 +70,19 @@ pub fn Sites.new(take nearness: Nearness<Doc>, limit: StopLimit?) -> Sites<Doc> 
   Sites { nearness, limit }
 }
 
+// Makes the sites of edits at any places, oldest first. Neighbors that are near collapse, as after
+// a change, and then the latest are kept.
+pub fn Sites.of(
+  places: [Place<Doc>],
+  take nearness: Nearness<Doc>,
+  limit: StopLimit?,
+) -> Sites<Doc> {
+  var all = List.filled_by(places.size, number => Site { place: places[number], number })
+  collapse(edit all, nearness)
+  if limit is some(room) and all.size > room { all.remove_range(0, all.size - room) }
+  Sites { nearness, limit, all, next_number: places.size }
+}
+
 // Adds the latest edit, which takes the place of those just before it that it's near.
 pub fn Sites.record(edit self, place: Place<Doc>) {
   claim @all.last()?.place == place and identical(@nearness, old @nearness)

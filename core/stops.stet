@@ -34,6 +34,23 @@ pub fn Stops.new(take nearness: Nearness<Doc>, limit: StopLimit?) -> Stops<Doc> 
   Stops { nearness, limit }
 }
 
+// Makes a row of any places. Neighbors that are near collapse, as after a change. Then if there are
+// too many, the forward ones go, farthest first, and then the oldest.
+pub fn Stops.of(
+  reached: [Place<Doc>],
+  ahead: [Place<Doc>],
+  take nearness: Nearness<Doc>,
+  limit: StopLimit?,
+) -> Stops<Doc> {
+  var places = reached + ahead
+  count = collapse(edit places, reached.size, nearness)
+  room = limit else places.size
+  first = max(count - room, 0)
+  places.truncate(first + room)
+  places.remove_range(0, first)
+  Stops { nearness, limit, places, reached: count - first }
+}
+
 // Makes `place` the current stop. If it's near the one that was, it takes that one's place.
 // Otherwise it's a jump, which discards the forward stops, and the oldest if there's no room.
 pub fn Stops.record(edit self, place: Place<Doc>) {

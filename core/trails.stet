@@ -78,6 +78,16 @@ pub fn Trail.new(take nearness: Nearness<Doc>, linger: Duration, limit: StopLimi
   Trail { stops: Stops.new(nearness, limit), linger }
 }
 
+// Makes a trail that shows its current stop, as after a visit, or else nothing.
+pub fn Trail.of(take stops: Stops<Doc>, linger: Duration, shows_stop: Bool) -> Trail<Doc> {
+  var trail = Trail { stops, linger }
+  if shows_stop and trail.stops.places.get(trail.stops.reached - 1) is some(place) {
+    trail.show(:cursor(place, :visited))
+  }
+
+  trail
+}
+
 pub fn Trail.shown(self) -> Place<Doc>? {
   match @view {
     :nothing => none

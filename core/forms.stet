@@ -58,7 +58,7 @@ pub fn encode(take panes: List<SavedPane>, take edits: List<SavedPlace>) -> Text
 }
 
 pub fn decode(text: [u8]) -> Saved fails RestoreError {
-  if (json.decode_saved<Saved>(text) catch _ { none }) is some(saved)
+  if (json.decode_strict<Saved>(text) catch _ { none }) is some(saved)
       and saved.form == form_name
       and saved.version == form_version {
     return saved

@@ -178,6 +178,20 @@ pub fn ModelPane.change(edit self, moved: fn(Spot) -> Spot?) {
   @forward = @ruler.thinned(@forward.filter_map(moved), @stop() else @back.last())
 }
 
+// The pane after it's saved and restored, where `found` says what has become of each spot.
+pub fn ModelPane.restored(self, found: fn(Spot) -> Spot?, ruler: Ruler, limit: Int) -> ModelPane {
+  var listed = copy self
+  listed.leave()
+  var back = ruler.thinned(listed.back.filter_map(found), none)
+  var forward = ruler.thinned(listed.forward.filter_map(found), back.last())
+  while back.size + forward.size > limit {
+    _ = if forward.is_empty() { back.remove(0) } else { forward.remove(0) }
+  }
+
+  here = if @stop() is some(spot) and found(spot) is not none { back.pop() } else { none }
+  ModelPane { ruler, limit, back, here, forward }
+}
+
 // Goes down a stack from its top, and drops each spot that's near the one kept before it.
 fn Ruler.thinned(self, stack: [Spot], start: Spot?) -> List<Spot> {
   var kept = List<Spot>()
@@ -215,6 +229,11 @@ pub fn ModelEdits.change(edit self, moved: fn(Spot) -> Spot?) {
   }
 
   @edits = kept
+}
+
+pub fn ModelEdits.restored(self, found: fn(Spot) -> Spot?, ruler: Ruler, limit: Int) -> ModelEdits {
+  spots = ruler.thinned(@edits.filter_map(made => found(made.spot)), none)
+  ModelEdits { ruler, limit, edits: spots.last_items(limit).map(spot => ModelEdit { spot }) }
 }
 
 pub fn ModelEdits.arrive(edit self, pane: Bool, spot: Spot) {

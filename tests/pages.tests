@@ -28,6 +28,15 @@ pub fn Page.reach(edit self, line: Int, column: Int) -> Int {
   offset
 }
 
+// Lengthens the page and its lines until it has every point that `other` has.
+pub fn Page.cover(edit self, other: Page) {
+  for offset in 0..=other.letters.size {
+    (line, column) = other.point_at(offset)
+    nearest = @reach(line, column)
+    if @point_at(nearest) != (line, column) { @letters.insert(nearest, :letter) }
+  }
+}
+
 pub fn Page.point_at(self, offset: Int) -> Point {
   var point = (0, 0)
   for letter in @letters[..offset] { point = next_point(point, letter) }

@@ -240,3 +240,49 @@ test "two panes that are read back as one are refused" {
   expect Editor.restore(text, _ => none, _ => :left, within_lines(10)) fails :same_pane
   expect stops(restored(text, gone: "left right")) == ""
 }
+
+test "a text that's well formed but can't be a navigator is refused as damaged" {
+  (right, wrong) = each(
+    (`"version":1`, `"version":0`),
+    (`"version":1`, `"version":1,"version":1`),
+    (`"version":1`, `"version":1,"marks":[]`),
+    (`"trail"`, `"other"`),
+    (`100`, `-1`),
+    (`100`, `1.5`),
+    (`100`, "{(1 << 56) + 1}"),
+    (`100`, `99999999999999999999`),
+    (`["a",100,0]`, `["a",100]`),
+    (`[["a",100,0],["b",200,0]]`, `[]`),
+    (`"ahead":[],`, ""),
+    (`"a"`, `"\ud800"`),
+    (`]]}`, `]]}}`),
+  )
+
+  expect restored(sample_1.replace(right, wrong)) fails :damaged
+}
+
+test "deep nesting is refused as damaged" {
+  nested = "[".repeat(1_000_000)
+  expect restored(nested) fails :damaged
+  expect restored(sample_1.replace(`"version"`, `"marks":` + nested)) fails :damaged
+}
+
+test "a text with any byte changed or taken out is refused, or gives a navigator that works" {
+  for offset in 0..sample_1.size {
+    for replacement in List<List<u8>>.filled_by(257, byte => if byte < 256 {
+      [u8(byte)]
+    } else {
+      []
+    }) {
+      text = concat([sample_1.bytes[..offset], replacement, sample_1.bytes[offset + 1..]])
+      var editor = Editor.restore(text, doc => doc, Pane.from_name, within_lines(100)) catch _ {
+        continue
+      }
+
+      if editor.shown(:left) is some(start) and editor.go_back(:left, now()) is some(target) {
+        expect target.doc != start.doc or (target.position.line - start.position.line).abs() > 100
+        expect editor.go_forward(:left, now()) == start
+      }
+    }
+  }
+}

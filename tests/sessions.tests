@@ -3,7 +3,7 @@
 import random
 import trail { Edit, Measure, Navigator, Place, Position, within_lines }
 import ./helpers { add_lines, cut_lines }
-import ./model { ModelEdits, ModelPane, Ruler, Spot, linger_seconds, near_lines }
+import ./model { ModelEdit, ModelEdits, ModelPane, Ruler, Spot, linger_seconds, near_lines }
 import ./pages { Letter, Page, Revision, ragged_lines }
 
 type Doc = Int where 0 <= it < 3
@@ -14,6 +14,12 @@ type Letters = List<Letter> where it.size < 32
 
 // Some text that may begin and end in the middle of a line.
 data Span { doc: Doc, line: Line, column: Column, size: SpanSize }
+
+type Limit = Int where 2 <= it <= 6
+
+// What the host says when it restores: what each document and pane is read back as, and its
+// options.
+data Restart { docs: [Doc?; 3], panes: [Bool?; 2], ruler: Ruler, limit: Limit? }
 
 type Action =
   | visit(Doc, Line, Column)
@@ -33,6 +39,9 @@ type Action =
   | last_edit
   | wait
   | linger
+  | save
+  | restart_as_before
+  | restart(Restart)
 
 data Session {
   ruler: Ruler,
@@ -51,18 +60,16 @@ fn measure_by(doc: Int, earlier: Position, later: Position, ruler: Ruler) -> Boo
   ruler.measures(doc, (earlier.line, earlier.column), (later.line, later.column))
 }
 
-fn Session.new(ruler: Ruler, is_limited: Bool) -> Session {
-  measure: Measure<Int> = if ruler == :lines {
-    within_lines(near_lines)
-  } else {
-    measure_by(_, _, _, ruler)
-  }
+fn measure_for(ruler: Ruler) -> Measure<Int> {
+  if ruler == :lines { within_lines(near_lines) } else { measure_by(_, _, _, ruler) }
+}
 
+fn Session.new(ruler: Ruler, is_limited: Bool) -> Session {
   linger = Duration.from_seconds(linger_seconds)
   limit = if is_limited { 3 } else { Int.max_value() }
   Session {
     ruler,
-    real: Navigator.new(measure, linger, if is_limited { 3 } else { none }),
+    real: Navigator.new(measure_for(ruler), linger, if is_limited { 3 } else { none }),
     panes: List.filled(2, ModelPane { ruler, limit }),
     edits: ModelEdits { ruler, limit: min(limit, 1 << 40) },
   }
@@ -182,6 +189,52 @@ fn Session.act(edit self, pane: Bool, action: Action) {
       for edit model in @panes { model.wait_a_second() }
     }
     :linger => for _ in 0..linger_seconds { @act(pane, :wait) }
+    :save => _ = @saved()
+    :restart_as_before => {
+      before = copy @real
+      limit = @real.max_stops.map(limit => Limit(limit))
+      @restore(@saved(), Restart { docs: [0, 1, 2], panes: [false, true], ruler: @ruler, limit })
+      expect [false, true].all(
+        each_pane => @real.history(each_pane, now) == before.history(each_pane, now)
+      )
+    }
+    :restart(restart) => {
+      // Reading both panes back as one is refused, which saving.tests covers.
+      if restart.panes[0] is none or restart.panes[0] != restart.panes[1] {
+        @restore(@saved(), restart)
+      }
+    }
+  }
+}
+
+fn Session.saved(self) -> Text { @real.save(doc => "{doc}", pane => "{Int(pane)}", @now()) }
+
+// Restores the package from `text`, and the model from what it holds now.
+fn Session.restore(edit self, text: Str, restart: Restart) {
+  Restart { docs, panes, ruler, limit } = restart
+  @real = Navigator<Int, Bool>.restore(
+    text,
+    name => docs[try name.to_int()],
+    name => panes[try name.to_int()],
+    measure_for(ruler),
+    Duration.from_seconds(linger_seconds),
+    limit,
+  )
+
+  before = copy self
+  room = limit else (1 << 40)
+  @ruler = ruler
+  @edits = before.edits.restored(spot => Spot { ..spot, doc: try docs[spot.doc] }, ruler, room)
+  @panes = List.filled(2, ModelPane { ruler, limit: room })
+  for slot, model in before.panes {
+    if panes[slot] is some(pane) {
+      @panes[Int(pane)] =
+        model.restored(spot => Spot { ..spot, doc: try docs[spot.doc] }, ruler, room)
+    }
+  }
+
+  for doc, page in before.pages {
+    if docs[doc] is some(new_doc) and new_doc != doc { @pages[new_doc].cover(page) }
   }
 }
 
@@ -261,15 +314,19 @@ fn Session.check_promises(self, pane: Bool) {
   }
 }
 
-fn run(steps: [(Bool, Action)], ruler: Ruler, is_limited: Bool) {
-  var session = Session.new(ruler, is_limited)
+fn Session.play(edit self, steps: [(Bool, Action)]) {
   for (pane, action) in steps {
-    session.act(pane, action)
+    @act(pane, action)
     for each_pane in [false, true] {
-      session.compare(each_pane)
-      session.check_promises(each_pane)
+      @compare(each_pane)
+      @check_promises(each_pane)
     }
   }
+}
+
+fn run(steps: [(Bool, Action)], ruler: Ruler, is_limited: Bool) {
+  var session = Session.new(ruler, is_limited)
+  session.play(steps)
 }
 
 test "a session agrees with the model" (steps: List<(Bool, Action)>, is_limited: Bool) {
@@ -309,6 +366,73 @@ test "walks through changing documents agree with the model" (seed: u64, is_limi
   }
 
   run(steps, each(Ruler.all), is_limited)
+}
+
+// Each round builds up trails and edits, restarts, and then walks through all the edits.
+test "a session with restarts agrees with the model" (seed: u64, is_limited: Bool) {
+  var rng = random.new(seed), steps = List<(Bool, Action)>()
+  for _ in 0..6 {
+    for _ in 0..30 {
+      steps.push((rng.below(3) == 0, random_action(edit rng)))
+      if rng.below(4) == 0 { steps.push((false, :save)) }
+    }
+
+    steps.push(
+      (
+        false,
+        if rng.below(3) == 0 { :restart_as_before } else { :restart(random_restart(edit rng)) },
+      )
+    )
+    if rng.below(2) == 0 { steps.grow_by(6, (rng.below(2) == 0, :last_edit)) }
+  }
+
+  run(steps, each(Ruler.all), is_limited)
+}
+
+// Its stops and edits needn't be apart, or even differ, as those that were saved always do.
+test "a text that's written by hand is restored as the model says" (seed: u64) {
+  var rng = random.new(seed), session = Session.new(:nothing_is_near, false)
+  reached = session.random_spots(edit rng)
+  ahead = session.random_spots(edit rng)
+  edits = session.random_spots(edit rng)
+  text = """
+    \{ "version": 1, "form": "trail", "edits": {written(edits)}, "panes": [
+      \{ "name": "0", "reached": {written(reached)}, "ahead": {written(ahead)}, "shows_stop": false }
+    ] }
+
+    """
+
+  session.panes[0].back = reached
+  session.panes[0].forward = ahead.reversed()
+  session.edits.edits = edits.map(spot => ModelEdit { spot })
+  session.restore(text, random_restart(edit rng))
+  session.play([(false, :save)])
+  session.play(List.filled_by(30, _ => (rng.below(2) == 0, random_command(edit rng))))
+}
+
+fn Session.random_spots(edit self, edit rng: random.Rng) -> List<Spot> {
+  List.filled_by(rng.below(10), _ => @spot(rng.below(2), rng.below(8), 0))
+}
+
+fn written(spots: [Spot]) -> Text {
+  places = spots.map(spot => "[\"{spot.doc}\", {spot.point.0}, {spot.point.1}]")
+  "[{places.join(", ")}]"
+}
+
+fn random_restart(edit rng: random.Rng) -> Restart {
+  var docs: [Doc?; 3] = [0, 1, 2], panes: [Bool?; 2] = [false, true]
+  for edit doc in docs {
+    if rng.below(3) == 0 { doc = Doc.of(rng.below(5)) }
+  }
+
+  if rng.below(4) == 0 { panes.swap(0, 1) }
+  if rng.below(4) == 0 { panes[rng.below(2)] = none }
+  Restart {
+    docs,
+    panes,
+    ruler: Ruler.all[rng.below(Ruler.all.size)],
+    limit: Limit.of(rng.below(10)),
+  }
 }
 
 fn random_walk_step(edit rng: random.Rng) -> Action {

@@ -419,11 +419,11 @@ pub fn Navigator.save(
   now: MonotonicTime,
 ) -> Text {
   panes = @trails.map((pane, trail) => {
-    history = @history(pane, now)
+    settled = trail.settled_stops(now)
     SavedPane {
       name: write_pane(pane),
-      reached: history.reached.map(place => write_place(place, write_doc)),
-      ahead: history.ahead.map(place => write_place(place, write_doc)),
+      reached: settled.places[..settled.reached].map(place => write_place(place, write_doc)),
+      ahead: settled.places[settled.reached..].map(place => write_place(place, write_doc)),
       shows_stop: trail.shows_stop(now),
     }
   })
@@ -443,23 +443,38 @@ pub fn Navigator.restore(
   max_stops: StopLimit? = none,
 ) -> Navigator<Doc, Pane> fails RestoreError {
   saved = forms.decode(text)
-  nearness = Nearness { measure }
-  var docs = Map<Text, Doc?>(), trails = Map<Pane, Trail<Doc>>()
-  for saved_pane in saved.panes {
-    pane = read_pane(saved_pane.name) else continue
-    if trails.has(pane) { fail :same_pane }
-    reached = read_places(saved_pane.reached, read_doc, edit docs)
-    ahead = read_places(saved_pane.ahead, read_doc, edit docs)
+  docs = saved.read_docs(read_doc)
+  panes = saved.panes.map(pane => read_pane(pane.name))
 
-    // As after a deletion, a pane shows nothing if the document that it showed is gone.
-    shows_stop = saved_pane.shows_stop
-      and saved_pane.reached.last() is some((name, _, _))
-      and docs[name] is not none
-    trails[pane] = Trail.of(Stops.of(reached, ahead, nearness, max_stops), linger, shows_stop)
+  var navigator = Navigator<Doc, Pane>.new(measure, linger, max_stops)
+  navigator.restore_trails(saved.panes, panes, docs)
+  navigator.edit_sites = Sites.of(read_places(saved.edits, docs), navigator.nearness, max_stops)
+  navigator
+}
+
+// `panes` says what each of the saved ones was read back as.
+fn Navigator.restore_trails(edit self, saved: [SavedPane], panes: [Pane?], docs: Map<Text, Doc>)
+    fails RestoreError {
+  require panes.size == saved.size
+
+  for at, saved_pane in saved {
+    pane = panes[at] else continue
+    if @trails.has(pane) { fail :same_pane }
+    @trails[pane] = @restored_trail(saved_pane, docs)
   }
+}
 
-  edit_sites = Sites.of(read_places(saved.edits, read_doc, edit docs), nearness, max_stops)
-  Navigator { nearness, linger, max_stops, trails, edit_sites }
+fn Navigator.restored_trail(self, saved: SavedPane, docs: Map<Text, Doc>) -> Trail<Doc> {
+  stops = Stops.of(
+    read_places(saved.reached, docs),
+    read_places(saved.ahead, docs),
+    @nearness,
+    @max_stops,
+  )
+
+  // As after a deletion, a pane shows nothing if the document that it showed is gone.
+  shows_stop = saved.shows_stop and saved.reached.last() is some((name, _, _)) and docs.has(name)
+  Trail.of(stops, @linger, shows_stop)
 }
 
 fn Navigator.open_pane(edit self, pane: Pane) {

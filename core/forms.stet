@@ -77,18 +77,18 @@ pub fn write_place<Doc: Owned>(place: Place<Doc>, write_doc: fn(Doc) -> Text) ->
   (write_doc(place.doc), place.position.line, place.position.column)
 }
 
-// Returns the places whose documents aren't gone. `known` keeps the host's answers, so that it's
-// asked once about each document, and one can't be gone for only some of its places.
+// Asks the host about each document, and returns those that aren't gone. It's asked only once, so
+// that a document can't be gone for just some of its places.
+pub fn Saved.read_docs<Doc: Owned>(self, read_doc: fn(Str) -> Doc?) -> Map<Text, Doc> {
+  places = @panes.flat_map(pane => pane.reached + pane.ahead) + @edits
+  names = Set.of(places.map(place => place.0))
+  Map.of_pairs(names.filter_map(name => (name, try read_doc(name))))
+}
+
+// Returns the places whose documents aren't gone.
 pub fn read_places<Doc: Copy + Owned>(
   saved: [SavedPlace],
-  read_doc: fn(Str) -> Doc?,
-  edit known: Map<Text, Doc?>,
+  docs: Map<Text, Doc>,
 ) -> List<Place<Doc>> {
-  var places = List<Place<Doc>>()
-  for (name, line, column) in saved {
-    if not known.has(name) { known[name] = read_doc(name) }
-    if known[name] is some(doc) { places.push(Place(doc, line, column)) }
-  }
-
-  places
+  saved.filter_map(((name, line, column)) => Place(try docs.get(name), line, column))
 }

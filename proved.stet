@@ -1,7 +1,13 @@
 // Laws about several calls, each as a function that makes them. This file is only here for its
 // proofs, and the package's users can't import it.
 
-import ./trail { Edit, History, Navigator, Place, Position, within_lines }
+part proofs/round_trip
+
+import ./core/forms { Saved, SavedPane, SavedPlace }
+import ./core/restarts
+import ./core/stops
+import ./core/trails { Trail }
+import ./trail { Edit, History, Navigator, Place, Position, RestoreError, StopLimit, within_lines }
 
 type Editor = Navigator<Int, Int>
 
@@ -501,4 +507,71 @@ pub fn move_then_last_edit(edit editor: Editor, step: Step, pane: Int, now: Mono
 
 spec fn Call.is_change(self) -> Bool {
   self is :edited(_, _) | :changed(_, _) | :renamed(_, _) | :deleted(_)
+}
+
+// With the same options and identifiers, a restored navigator has what the saved one had.
+pub fn save_then_restore(
+  editor: Editor,
+  now: MonotonicTime,
+  later: MonotonicTime,
+  pane: Int,
+) -> Editor fails RestoreError {
+  claim succeeds
+  claim if succeeds { result.history(pane, later) == editor.history(pane, now) }
+  claim if succeeds {
+    result.shown(pane)
+      == if editor.shows_brief_preview(pane, now) { none } else { editor.shown(pane) }
+  }
+
+  claim if succeeds { result.edit_places() == editor.edit_places() }
+
+  text = save_as_decimals(editor, now)
+  saved = forms.decode(text)
+  prove is_written_as(editor, now, saved)
+  spec docs = saved.read_docs(read_decimal)
+  spec panes = saved.panes.map(each => read_decimal(each.name))
+  proof documents_are_read(saved)
+  proof panes_are_read(editor, now, saved, panes)
+  restored = Editor.restore(
+    text, read_decimal, read_decimal, editor.nearness.measure, editor.linger, editor.max_stops,
+  )
+  prove restored.is_restored(saved, docs, panes)
+  proof trail_comes_back(editor, restored, now, later, saved, docs, panes, pane)
+  proof edits_come_back(editor, restored, now, saved, docs, panes)
+  restored
+}
+
+// No text makes restoring panic, or gives a navigator that has a preview, or a document or a pane
+// that the host said was gone. The laws above hold of that navigator as of any other.
+pub fn restore_without(
+  text: [u8],
+  gone: Set<Int>,
+  lines: Size,
+  linger: Duration,
+  max_stops: StopLimit?,
+) -> Editor fails RestoreError {
+  claim never panics
+  claim if succeeds {
+    every id in gone { not result.mentions(id) and not result.trails.has(id) }
+  }
+
+  claim if succeeds {
+    every pane: Int { not result.is_previewing(pane) }
+  }
+
+  claim if succeeds { result.linger == linger and result.max_stops == max_stops }
+
+  Editor.restore(
+    text,
+    name => read_unless(name, gone),
+    name => read_unless(name, gone),
+    within_lines(lines),
+    linger,
+    max_stops,
+  )
+}
+
+fn read_unless(name: Str, gone: Set<Int>) -> Int? {
+  id = try name.to_int()
+  if gone.has(id) { none } else { id }
 }

@@ -11,10 +11,11 @@ must only panic explicitly
 
 import ./core/changes { Change }
 import ./core/edits
-import ./core/forms { SavedPane, read_places, write_place }
+import ./core/forms { Saved, read_places, write_places }
 import ./core/places { Nearness }
+import ./core/restarts { is_as_saved, restore_trails, save_trail }
 import ./core/sites { Site, Sites, Walk }
-import ./core/stops { Row, Stops }
+import ./core/stops { Row }
 import ./core/trails { Trail }
 
 pub type Position = places.Position
@@ -31,10 +32,10 @@ pub fn within_lines<Doc>(lines: Size) -> Measure<Doc> { places.within_lines(line
 
 // Doc and Pane are the host's own identifiers. A pane's trail begins when it first shows a place.
 pub type Navigator<Doc: Key + Copy + Owned, Pane: Key + Copy + Owned> {
-  nearness: Nearness<Doc>,
+  internal readonly nearness: Nearness<Doc>,
   pub readonly linger: Duration,
   pub readonly max_stops: StopLimit?,
-  trails: Map<Pane, Trail<Doc>> = Map(),
+  internal readonly trails: Map<Pane, Trail<Doc>> = Map(),
   // Where the person has edited, in any pane.
   edit_sites: Sites<Doc>,
   walks: Map<Pane, Walk<Doc>> = Map(),
@@ -44,7 +45,7 @@ pub type Navigator<Doc: Key + Copy + Owned, Pane: Key + Copy + Owned> {
       and trail.linger == @linger
       and trail.stops.limit == @max_stops
   }
-  claim identical(@edit_sites.nearness, @nearness)
+  claim identical(@edit_sites.nearness, @nearness) and @edit_sites.limit == @max_stops
 
 // A pane's stops, oldest first, as a history menu would list them.
 pub data History<Doc: Owned> {
@@ -75,6 +76,14 @@ pub spec fn Navigator.mentions(self, doc: Doc) -> Bool {
 
 // Whether two places are near each other by the host's measure. It's only for claims.
 pub spec fn Navigator.is_near(self, a: Place<Doc>, b: Place<Doc>) -> Bool { @nearness.joins(a, b) }
+
+// The places of the person's edits, oldest first.
+internal spec fn Navigator.edit_places(self) -> [Place<Doc>] { @edit_sites.row().places }
+
+// Whether the pane shows a preview that hasn't lingered by `now`.
+internal spec fn Navigator.shows_brief_preview(self, pane: Pane, now: MonotonicTime) -> Bool {
+  @trails.get(pane) is some(trail) and trail.lingers_at() is some(time) and now < time
+}
 
 // Where the time of the pane's preview started.
 internal spec fn Navigator.anchor(self, pane: Pane) -> Place<Doc>? {
@@ -418,17 +427,8 @@ pub fn Navigator.save(
   write_pane: fn(Pane) -> Text,
   now: MonotonicTime,
 ) -> Text {
-  panes = @trails.map((pane, trail) => {
-    settled = trail.settled_stops(now)
-    SavedPane {
-      name: write_pane(pane),
-      reached: settled.places[..settled.reached].map(place => write_place(place, write_doc)),
-      ahead: settled.places[settled.reached..].map(place => write_place(place, write_doc)),
-      shows_stop: trail.shows_stop(now),
-    }
-  })
-
-  forms.encode(panes, @edit_sites.all.map(site => write_place(site.place, write_doc)))
+  panes = @trails.map((pane, trail) => save_trail(trail, write_pane(pane), write_doc, now))
+  forms.encode(panes, write_places(@edit_sites.all.map(site => site.place), write_doc))
 }
 
 // Makes a navigator from a text that `save` returned, or a file's bytes, with options as for `new`.
@@ -445,36 +445,69 @@ pub fn Navigator.restore(
   saved = forms.decode(text)
   docs = saved.read_docs(read_doc)
   panes = saved.panes.map(pane => read_pane(pane.name))
-
-  var navigator = Navigator<Doc, Pane>.new(measure, linger, max_stops)
-  navigator.restore_trails(saved.panes, panes, docs)
-  navigator.edit_sites = Sites.of(read_places(saved.edits, docs), navigator.nearness, max_stops)
-  navigator
+  Navigator.of(saved, docs, panes, Nearness { measure }, linger, max_stops)
 }
 
-// `panes` says what each of the saved ones was read back as.
-fn Navigator.restore_trails(edit self, saved: [SavedPane], panes: [Pane?], docs: Map<Text, Doc>)
-    fails RestoreError {
-  require panes.size == saved.size
+// `docs` has the documents that aren't gone, and `panes` says what each pane was read back as.
+fn Navigator.of(
+  saved: Saved,
+  docs: Map<Text, Doc>,
+  panes: [Pane?],
+  take nearness: Nearness<Doc>,
+  linger: Duration,
+  max_stops: StopLimit?,
+) -> Navigator<Doc, Pane> fails RestoreError {
+  require panes.size == saved.panes.size
 
-  for at, saved_pane in saved {
-    pane = panes[at] else continue
-    if @trails.has(pane) { fail :same_pane }
-    @trails[pane] = @restored_trail(saved_pane, docs)
+  claim fails == any i in 0..panes.size, j in 0..i { panes[i] is not none and panes[i] == panes[j] }
+  claim if succeeds { result.is_restored(saved, docs, panes) }
+  claim if succeeds {
+    identical(result.nearness, old nearness)
+      and result.linger == linger
+      and result.max_stops == max_stops
   }
+
+  claim if succeeds {
+    result.walks.is_empty() and every pane: Pane { not result.is_previewing(pane) }
+  }
+
+  claim if succeeds {
+    every doc: Doc {
+      if result.mentions(doc) {
+        any _, known in docs { known == doc }
+      }
+    }
+  }
+
+  trails = restore_trails(saved.panes, panes, docs, Trail.new(nearness, linger, max_stops))
+  edit_sites = Sites.of(read_places(saved.edits, docs), nearness, max_stops)
+  Navigator { nearness, linger, max_stops, trails, edit_sites }
 }
 
-fn Navigator.restored_trail(self, saved: SavedPane, docs: Map<Text, Doc>) -> Trail<Doc> {
-  stops = Stops.of(
-    read_places(saved.reached, docs),
-    read_places(saved.ahead, docs),
-    @nearness,
-    @max_stops,
-  )
+// Whether it has the panes that were read back, with their trails and the edits just as they were
+// saved wherever none has to be dropped.
+internal spec fn Navigator.is_restored(
+  self,
+  saved: Saved,
+  docs: Map<Text, Doc>,
+  panes: [Pane?],
+) -> Bool {
+  opaque
 
-  // As after a deletion, a pane shows nothing if the document that it showed is gone.
-  shows_stop = saved.shows_stop and saved.reached.last() is some((name, _, _)) and docs.has(name)
-  Trail.of(stops, @linger, shows_stop)
+  has_panes = every pane: Pane { @trails.has(pane) == panes.has(pane) }
+  has_trails = every i, saved_pane in saved.panes {
+    if panes.get(i) is some(some(pane)) and @trails.get(pane) is some(trail) {
+      is_as_saved(trail, saved_pane, docs) and every now: MonotonicTime { trail.is_settled(now) }
+    }
+  }
+
+  has_edits = every places: List<Place<Doc>> {
+    if forms.reads_as(saved.edits, places, docs) and stops.are_apart(places, @nearness) {
+      @edit_places() == places.last_items(@max_stops else places.size)
+    }
+  }
+
+  has_panes and has_trails and has_edits
 }
 
 fn Navigator.open_pane(edit self, pane: Pane) {

@@ -53,11 +53,27 @@ RestoreError is Shown {
   }
 }
 
+// Whether this is the text that `encode` writes for `saved`.
+pub spec fn is_saved_text(text: [u8], saved: Saved) -> Bool {
+  json.spells(text, saved) and saved.form == form_name and saved.version == form_version
+}
+
 pub fn encode(take panes: List<SavedPane>, take edits: List<SavedPlace>) -> Text {
+  claim is_saved_text(result, Saved {
+    form: form_name,
+    version: form_version,
+    panes: old panes,
+    edits: old edits,
+  })
+
   json.encode(Saved { form: form_name, version: form_version, panes, edits })
 }
 
 pub fn decode(text: [u8]) -> Saved fails RestoreError {
+  claim every saved: Saved {
+    if is_saved_text(text, saved) { succeeds and result == saved }
+  }
+
   if (json.decode_strict<Saved>(text) catch _ { none }) is some(saved)
       and saved.form == form_name
       and saved.version == form_version {
@@ -73,22 +89,57 @@ pub fn decode(text: [u8]) -> Saved fails RestoreError {
   }
 }
 
-pub fn write_place<Doc: Owned>(place: Place<Doc>, write_doc: fn(Doc) -> Text) -> SavedPlace {
-  (write_doc(place.doc), place.position.line, place.position.column)
+pub fn write_places<Doc: Owned>(
+  places: [Place<Doc>],
+  write_doc: fn(Doc) -> Text,
+) -> List<SavedPlace> {
+  places.map(place => (write_doc(place.doc), place.position.line, place.position.column))
 }
 
 // Asks the host about each document, and returns those that aren't gone. It's asked only once, so
 // that a document can't be gone for just some of its places.
 pub fn Saved.read_docs<Doc: Owned>(self, read_doc: fn(Str) -> Doc?) -> Map<Text, Doc> {
+  Map.of_pairs(@doc_names().filter_map(name => (name, try read_doc(name))))
+}
+
+pub fn Saved.doc_names(self) -> List<Text> {
+  claim every place in @edits { result.has(place.0) }
+  claim every pane in @panes {
+    (every place in pane.reached { result.has(place.0) })
+      and every place in pane.ahead { result.has(place.0) }
+  }
+
   places = @panes.flat_map(pane => pane.reached + pane.ahead) + @edits
-  names = Set.of(places.map(place => place.0))
-  Map.of_pairs(names.filter_map(name => (name, try read_doc(name))))
+  prove every pane in @panes {
+    every place in pane.reached + pane.ahead { places.has(place) }
+  }
+
+  Set.of(places.map(place => place.0)).keys()
 }
 
 // Returns the places whose documents aren't gone.
-pub fn read_places<Doc: Copy + Owned>(
+pub fn read_places<Doc: Key + Copy + Owned>(
   saved: [SavedPlace],
   docs: Map<Text, Doc>,
 ) -> List<Place<Doc>> {
+  claim every place in result {
+    any _, doc in docs { doc == place.doc }
+  }
+
+  claim if every place in saved { docs.has(place.0) } { reads_as(saved, result, docs) }
+
   saved.filter_map(((name, line, column)) => Place(try docs.get(name), line, column))
+}
+
+// Whether these are the saved places, with none gone.
+pub spec fn reads_as<Doc: Key + Copy + Owned>(
+  saved: [SavedPlace],
+  places: [Place<Doc>],
+  docs: Map<Text, Doc>,
+) -> Bool {
+  saved.size == places.size and every i, place in places {
+    docs.get(saved[i].0) == place.doc
+      and saved[i].1 == place.position.line
+      and saved[i].2 == place.position.column
+  }
 }

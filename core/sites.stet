@@ -15,7 +15,7 @@ pub spec fn Site.is_due<Doc: Key + Copy + Owned>(self, reached: Int?, shown: Pla
 // These are oldest first, and no two neighbors are near each other.
 pub type Sites<Doc: Key + Copy + Owned> {
   pub readonly nearness: Nearness<Doc>,
-  limit: StopLimit?,
+  pub readonly limit: StopLimit?,
   pub readonly all: List<Site<Doc>> = [],
   next_number: Int = 0,
 }
@@ -77,6 +77,13 @@ pub fn Sites.of(
   take nearness: Nearness<Doc>,
   limit: StopLimit?,
 ) -> Sites<Doc> {
+  claim identical(result.nearness, old nearness) and result.limit == limit
+  claim result.all.last()?.place == places.last()
+  claim every site in result.all { places.has(site.place) }
+  claim if stops.are_apart(places, result.nearness) {
+    result.row().places == places.last_items(limit else places.size)
+  }
+
   var all = List.filled_by(places.size, number => Site { place: places[number], number })
   collapse(edit all, nearness)
   if limit is some(room) and all.size > room { all.remove_range(0, all.size - room) }

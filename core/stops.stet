@@ -42,6 +42,18 @@ pub fn Stops.of(
   take nearness: Nearness<Doc>,
   limit: StopLimit?,
 ) -> Stops<Doc> {
+  claim identical(result.nearness, old nearness) and result.limit == limit
+  claim result.places.get(result.reached - 1) == reached.last()
+  claim every stop in result.places { reached.has(stop) or ahead.has(stop) }
+  claim if limit is none {
+    every stop in reached + ahead { covers(result.places, stop, result.nearness) }
+  }
+
+  claim if are_apart(reached + ahead, result.nearness)
+      and not (limit is some(room) and reached.size + ahead.size > room) {
+    result.places == reached + ahead and result.reached == reached.size
+  }
+
   var places = reached + ahead
   count = collapse(edit places, reached.size, nearness)
   room = limit else places.size

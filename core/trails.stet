@@ -80,6 +80,12 @@ pub fn Trail.new(take nearness: Nearness<Doc>, linger: Duration, limit: StopLimi
 
 // Makes a trail that shows its current stop, as after a visit, or else nothing.
 pub fn Trail.of(take stops: Stops<Doc>, linger: Duration, shows_stop: Bool) -> Trail<Doc> {
+  claim identical(result.stops, old stops) and result.linger == linger
+  claim result.shown()
+    == if shows_stop { result.stops.places.get(result.stops.reached - 1) } else { none }
+  claim not result.is_previewing() and not result.has_left_preview()
+  claim every now: MonotonicTime { result.is_settled(now) }
+
   var trail = Trail { stops, linger }
   if shows_stop and trail.stops.places.get(trail.stops.reached - 1) is some(place) {
     trail.show(:cursor(place, :visited))

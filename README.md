@@ -1,6 +1,6 @@
 # trail
 
-Back, forward and last-edit navigation through documents that keep changing. You report visits, edits, renames and closures, with your own identifiers for documents and panes. The package keeps a trail for each pane, merges nearby stops, and keeps each stop with its content. It uses no clock, files or timers.
+Back, forward and last-edit navigation through documents that keep changing. You report visits, edits, renames and closures, with your own identifiers for documents and panes. The package keeps a trail for each pane, merges nearby stops, and keeps each stop with its content. It can save all of that as one text, for the next run. It uses no clock, files or timers.
 
 Add it with `stet add DIR me/trail`, where DIR is this folder.
 
@@ -66,6 +66,71 @@ fn is_near(doc: Text, earlier: Position, later: Position, bytes: Int) -> Bool {
 
 **Cost.** A visit, Back or Forward takes about 100 ns. An edit, a rename or a deletion looks at every stop and the place of every earlier edit, which took 1 to 3 ms with 100,000 of them. So with no `max_stops`, a replace-all that's reported as 20,000 scattered calls of `edited` takes about 5 s. Once a pane has `max_stops` stops, a jump shifts them all, which took 0.2 ms with 100,000.
 
+## Saving and restoring
+
+`save(write_doc, write_pane, now)` returns the whole navigator as one text, and changes nothing. Your two functions write an identifier as any text. It holds each pane's history as it would be listed at `now`, what the pane shows, and the person's edits. A preview that has lingered comes back as a visit. A brief one isn't saved, so its pane comes back showing nothing, and every walk through the edits starts again.
+
+`Navigator.restore(text, read_doc, read_pane, measure, linger, max_stops)` takes that text, or a file's bytes, and the same options as `new`. It does these in order:
+
+1. It calls your two functions once for each identifier. They return none for a document or a pane that's gone, which counts as deleted or closed. Documents that are read back as the same identifier become one.
+2. Neighbors that are near by the new measure collapse, as after a change.
+3. A pane that's over `max_stops` loses its forward stops, farthest first, and then its oldest. The latest edits are kept.
+
+**The package can't know what happened to a file while the editor was off.** Places come back as they were saved, so report any changes and renames afterward, with `changed` and `renamed`. **Otherwise a place may lie past the end of its document.** Your measure is asked about those places during `restore`, before you can report anything, so it has to cope with them too. Don't call a renamed file gone: read it back under its old name and report the rename, or read it back under its new name.
+
+This whole program is demo/restart.stet. If your package.stet limits files, `stet needs --fix` allows the two that it names.
+
+```stet
+import io
+import me/trail { Navigator, Place, within_lines }
+
+const project: Path = "project"
+
+type Pane = left | right
+type Trails = Navigator<Text, Pane>
+
+fn load_trails() -> Trails {
+  if not io.exists("trails.json") { return Trails.new(within_lines(10)) }
+  Trails.restore(
+    io.read("trails.json"),
+    find_file,
+    Pane.from_name,
+    within_lines(10),
+  ) catch :damaged {
+    Log.line("trails.json is damaged, so the trails start afresh")
+    Trails.new(within_lines(10))
+  }
+}
+
+// A file that can't be checked just now may still be there, so it keeps its stops.
+fn find_file(name: Str) -> Text? {
+  path = try project.inside(name)
+  if io.exists(path) catch _ { true } { name } else { none }
+}
+
+fn main() {
+  // Any other failure ends the run, so that a later version's trails aren't overwritten.
+  var navigator = load_trails()
+
+  // Here an editor would report what changed while it was off, by `changed` and `renamed`.
+  for name in Env.args() {
+    navigator.visited(:left, Place("{name}", 1), Clock.monotonic())
+  }
+
+  Console.print("Back: {navigator.back_target(:left)?.doc else "nowhere to go"}")
+
+  io.save("trails.json", navigator.save(doc => doc, pane => pane.name, Clock.monotonic()))
+}
+```
+
+| `RestoreError` | When |
+|-|-|
+| `:damaged` | The text is damaged or cut short, or isn't a saved navigator. |
+| `:later_version` | It's in a later version of the form. What's saved today can always be restored. |
+| `:same_pane` | Two saved panes were read back as the same pane. |
+
+The text is JSON, with no checksum. So one that was altered but is still well formed, as by a changed digit, is restored as it reads. With 100,000 stops, saving took 10 to 50 ms and restoring 30 to 100 ms.
+
 ## What's proved
 
 These hold for any measure, and for calls that return. The proofs are checked with Ints as identifiers.
@@ -90,6 +155,8 @@ These hold for any measure, and for calls that return. The proofs are checked wi
 - `changed`, `renamed` and `deleted` never start a walk again, or change which of two edits is the older. An edit that they drop went with its document, or is near a later one that's kept. The person's edit starts every walk again, and a pane that's closed forgets its own.
 - Back, Forward and last edit each leave the pane showing the place that they return, and change nothing if they return none. Unless that place is a preview, reporting the visit changes nothing.
 - Visits, previews, closures and commands in one pane leave the other panes' trails alone, and never change where the last-edit command goes in them.
+- With the same options, and identifiers that are written as decimals and read back, what was saved is always restored. Each pane has the history that it had, and shows what it showed, or nothing if that was a brief preview. The edits are the same, in the same order. `save` can't change the navigator, since it only reads it.
+- No text makes `restore` panic, with `within_lines` as the measure. The navigator that it gives has no preview, no walk, and no document or pane that you said was gone. All of the above holds of it, as of any other.
 
 ## What's only tested
 
@@ -103,8 +170,9 @@ Long random sessions are compared with a plain model, on real text and with five
 - When Forward returns to a brief preview, other than straight after Back, and that this starts its time again.
 - That the person's edit keeps their earlier ones, and which visits, previews, closures, Backs and Forwards in a pane start its own walk again.
 - That your measure is only asked about two different positions, with the earlier one first.
+- Which stops and edits are restored when documents are gone or joined, when the measure or the limit is new, or when the text was written by hand, and what a pane then shows.
 
-Counting columns from 1 is tested on real text too, but one edit at a time.
+Counting columns from 1 is tested on real text too, but one edit at a time. Examples test the three refusals, a text that's cut at each byte, a sample of version 1 of the form, and identifiers that are any text.
 
 ## What's checked at run time
 

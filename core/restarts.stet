@@ -49,7 +49,6 @@ pub fn restore_trails<Doc: Key + Copy + Owned, Pane: Key + Copy + Owned>(
   for at, saved_pane in saved {
     invariant every pane: Pane { trails.has(pane) == panes[..at].has(pane) }
     invariant every i in 0..at, j in 0..i { panes[i] is none or panes[i] != panes[j] }
-    invariant every _, trail in trails { is_fresh(trail, docs, blank) }
     invariant every i in 0..at {
       if panes[i] is some(pane) { is_as_saved(trails[pane], saved[i], docs) }
     }

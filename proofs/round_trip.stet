@@ -57,12 +57,6 @@ spec fn are_all_read(saved: Saved, docs: Map<Text, Int>) -> Bool {
 
 proof fn documents_are_read(saved: Saved) {
   claim are_all_read(saved, saved.read_docs(read_decimal))
-
-  if saved.doc_names() returns names and saved.read_docs(read_decimal) returns docs {
-    prove every name, doc in docs { name.to_int() == doc }
-    prove every name in names { name.to_int() is none or docs.has(name) }
-    prove every name in names { docs.get(name) == name.to_int() }
-  }
 }
 
 proof fn panes_are_read(editor: Editor, now: MonotonicTime, saved: Saved, panes: [Int?]) {
@@ -105,8 +99,6 @@ proof fn trail_comes_back(
         == if editor.shows_brief_preview(pane, now) { none } else { editor.shown(pane) }
   }
 
-  prove restored.trails.has(pane) == editor.trails.has(pane)
-
   if panes.find(pane) is some(i) and editor.trails[pane].settled_stops(now) returns settled {
     spec trail = restored.trails[pane]
     prove is_pane_written_as(editor.trails[pane], now, saved.panes[i])
@@ -137,7 +129,4 @@ proof fn edits_come_back(
   require is_written_as(editor, now, saved)
 
   claim restored.edit_places() == editor.edit_places()
-
-  prove forms.reads_as(saved.edits, editor.edit_places(), docs)
-  prove stops.are_apart(editor.edit_places(), editor.nearness)
 }

@@ -11,12 +11,8 @@ type Trails = Navigator<Text, Pane>
 
 fn load_trails() -> Trails {
   if not io.exists("trails.json") { return Trails.new(within_lines(10)) }
-  Trails.restore(
-    io.read("trails.json"),
-    find_file,
-    Pane.from_name,
-    within_lines(10),
-  ) catch :damaged {
+  text = io.read("trails.json")
+  Trails.restore(text, find_file, Pane.from_name, within_lines(10)) catch :damaged {
     Log.line("trails.json is damaged, so the trails start afresh")
     Trails.new(within_lines(10))
   }

@@ -37,9 +37,7 @@
 - Going to the last edit is a visit, and passes over an edit that the pane is exactly at.
 - Each pane has its own walk through the edits, which is forgotten when the pane is closed. An edit by the person starts every pane's walk again from the latest. A visit, Back or Forward to anywhere else starts that pane's again. So does using the command while the pane previews somewhere else, or has closed the document that the walk reached.
 - A change that isn't the person's edit, a rename or a deletion never starts a walk again. It goes on with the latest remaining edit that's older than the one that it had reached, even if that one is gone. Edits that have collapsed count as the later of them.
-- Saved are each pane's history as it would be listed at that moment, what the pane shows, and the edits in order. A preview that has lingered comes back as an ordinary visit. A brief one isn't saved, nor is one that Forward would return to, and a pane that was showing one comes back showing nothing. Every walk starts again from the latest edit.
-- Restoring first drops the documents and panes that are gone, as if deleted or closed, and joins the documents that are read back as one. Then neighbors that are near by the new measure collapse, once, as after a change. Then a pane over the new limit loses its forward stops, farthest first, and then its oldest, and the latest edits are kept.
-- Restored places are as they were saved, whatever happened to their documents meanwhile.
-- Restoring refuses a text that's damaged or isn't a saved navigator, one from a later version of the form, and one with two panes that are read back as the same, even if one has no stops left. Panes that are gone don't clash.
-- The form has no checksum. A text that was altered but is still well formed, as by one changed digit, is restored as it reads.
+- A brief preview isn't saved, and nor is one that Forward would return to.
+- Restoring collapses neighbors once, after all the documents that are gone have been dropped and those that are read back as one have been joined.
+- Two saved panes that are read back as the same are refused even if one has no stops left. Panes that are gone don't clash.
 - Saving 100,000 stops takes under a second, and so does restoring them.

@@ -1,5 +1,8 @@
 # Notes
 
+## Open questions
+- Should a closed pane still count once all its documents have been deleted? The ticket only leaves out one that's *closed* with no stops. So for now it keeps its turn among the ten and comes back empty, and the host never gets an older pane's trail in its place.
+
 ## Rules that must always hold
 1. Back never takes me to a deleted document.
 2. Back never takes me to where I already am, and it works whenever there's somewhere else to go back to.
@@ -15,6 +18,8 @@
 12. Saving changes nothing, not even a preview's time or my place in a walk.
 13. No text, however damaged or edited by hand, makes restoring crash, or gives a navigator that breaks one of these rules. A text that's cut anywhere is refused.
 14. What any release has saved can be restored by every later one.
+15. A pane that I close and reopen straight away has the history that it had. One that's closed with no stops doesn't count.
+16. Closing or reopening a pane never changes another open pane's trail, or where the last-edit command goes in it.
 
 ## Other rules that a user would notice
 - "The place already shown" is anywhere near what the pane shows, by the host's measure.
@@ -35,9 +40,12 @@
 - Back and Forward take a pane that shows nothing to be just after the stop that it last left, so Forward doesn't undo a Back from there.
 - The last edit is the person's, in whichever pane they made it. It's at the end of the new text, or the start of moved text. Successive edits that are near each other count as one.
 - Going to the last edit is a visit, and passes over an edit that the pane is exactly at.
-- Each pane has its own walk through the edits, which is forgotten when the pane is closed. An edit by the person starts every pane's walk again from the latest. A visit, Back or Forward to anywhere else starts that pane's again. So does using the command while the pane previews somewhere else, or has closed the document that the walk reached.
+- Each pane has its own walk through the edits, which is forgotten when the pane is closed. A reopened pane's starts from the latest, whatever walk its identifier had. An edit by the person starts every pane's walk again from the latest. A visit, Back or Forward to anywhere else starts that pane's again. So does using the command while the pane previews somewhere else, or has closed the document that the walk reached.
 - A change that isn't the person's edit, a rename or a deletion never starts a walk again. It goes on with the latest remaining edit that's older than the one that it had reached, even if that one is gone. Edits that have collapsed count as the later of them.
-- A brief preview isn't saved, and nor is one that Forward would return to.
+- A brief preview isn't saved or reopened, and nor is one that Forward would return to. Whether a closed pane's preview had lingered is decided at the moment of closing.
+- The ten most recently closed panes can be reopened, latest first, each once and under any identifier. They aren't saved.
+- A closed pane's trail follows edits, renames and deletions as an open one's does, since rules 1, 4 and 5 hold of it when it's reopened. So an edit that would push one of its stops out of range fails.
+- Reopening is refused if there's no pane to reopen, or else if the given pane has a stop, even a forward one, or shows a place, even a brief preview. A refusal changes nothing.
 - Restoring collapses neighbors once, after all the documents that are gone have been dropped and those that are read back as one have been joined.
 - Two saved panes that are read back as the same are refused even if one has no stops left. Panes that are gone don't clash.
 - Saving 100,000 stops takes under a second, and so does restoring them.

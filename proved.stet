@@ -457,7 +457,7 @@ fn perform(edit editor: Editor, step: Step) -> Place<Int>? {
     :renamed(old_name, new_name) => editor.renamed(old_name, new_name, now)
     :deleted(doc) => editor.deleted(doc, now)
     :closed(doc) => editor.closed(pane, doc, now)
-    :pane_closed => editor.pane_closed(pane)
+    :pane_closed => editor.pane_closed(pane, now)
     :go_back => return editor.go_back(pane, now)
     :go_forward => return editor.go_forward(pane, now)
     :go_to_last_edit => return editor.go_to_last_edit(pane, now)

@@ -1,7 +1,7 @@
 // Back, forward and last-edit navigation through documents that keep changing.
 //
 // The host tells a Navigator what has happened, by the methods whose names are in the past tense.
-// Those that begin with `go_` return the place that the host should show, and take it as shown.
+// `reopen_pane` and those that begin with `go_` return the place to show, and take it as shown.
 // The package reads no clock and sets no timer, so the host passes in `Clock.monotonic()` as `now`.
 // Even a change to a document needs that, to tell whether a preview had become a stop by then.
 
@@ -27,6 +27,8 @@ pub type Move = edits.Move
 pub type StopLimit = stops.StopLimit
 pub type RestoreError = forms.RestoreError
 
+const max_closed_panes = 10
+
 // A ready-made measure, for which positions are near if they're at most `lines` lines apart.
 pub fn within_lines<Doc>(lines: Size) -> Measure<Doc> { places.within_lines(lines) }
 
@@ -36,6 +38,8 @@ pub type Navigator<Doc: Key + Copy + Owned, Pane: Key + Copy + Owned> {
   pub readonly linger: Duration,
   pub readonly max_stops: StopLimit?,
   internal readonly trails: Map<Pane, Trail<Doc>> = Map(),
+  // The trails of the panes that can be reopened, with the one that was closed last at the end.
+  internal readonly closed_trails: List<Trail<Doc>> = [],
   // Where the person has edited, in any pane.
   edit_sites: Sites<Doc>,
   walks: Map<Pane, Walk<Doc>> = Map(),
@@ -64,6 +68,22 @@ pub data OutOfRange {}
 OutOfRange is Shown {
   fn text(self) -> Text {
     "the edit would move a place past the largest line or column"
+  }
+}
+
+// Why a pane wasn't reopened. Nothing was changed.
+pub type ReopenError =
+  // There's no pane to reopen.
+  | no_closed_pane
+  // There is one, but the given pane has a stop or shows a place.
+  | pane_in_use
+
+ReopenError is Shown {
+  fn text(self) -> Text {
+    match self {
+      :no_closed_pane => "there's no pane to reopen"
+      :pane_in_use => "the pane is in use"
+    }
   }
 }
 
@@ -291,13 +311,30 @@ pub fn Navigator.closed(edit self, pane: Pane, doc: Doc, now: MonotonicTime) {
   if edit @trails.get(pane) is some(trail) { trail.close(doc, now) }
 }
 
-// The pane is gone, and so are its trail and its walk through the edits.
-pub fn Navigator.pane_closed(edit self, pane: Pane) {
+// The pane is gone, and so is its walk through the edits. Its identifier is free at once. If it has
+// a stop, its trail is kept for `reopen_pane`, and goes on following changes.
+pub fn Navigator.pane_closed(edit self, pane: Pane, now: MonotonicTime) {
   claim not @trails.has(pane) and not @walks.has(pane)
   claim @differs_only_in(pane, old self)
 
-  _ = @trails.swap_remove(pane)
   _ = @walks.swap_remove(pane)
+  var trail = @trails.swap_remove(pane) else return
+  trail.put_away(now)
+  if trail.is_empty() { return }
+  if @closed_trails.size == max_closed_panes { _ = @closed_trails.remove(0) }
+  @closed_trails.push(trail)
+}
+
+// Brings back the pane that was closed last, as `pane`, and returns the place that it shows, if
+// any. Asking again brings back the one before, as far as the ten latest.
+pub fn Navigator.reopen_pane(edit self, pane: Pane) -> Place<Doc>? fails ReopenError {
+  if @closed_trails.is_empty() { fail :no_closed_pane }
+  if @trails.get(pane) is some(trail) and not trail.is_empty() { fail :pane_in_use }
+
+  // A pane whose documents were all deleted is free, but may be partway through a walk.
+  _ = @walks.swap_remove(pane)
+  @trails[pane] = @closed_trails.remove(@closed_trails.size - 1)
+  @shown(pane)
 }
 
 // Goes to the latest earlier stop that isn't near what the pane shows. If there's none, nothing
@@ -420,7 +457,7 @@ pub fn Navigator.history(self, pane: Pane, now: MonotonicTime) -> History<Doc> {
 }
 
 // Returns each pane's history, what it shows and the person's edits, as a text for `restore`. An
-// identifier may be written as any text. Brief previews and walks through the edits aren't saved.
+// identifier may be written as any text. Brief previews, walks and closed panes aren't saved.
 pub fn Navigator.save(
   self,
   write_doc: fn(Doc) -> Text,
@@ -528,6 +565,7 @@ fn Navigator.end_walk_unless_at(edit self, pane: Pane, place: Place<Doc>) {
 
 fn Navigator.check_room(self, change: Change<Doc>) fails OutOfRange {
   if not @trails.all((_, trail) => trail.has_room_for(change)) { fail OutOfRange {} }
+  if not @closed_trails.all(trail => trail.has_room_for(change)) { fail OutOfRange {} }
   if not @walks.all((_, walk) => walk.has_room_for(change)) { fail OutOfRange {} }
   if not @edit_sites.has_room_for(change) { fail OutOfRange {} }
 }
@@ -556,6 +594,7 @@ fn Navigator.follow(edit self, change: Change<Doc>, now: MonotonicTime) {
   claim @has_kept_walks(old self)
 
   for _, edit trail in @trails { trail.follow(change, now) }
+  for edit trail in @closed_trails { trail.follow(change, now) }
   for _, edit walk in @walks { walk.follow(change) }
   prove every pane: Pane { @walks.has(pane) == (old @walks).has(pane) }
   prove every pane, walk in @walks {

@@ -103,6 +103,9 @@ pub fn Trail.shown(self) -> Place<Doc>? {
 
 pub fn Trail.is_previewing(self) -> Bool { @view is :preview(_, _, _) | :cursor(_, :lingered(_)) }
 
+// Whether the trail has no stop and shows nothing.
+pub fn Trail.is_empty(self) -> Bool { @stops.places.is_empty() and @view is :nothing }
+
 // Whether what's shown is the current stop, once the stops are settled. A brief preview isn't.
 pub fn Trail.shows_stop(self, now: MonotonicTime) -> Bool {
   @view is :cursor(_, _) or @lingered_at(now) is not none
@@ -202,6 +205,13 @@ pub fn Trail.close(edit self, doc: Doc, now: MonotonicTime) {
     @settle(now)
     @show(:nothing)
   }
+}
+
+// Leaves the trail as saving and restoring would. A preview that has lingered becomes a visit and a
+// brief one is forgotten, so no later time makes a difference.
+pub fn Trail.put_away(edit self, now: MonotonicTime) {
+  @settle(now)
+  @show(if @view is :cursor(place, _) { :cursor(place, :visited) } else { :nothing })
 }
 
 pub fn Trail.has_room_for(self, change: Change<Doc>) -> Bool {

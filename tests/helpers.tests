@@ -1,6 +1,6 @@
 import trail { Edit, Navigator, Place, Position, within_lines }
 
-pub type Pane = left | right
+pub type Pane = left | right | third
 pub type Editor = Navigator<Text, Pane>
 
 pub fn now() -> MonotonicTime { Clock.monotonic() }
@@ -24,6 +24,15 @@ pub fn after_visits(route: Str) -> Editor {
   var editor = Editor.new(within_lines(10))
   for word in route.words() { editor.visited(:left, at(word), now()) }
   editor
+}
+
+// Types one character at each of these places.
+pub fn type_at(edit editor: Editor, route: Str) {
+  for word in route.split(',') {
+    place = at(word)
+    letter = Edit.insert(place.position, Position { ..place.position, column: 1 })
+    editor.edited(:left, place.doc, letter, now()) catch e { panic("{e}") }
+  }
 }
 
 // Lists a pane's stops, with a bar before the forward ones.

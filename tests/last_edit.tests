@@ -66,14 +66,14 @@ test "Back starts again from the latest edit, whether or not the host reports it
 test "a new pane with a closed one's name starts from the latest edit" {
   var editor = after_edits("a:0 b:0 c:0")
   expect editor.go_to_last_edit(:left, now()) == at("b:0")
-  editor.pane_closed(:left)
+  editor.pane_closed(:left, now())
   editor.visited(:left, at("b:0"), now())
   expect editor.go_to_last_edit(:left, now()) == at("c:0")
 }
 
 test "the last edit is shared by panes, and outlives the one that it was made in" {
   var editor = after_edits("a:10")
-  editor.pane_closed(:left)
+  editor.pane_closed(:left, now())
   expect editor.go_to_last_edit(:right, now()) == at("a:10")
   expect stops(editor, :right) == "a:10"
 }

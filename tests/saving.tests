@@ -1,5 +1,5 @@
 import trail { Edit, Navigator, Place, Position, StopLimit, within_lines }
-import ./helpers { Editor, Pane, add_lines, after_visits, at, now, stops }
+import ./helpers { Editor, Pane, add_lines, after_visits, at, now, stops, type_at }
 
 // What version 1 of the form holds for `sample_session`. Every release has to restore this text, so
 // add a sample for a new version, and leave this one as it is.
@@ -32,15 +32,6 @@ fn walk(take editor: Editor) -> Text {
   }
 
   places.join(" ")
-}
-
-// Types one character at each of these places.
-fn type_at(edit editor: Editor, route: Str) {
-  for word in route.split(',') {
-    place = at(word)
-    letter = Edit.insert(place.position, Position { ..place.position, column: 1 })
-    editor.edited(:left, place.doc, letter, now()) catch e { panic("{e}") }
-  }
 }
 
 fn two_panes() -> Editor {

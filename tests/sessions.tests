@@ -165,7 +165,7 @@ fn Session.act(edit self, pane: Bool, action: Action) {
       if @panes[slot].here?.doc == doc { @panes[slot].leave() }
     }
     :close_pane => {
-      @real.pane_closed(pane)
+      @real.pane_closed(pane, now)
       @edits.end_walk(pane)
       @panes[slot] = ModelPane { ruler: @ruler, limit: @panes[slot].limit }
     }

@@ -49,7 +49,7 @@ test "each pane has its own trail, which ends with the pane" {
   editor.visited(:right, at("c:0"), now())
   editor.visited(:right, at("d:0"), now())
   expect editor.go_back(:right, now()) == at("c:0")
-  editor.pane_closed(:right)
+  editor.pane_closed(:right, now())
   expect stops(editor, :right) == "" and editor.shown(:right) is none
   expect stops(editor) == "a:0 b:0"
 }

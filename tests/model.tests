@@ -178,6 +178,11 @@ pub fn ModelPane.change(edit self, moved: fn(Spot) -> Spot?) {
   @forward = @ruler.thinned(@forward.filter_map(moved), @stop() else @back.last())
 }
 
+pub fn ModelPane.has_stop(self) -> Bool { @stop() is not none or not (@back + @forward).is_empty() }
+
+// The pane as it would come back if it were closed now, which treats previews as saving does.
+pub fn ModelPane.closed(self) -> ModelPane { @restored(spot => spot, @ruler, @limit) }
+
 // The pane after it's saved and restored, where `found` says what has become of each spot.
 pub fn ModelPane.restored(self, found: fn(Spot) -> Spot?, ruler: Ruler, limit: Int) -> ModelPane {
   var listed = copy self

@@ -34,6 +34,7 @@ type Action =
   | delete(Doc)
   | close(Doc)
   | close_pane
+  | reopen_pane
   | back
   | forward
   | last_edit
@@ -47,6 +48,8 @@ data Session {
   ruler: Ruler,
   real: Navigator<Int, Bool>,
   panes: List<ModelPane>,
+  // The latest is first.
+  closed_panes: List<ModelPane> = [],
   edits: ModelEdits,
   pages: List<Page> = List.filled(3, Page {}),
   time: Int = 0,
@@ -167,8 +170,14 @@ fn Session.act(edit self, pane: Bool, action: Action) {
     :close_pane => {
       @real.pane_closed(pane, now)
       @edits.end_walk(pane)
+      if @panes[slot].has_stop() {
+        @closed_panes.insert(0, @panes[slot].closed())
+        @closed_panes.truncate(10)
+      }
+
       @panes[slot] = ModelPane { ruler: @ruler, limit: @panes[slot].limit }
     }
+    :reopen_pane => @reopen(pane)
     :back => {
       target = @panes[slot].go_back()
       expect @real.go_back(pane, now).map(spot_of) == target
@@ -207,6 +216,19 @@ fn Session.act(edit self, pane: Bool, action: Action) {
   }
 }
 
+fn Session.reopen(edit self, pane: Bool) {
+  slot = Int(pane)
+  if @closed_panes.is_empty() {
+    expect @real.reopen_pane(pane) fails :no_closed_pane
+  } else if @panes[slot].has_stop() or @panes[slot].here is not none {
+    expect @real.reopen_pane(pane) fails :pane_in_use
+  } else {
+    @panes[slot] = @closed_panes.remove(0)
+    @edits.end_walk(pane)
+    expect @real.reopen_pane(pane).map(spot_of) == @panes[slot].here
+  }
+}
+
 fn Session.saved(self) -> Text { @real.save(doc => "{doc}", pane => "{Int(pane)}", @now()) }
 
 // Restores the package from `text`, and the model from what it holds now.
@@ -224,6 +246,7 @@ fn Session.restore(edit self, text: Str, restart: Restart) {
   before = copy self
   room = limit else (1 << 40)
   @ruler = ruler
+  @closed_panes.clear()
   @edits = before.edits.restored(spot => Spot { ..spot, doc: try docs[spot.doc] }, ruler, room)
   @panes = List.filled(2, ModelPane { ruler, limit: room })
   for slot, model in before.panes {
@@ -284,6 +307,7 @@ fn Session.revise(
 
 fn Session.change_model(edit self, moved: fn(Spot) -> Spot?) {
   for edit pane in @panes { pane.change(moved) }
+  for edit pane in @closed_panes { pane.change(moved) }
   @edits.change(moved)
 }
 
@@ -389,6 +413,22 @@ test "a session with restarts agrees with the model" (seed: u64, is_limited: Boo
   run(steps, each(Ruler.all), is_limited)
 }
 
+// Each round uses a pane and closes it, often more than ten times in all, and may reopen one.
+test "a session that closes and reopens panes agrees with the model" (seed: u64, is_limited: Bool) {
+  var rng = random.new(seed), steps = List<(Bool, Action)>()
+  for _ in 0..24 {
+    pane = rng.below(2) == 0
+    for _ in 0..rng.below(12) { steps.push((pane, random_action(edit rng))) }
+    steps.push((pane, :close_pane))
+    if rng.below(3) == 0 { steps.push((rng.below(2) == 0, :reopen_pane)) }
+  }
+
+  // With every document gone, a reopened pane is free again, so the rest can be counted.
+  for doc in 0..3 { steps.push((false, :delete(doc))) }
+  steps.grow_by(11, (false, :reopen_pane))
+  run(steps, each(Ruler.all), is_limited)
+}
+
 // Its stops and edits needn't be apart, or even differ, as those that were saved always do.
 test "a text that's written by hand is restored as the model says" (seed: u64) {
   var rng = random.new(seed), session = Session.new(:nothing_is_near, false)
@@ -467,7 +507,7 @@ fn random_command(edit rng: random.Rng) -> Action {
 fn random_action(edit rng: random.Rng) -> Action {
   (doc, line, column, is_own) = (rng.below(3), rng.below(16), rng.below(5), rng.below(2) == 0)
   span = Span { doc, line, column, size: rng.below(32) }
-  match rng.below(116) {
+  match rng.below(118) {
     0..=24 => :visit(doc, line, column)
     25..=36 => :step(line, column)
     37..=48 => :preview(doc, line, column)
@@ -484,6 +524,7 @@ fn random_action(edit rng: random.Rng) -> Action {
     94..=97 => :replace(span, List.filled_by(rng.below(24), _ => random_letter(edit rng)), is_own)
     98..=101 => :move(span, u8(rng.below(256)), is_own)
     102..=105 => :linger
+    106..=107 => :reopen_pane
     else => :wait
   }
 }

@@ -7,7 +7,9 @@ import ./core/forms { Saved, SavedPane, SavedPlace }
 import ./core/restarts
 import ./core/stops
 import ./core/trails { Trail }
-import ./trail { Edit, History, Navigator, Place, Position, RestoreError, StopLimit, within_lines }
+import ./trail {
+  Edit, History, Navigator, Place, Position, ReopenError, RestoreError, StopLimit, within_lines,
+}
 
 type Editor = Navigator<Int, Int>
 
@@ -434,6 +436,7 @@ pub type Call =
   | deleted(Int)
   | closed(Int)
   | pane_closed
+  | reopen_pane
   | go_back
   | go_forward
   | go_to_last_edit
@@ -448,6 +451,10 @@ fn perform(edit editor: Editor, step: Step) -> Place<Int>? {
     }
   }
 
+  claim step.call.is_change()
+    or step.call is :pane_closed | :reopen_pane
+    or identical(editor.closed_trails, (old editor).closed_trails)
+
   Step { pane, call, now } = step
   match call {
     :visited(place) => editor.visited(pane, place, now)
@@ -458,6 +465,7 @@ fn perform(edit editor: Editor, step: Step) -> Place<Int>? {
     :deleted(doc) => editor.deleted(doc, now)
     :closed(doc) => editor.closed(pane, doc, now)
     :pane_closed => editor.pane_closed(pane, now)
+    :reopen_pane => return editor.reopen_pane(pane) catch _ { none }
     :go_back => return editor.go_back(pane, now)
     :go_forward => return editor.go_forward(pane, now)
     :go_to_last_edit => return editor.go_to_last_edit(pane, now)
@@ -496,7 +504,8 @@ pub fn delete_then_navigate(
   true
 }
 
-// Moving around in one pane never changes where the last-edit command goes in another.
+// Moving around in one pane, closing it or reopening it never changes where the last-edit command
+// goes in another.
 pub fn move_then_last_edit(edit editor: Editor, step: Step, pane: Int, now: MonotonicTime) -> Bool {
   claim if step.pane != pane and not step.call.is_change() { result }
 
@@ -507,6 +516,45 @@ pub fn move_then_last_edit(edit editor: Editor, step: Step, pane: Int, now: Mono
 
 spec fn Call.is_change(self) -> Bool {
   self is :edited(_, _) | :changed(_, _) | :renamed(_, _) | :deleted(_)
+}
+
+// A pane that has a stop, and is closed and reopened straight away, has the history that it had. It
+// may come back as itself, or as any pane that isn't in use.
+pub fn close_then_reopen(
+  edit editor: Editor,
+  pane: Int,
+  new_pane: Int,
+  now: MonotonicTime,
+  later: MonotonicTime,
+) -> Place<Int>? fails ReopenError {
+  spec history = (old editor).history(pane, now)
+  spec is_free = new_pane == pane
+    or ((old editor).shown(new_pane) is none
+      and stops_in((old editor).history(new_pane, now)).is_empty())
+  spec shown = if (old editor).shows_brief_preview(pane, now) {
+    none
+  } else {
+    (old editor).shown(pane)
+  }
+
+  claim if not stops_in(history).is_empty() { succeeds == is_free }
+  claim if not stops_in(history).is_empty() and succeeds {
+    editor.history(new_pane, later) == history and result == shown
+  }
+
+  editor.pane_closed(pane, now)
+  editor.reopen_pane(new_pane)
+}
+
+// A host needn't report the place that a reopened pane shows. This returns the navigator as it
+// would be without the report.
+pub fn reopen_then_report(edit editor: Editor, pane: Int, now: MonotonicTime) -> Editor {
+  claim identical(editor, result)
+
+  target = editor.reopen_pane(pane) catch _ { none }
+  unreported = copy editor
+  if target is some(place) { editor.visited(pane, place, now) }
+  unreported
 }
 
 // With the same options and identifiers, a restored navigator has what the saved one had.
@@ -559,6 +607,7 @@ pub fn restore_without(
     every pane: Int { not result.is_previewing(pane) }
   }
 
+  claim if succeeds { result.closed_trails.is_empty() }
   claim if succeeds { result.linger == linger and result.max_stops == max_stops }
 
   Editor.restore(

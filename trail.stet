@@ -49,6 +49,13 @@ pub type Navigator<Doc: Key + Copy + Owned, Pane: Key + Copy + Owned> {
       and trail.linger == @linger
       and trail.stops.limit == @max_stops
   }
+  claim every trail in @closed_trails {
+    identical(trail.stops.nearness, @nearness)
+      and trail.linger == @linger
+      and trail.stops.limit == @max_stops
+      and trail.is_at_rest()
+  }
+  claim @closed_trails.size <= max_closed_panes
   claim identical(@edit_sites.nearness, @nearness) and @edit_sites.limit == @max_stops
 
 // A pane's stops, oldest first, as a history menu would list them.
@@ -91,7 +98,12 @@ ReopenError is Shown {
 pub spec fn Navigator.mentions(self, doc: Doc) -> Bool {
   @edit_sites.mentions(doc)
     or (any _, walk in @walks { walk.place?.doc == doc })
+    or @closed_panes_mention(doc)
     or any _, trail in @trails { trail.mentions(doc) }
+}
+
+spec fn Navigator.closed_panes_mention(self, doc: Doc) -> Bool {
+  any trail in @closed_trails { trail.mentions(doc) }
 }
 
 // Whether two places are near each other by the host's measure. It's only for claims.
@@ -128,6 +140,9 @@ internal spec fn Navigator.is_glancing(
 spec fn Navigator.would_overflow(self, doc: Doc, change: Edit) -> Bool {
   (any site in @edit_sites.all { overflows(site.place, doc, change) })
     or (any _, walk in @walks { walk.place is some(place) and overflows(place, doc, change) })
+    or (any trail in @closed_trails {
+      any stop in trail.stops.places { overflows(stop, doc, change) }
+    })
     or any _, trail in @trails {
       (any stop in trail.stops.places { overflows(stop, doc, change) })
         or (trail.shown() is some(shown) and overflows(shown, doc, change))
@@ -154,6 +169,16 @@ spec fn Navigator.has_followed(
       later.row().has_followed(earlier.row(), change, @nearness)
     }
   }
+}
+
+// Whether the same panes can be reopened as in `before`, each carried through the change.
+spec fn Navigator.has_carried_closed_panes(
+  self,
+  before: Navigator<Doc, Pane>,
+  change: Change<Doc>,
+) -> Bool {
+  @closed_trails.size == before.closed_trails.size
+    and every i, trail in @closed_trails { trail.has_carried(before.closed_trails[i], change) }
 }
 
 spec fn Navigator.has_carried_edits(
@@ -248,6 +273,7 @@ pub fn Navigator.edited(edit self, pane: Pane, doc: Doc, change: Edit, now: Mono
   claim fails == (old self).would_overflow(doc, change)
   claim if fails { identical(self, old self) }
   claim if succeeds { @walks.is_empty() }
+  claim if succeeds { @has_carried_closed_panes(old self, :edited(doc, change)) }
   claim if succeeds { not (@is_previewing(pane) and @shown(pane)?.doc == doc) }
   claim if succeeds {
     @has_followed((old self).accepting(pane, doc, now), :edited(doc, change), now)
@@ -274,6 +300,7 @@ pub fn Navigator.changed(edit self, doc: Doc, change: Edit, now: MonotonicTime) 
   claim if fails { identical(self, old self) }
   claim if succeeds { @has_followed(old self, :edited(doc, change), now) }
   claim if succeeds { @has_spared(old self, :edited(doc, change)) }
+  claim if succeeds { @has_carried_closed_panes(old self, :edited(doc, change)) }
   claim if succeeds {
     @has_carried_edits(old self, :edited(doc, change)) and @has_kept_walks(old self)
   }
@@ -287,6 +314,7 @@ pub fn Navigator.changed(edit self, doc: Doc, change: Edit, now: MonotonicTime) 
 pub fn Navigator.renamed(edit self, old_name: Doc, new_name: Doc, now: MonotonicTime) {
   claim @has_followed(old self, :renamed(old_name, new_name), now)
   claim @has_spared(old self, :renamed(old_name, new_name))
+  claim @has_carried_closed_panes(old self, :renamed(old_name, new_name))
   claim @has_carried_edits(old self, :renamed(old_name, new_name)) and @has_kept_walks(old self)
   claim old_name == new_name or not @mentions(old_name)
 
@@ -298,6 +326,7 @@ pub fn Navigator.deleted(edit self, doc: Doc, now: MonotonicTime) {
   claim not @mentions(doc)
   claim @has_followed(old self, :deleted(doc), now)
   claim @has_spared(old self, :deleted(doc))
+  claim @has_carried_closed_panes(old self, :deleted(doc))
   claim @has_carried_edits(old self, :deleted(doc)) and @has_kept_walks(old self)
 
   @follow(:deleted(doc), now)
@@ -317,6 +346,17 @@ pub fn Navigator.pane_closed(edit self, pane: Pane, now: MonotonicTime) {
   claim not @trails.has(pane) and not @walks.has(pane)
   claim @differs_only_in(pane, old self)
 
+  // A pane with a stop joins the nine that were closed last, and any other doesn't count.
+  claim if (old self).history(pane, now).row().places.is_empty() {
+    identical(@closed_trails, old @closed_trails)
+  } else {
+    @closed_trails.last() is some(trail)
+      and identical(@closed_trails[..@closed_trails.size - 1], (old @closed_trails).last_items(9))
+      and identical(trail.stops.row(), (old self).history(pane, now).row())
+      and trail.shown()
+        == if (old self).shows_brief_preview(pane, now) { none } else { (old self).shown(pane) }
+  }
+
   _ = @walks.swap_remove(pane)
   var trail = @trails.swap_remove(pane) else return
   trail.put_away(now)
@@ -328,6 +368,27 @@ pub fn Navigator.pane_closed(edit self, pane: Pane, now: MonotonicTime) {
 // Brings back the pane that was closed last, as `pane`, and returns the place that it shows, if
 // any. Asking again brings back the one before, as far as the ten latest.
 pub fn Navigator.reopen_pane(edit self, pane: Pane) -> Place<Doc>? fails ReopenError {
+  spec is_in_use = (old self).shown(pane) is not none
+    or ((old @trails).get(pane) is some(given) and given.stops.places.size > 0)
+  claim if (old @closed_trails).is_empty() {
+    fails :no_closed_pane
+  } else if is_in_use {
+    fails :pane_in_use
+  } else {
+    succeeds
+  }
+
+  claim if fails { identical(self, old self) }
+  claim if succeeds {
+    @trails.get(pane) is some(trail) and identical(@closed_trails + [trail], old @closed_trails)
+  }
+
+  claim if succeeds {
+    result == @shown(pane) and not @is_previewing(pane) and not @walks.has(pane)
+  }
+
+  claim @differs_only_in(pane, old self)
+
   if @closed_trails.is_empty() { fail :no_closed_pane }
   if @trails.get(pane) is some(trail) and not trail.is_empty() { fail :pane_in_use }
 
@@ -505,7 +566,9 @@ fn Navigator.of(
   }
 
   claim if succeeds {
-    result.walks.is_empty() and every pane: Pane { not result.is_previewing(pane) }
+    result.closed_trails.is_empty()
+      and result.walks.is_empty()
+      and every pane: Pane { not result.is_previewing(pane) }
   }
 
   claim if succeeds {
@@ -582,6 +645,7 @@ fn Navigator.follow(edit self, change: Change<Doc>, now: MonotonicTime) {
 
   claim @has_followed(old self, change, now)
   claim @has_spared(old self, change)
+  claim @has_carried_closed_panes(old self, change)
   claim every pane: Pane {
     if @is_previewing(pane) {
       (old self).is_previewing(pane)
@@ -593,8 +657,8 @@ fn Navigator.follow(edit self, change: Change<Doc>, now: MonotonicTime) {
   claim @has_carried_edits(old self, change)
   claim @has_kept_walks(old self)
 
+  @follow_in_closed_panes(change, now)
   for _, edit trail in @trails { trail.follow(change, now) }
-  for edit trail in @closed_trails { trail.follow(change, now) }
   for _, edit walk in @walks { walk.follow(change) }
   prove every pane: Pane { @walks.has(pane) == (old @walks).has(pane) }
   prove every pane, walk in @walks {
@@ -609,6 +673,22 @@ fn Navigator.follow(edit self, change: Change<Doc>, now: MonotonicTime) {
 
   @edit_sites.follow(change)
   proof histories_follow_trails(old self, self, change, now)
+}
+
+fn Navigator.follow_in_closed_panes(edit self, change: Change<Doc>, now: MonotonicTime) {
+  claim @has_carried_closed_panes(old self, change)
+  claim every doc: Doc {
+    if @closed_panes_mention(doc) {
+      (old self).closed_panes_mention(doc) or change.introduces(doc)
+    }
+  }
+
+  claim if change is :deleted(doc) { not @closed_panes_mention(doc) }
+  claim if change is :renamed(old_name, new_name) and old_name != new_name {
+    not @closed_panes_mention(old_name)
+  }
+
+  for edit trail in @closed_trails { trail.follow(change, now) }
 }
 
 proof fn histories_follow_trails<Doc: Key + Copy + Owned, Pane: Key + Copy + Owned>(

@@ -54,6 +54,17 @@ pub spec fn Trail.is_settled(self, now: MonotonicTime) -> Bool {
   }
 }
 
+// Whether the trail shows its current stop as a visit, or nothing, and remembers no preview.
+pub spec fn Trail.is_at_rest(self) -> Bool {
+  opaque
+
+  @left_preview is none and match @view {
+    :nothing => true
+    :cursor(place, origin) => origin is :visited and @stops.places[@stops.reached - 1] == place
+    :preview(_, _, _) => false
+  }
+}
+
 // Whether the change leaves every place that the trail remembers where it is.
 pub spec fn Trail.is_clear_of(self, change: Change<Doc>) -> Bool {
   (every stop in @stops.places { change.spares(stop) })
@@ -72,6 +83,15 @@ pub spec fn Trail.has_followed(
   opaque
 
   @settled_stops(now).row().has_followed(before.settled_stops(now).row(), change, @stops.nearness)
+}
+
+// The same for a trail that's at rest, and what it shows.
+pub spec fn Trail.has_carried(self, before: Trail<Doc>, change: Change<Doc>) -> Bool {
+  opaque
+
+  @stops.row().has_followed(before.stops.row(), change, @stops.nearness)
+    and @shown() == (if before.shown() is some(place) { change.carry(place) } else { none })
+    and if before.is_clear_of(change) { identical(self, before) }
 }
 
 pub fn Trail.new(take nearness: Nearness<Doc>, linger: Duration, limit: StopLimit?) -> Trail<Doc> {
@@ -210,6 +230,12 @@ pub fn Trail.close(edit self, doc: Doc, now: MonotonicTime) {
 // Leaves the trail as saving and restoring would. A preview that has lingered becomes a visit and a
 // brief one is forgotten, so no later time makes a difference.
 pub fn Trail.put_away(edit self, now: MonotonicTime) {
+  claim @is_at_rest() and identical(@stops, (old self).settled_stops(now))
+  claim @shown() == if (old self).shows_stop(now) { (old self).shown() } else { none }
+  claim every other: Doc {
+    if @mentions(other) { (old self).mentions(other) }
+  }
+
   @settle(now)
   @show(if @view is :cursor(place, _) { :cursor(place, :visited) } else { :nothing })
 }
@@ -235,6 +261,7 @@ pub fn Trail.follow(edit self, change: Change<Doc>, now: MonotonicTime) {
   claim @is_previewing() == ((old self).is_previewing() and @shown() is not none)
   claim if (old self).settled_stops(now) returns _ { @has_followed(old self, change, now) }
   claim if (old self).is_clear_of(change) { identical(self, old self) }
+  claim if (old self).is_at_rest() { @is_at_rest() and @has_carried(old self, change) }
 
   // No stop depends on the anchor, so moving that is no reason to settle.
   if edit @view is :preview(place, anchor, _) | :cursor(place, :lingered(anchor)) {

@@ -37,16 +37,17 @@ demo/main.stet plays a longer session.
 | `renamed(old_name, new_name, now)` | A document has a new identifier. One that had it before counts as deleted, so see **Renames and saves** below. |
 | `deleted(doc, now)` | A document is gone, or an unsaved buffer was thrown away. |
 | `closed(pane, doc, now)` | A document was closed. Its stops stay, so Back may ask you to reopen it. |
-| `pane_closed(pane)` | A pane is gone, and with it its trail and its walk through the edits. |
+| `pane_closed(pane, now)` | A pane is gone, and with it its walk through the edits. Its identifier is free at once, and its trail is kept for `reopen_pane`. |
 
 | Ask | For |
 |-|-|
 | `go_back(pane, now)`, `go_forward(pane, now)` | The place to show, or none. You needn't report that visit. If `is_previewing(pane)` is true afterward, open it as a preview. |
 | `go_to_last_edit(pane, now)` | The person's latest edit in any pane. Ask again for earlier ones. Each pane keeps its own place in that walk, whatever is changed, renamed or deleted meanwhile. |
+| `reopen_pane(pane)` | The pane that was closed last, brought back as `pane`. It returns the place to show, or none, and you needn't report that visit. See **Reopening a pane** below. |
 | `back_target(pane)`, `forward_target(pane, now)` | Where those commands would go, for buttons and tooltips. |
 | `shown(pane)`, `history(pane, now)` | Where the pane is, and its stops. |
 
-**`now`** is `Clock.monotonic()`. A change to a document needs it too, to tell whether a preview had become a stop by then.
+**`now`** is `Clock.monotonic()`. A change to a document and the closing of a pane need it too, to tell whether a preview had become a stop by then.
 
 **Positions** are a line and a column, in your own units. If you only have offsets, keep to line 0. If your columns count from 1, pass `first_column: 1` to `Edit.replace`.
 
@@ -64,15 +65,42 @@ fn is_near(doc: Text, earlier: Position, later: Position, bytes: Int) -> Bool {
 }
 ```
 
-**Cost.** A visit, Back or Forward takes about 100 ns. An edit, a rename or a deletion looks at every stop and the place of every earlier edit, which took 1 to 3 ms with 100,000 of them. So with no `max_stops`, a replace-all that's reported as 20,000 scattered calls of `edited` takes about 5 s. Once a pane has `max_stops` stops, a jump shifts them all, which took 0.2 ms with 100,000.
+**Cost.** A visit, Back or Forward takes about 100 ns. An edit, a rename or a deletion looks at every stop and the place of every earlier edit, which took 1 to 3 ms with 100,000 of them. So with no `max_stops`, a replace-all that's reported as 20,000 scattered calls of `edited` takes about 5 s. That includes the stops of the panes that can be reopened, and ten of 100,000 each made it 13 ms. Closing or reopening one of those took about 1 µs. Once a pane has `max_stops` stops, a jump shifts them all, which took 0.2 ms with 100,000.
+
+## Reopening a pane
+
+`reopen_pane(pane)` brings back the pane that was closed last, with its history and what it showed. Give it its old identifier or another. Ask again for the one that was closed before that. The latest ten can be reopened, each once, and a pane that's closed with no stops doesn't count.
+
+```stet
+fn reopen_closed_pane(edit navigator: Navigator<Text, Int>, new_pane: Int) -> Text {
+  shown = navigator.reopen_pane(new_pane) catch e {
+    return match e {
+      :no_closed_pane => "There's no pane to reopen"
+      :pane_in_use => "Pane {new_pane} is in use"
+    }
+  }
+
+  place = shown else return "Pane {new_pane} is back, and shows nothing"
+  "Pane {new_pane} is back at {place.doc}:{place.position.line}"
+}
+```
+
+| `ReopenError` | When |
+|-|-|
+| `:no_closed_pane` | There's no pane to reopen. |
+| `:pane_in_use` | There is one, but the given pane has a stop or shows a place. |
+
+A refusal changes nothing. A preview that had lingered when the pane was closed comes back as a visit, and after a brief one the pane shows nothing. Its walk through the edits starts from the latest.
+
+A closed pane's stops go on following edits, renames and deletions, so **keep reporting those for documents that no pane shows.** If all its documents are deleted, it comes back empty. If you report `closed` for the pane's document before `pane_closed`, it comes back showing nothing, so report only `pane_closed` when they go together.
 
 ## Saving and restoring
 
-`save(write_doc, write_pane, now)` returns the whole navigator as one text, and changes nothing. Your two functions write an identifier as any text. It holds each pane's history as it would be listed at `now`, what the pane shows, and the person's edits. A preview that has lingered comes back as a visit. A brief one isn't saved, so its pane comes back showing nothing, and every walk through the edits starts again.
+`save(write_doc, write_pane, now)` returns the navigator as one text, and changes nothing. Your two functions write an identifier as any text. It holds each pane's history as it would be listed at `now`, what the pane shows, and the person's edits. A preview that has lingered comes back as a visit. A brief one isn't saved, so its pane comes back showing nothing, and every walk through the edits starts again. Closed panes aren't saved.
 
 `Navigator.restore(text, read_doc, read_pane, measure, linger, max_stops)` takes that text, or a file's bytes, and the same options as `new`. It does these in order:
 
-1. It calls your two functions once for each identifier. They return none for a document or a pane that's gone, which counts as deleted or closed. Documents that are read back as the same identifier become one.
+1. It calls your two functions once for each identifier. They return none for a document or a pane that's gone, which counts as deleted, or as closed for good. Documents that are read back as the same identifier become one.
 2. Neighbors that are near by the new measure collapse, as after a change.
 3. A pane that's over `max_stops` loses its forward stops, farthest first, and then its oldest. The latest edits are kept.
 
@@ -131,7 +159,7 @@ The text is JSON, with no checksum. So one that was altered but is still well fo
 
 These hold for any measure, and for calls that return. The proofs are checked with Ints as identifiers.
 
-- After a document is deleted, Back, Forward and last edit never go there, until you report a visit, a preview, the person's edit or a rename that uses its identifier again.
+- After a document is deleted, Back, Forward, last edit and reopening a pane never go there, until you report a visit, a preview, the person's edit or a rename that uses its identifier again.
 - Back goes to the latest reached stop in the history that isn't near what's shown, and gives none only if there's no such stop. After a jump from a place that wasn't a preview, that's exactly the place that was left.
 - Forward goes to the first forward stop in the history that isn't near what's shown, except when it returns to a brief preview.
 - A jump from a place that wasn't a preview keeps every reached stop in order, except the oldest at `max_stops`, and discards the forward ones. A small step from one moves the current stop, and loses no other unless it ends near it.
@@ -151,8 +179,12 @@ These hold for any measure, and for calls that return. The proofs are checked wi
 - `changed`, `renamed` and `deleted` never start a walk again, or change which of two edits is the older. An edit that they drop went with its document, or is near a later one that's kept. The person's edit starts every walk again, and a pane that's closed forgets its own.
 - Back, Forward and last edit each leave the pane showing the place that they return, and change nothing if they return none. Unless that place is a preview, reporting the visit changes nothing.
 - Visits, previews, closures and commands in one pane leave the other panes' trails alone, and never change where the last-edit command goes in them.
+- A pane that has a stop, and is closed and reopened straight away, has the history that it had. It shows what it showed, or nothing if that was a brief preview at closing. It isn't previewing, has no walk, and reporting the visit changes nothing.
+- The last ten panes that were closed with a stop are reopened latest first, each once. Reopening is refused just when there's none, or else when the given pane has a stop or shows a place, and a refusal changes nothing.
+- A closed pane's stops, and what it showed, are carried through each edit, rename and deletion by the same rules as an open pane's. Visits, previews, closures of documents, Back, Forward and last edit leave it alone.
+- Closing or reopening a pane never changes another open pane's trail, or where the last-edit command goes in it.
 - With the same options, and identifiers that are written as decimals and read back, what was saved is always restored. Each pane has the history that it had, and shows what it showed, or nothing if that was a brief preview. The edits are the same, in the same order. `save` can't change the navigator, since it only reads it.
-- No text makes `restore` panic, with `within_lines` as the measure. The navigator that it gives has no preview, no walk, and no document or pane that you said was gone. All of the above holds of it, as of any other.
+- No text makes `restore` panic, with `within_lines` as the measure. The navigator that it gives has no preview, no walk, no pane to reopen, and no document or pane that you said was gone. All of the above holds of it, as of any other.
 
 ## What's only tested
 
@@ -168,7 +200,7 @@ Long random sessions are compared with a plain model, on real text and with five
 - That your measure is only asked about two different positions, with the earlier one first.
 - Which stops and edits are restored when documents are gone or joined, when the measure or the limit is new, or when the text was written by hand, and what a pane then shows.
 
-Counting columns from 1 is tested on real text too, but one edit at a time. Examples test the three refusals, a text that's cut at each byte, a sample of version 1 of the form, and identifiers that are any text.
+Counting columns from 1 is tested on real text too, but one edit at a time. Examples test the three refusals to restore, a text that's cut at each byte, a sample of version 1 of the form, and identifiers that are any text.
 
 ## What's checked at run time
 

@@ -157,34 +157,66 @@ The text is JSON, with no checksum. So one that was altered but is still well fo
 
 ## What's proved
 
-These hold for any measure, and for calls that return. The proofs are checked with Ints as identifiers.
+These rules hold for any measure. The proofs use Ints as identifiers, and have two gaps in common:
 
-- After a document is deleted, Back, Forward, last edit and reopening a pane never go there, until you report a visit, a preview, the person's edit or a rename that uses its identifier again.
-- Back goes to the latest reached stop in the history that isn't near what's shown, and gives none only if there's no such stop. After a jump from a place that wasn't a preview, that's exactly the place that was left.
-- Forward goes to the first forward stop in the history that isn't near what's shown, except when it returns to a brief preview.
-- A jump from a place that wasn't a preview keeps every reached stop in order, except the oldest at `max_stops`, and discards the forward ones. A small step from one moves the current stop, and loses no other unless it ends near it.
-- Back and Forward only change which stop is current, unless Forward returns to a preview.
-- If a pane shows a place, Back and then Forward returns exactly there, however long the wait, and whether or not you report Back's visit.
-- No two neighboring stops in a pane's history are ever near each other, and it never has more than `max_stops`. The measure, `linger` and `max_stops` start as those that you gave. With `within_lines`, near means just that many lines in one document.
-- Compare any pane's history just before and after an edit, a rename or a deletion. Each stop whose document survives has gone where the change takes it, or is near a stop, and the current one is kept exactly. No stop is made up. Unless the change removes a stop or brings two together, all of them are kept, in order. The person's edit in a previewed document counts as a visit to the preview, and then the edit.
-- The places of the person's edits are carried in the same way through `changed`, `renamed` and `deleted`. After a rename, nothing is remembered under the old name.
-- An edit, a rename or a deletion that moves or removes none of the places that a pane remembers leaves its trail exactly as it was, and so doesn't stop Forward from undoing Back.
-- A replacement leaves earlier positions alone, keeps those inside it within the new text, and never swaps two. One that the new text reaches keeps its line, and its column too if the new text is within one line. Undoing a replacement brings back the later ones. A move takes the block's start along, and never makes two positions one.
-- An edit that would push a stop, an edit's place or what's shown past line or column 2^56 fails, and one that fails changes nothing. None fails while all lines and columns are at most 2^54.
-- A new preview leaves the history as it was until the person has lingered, and from then on is its current stop.
-- If they leave it sooner, by a closure, another brief preview, Back or Forward, the history has the same stops as before it. A visit adds only its own stop, and drops only what that visit calls for. If they've lingered, it's still a stop after any of those five, except a visit or a preview that's near it.
-- Any number of previews in a row, starting with a new one, leave the history as it was, unless they stay near one place for the whole lingering time. A visit after them adds only its own stop, and drops only what that visit calls for.
-- Straight after an edit, the last-edit command goes there from any pane that isn't exactly there.
-- The last-edit command goes to the latest remembered edit that's older than the one that the pane's walk had reached, passing over any that the pane is exactly at. It gives none only if there's no such edit. So a walk repeats no edit and skips none.
-- `changed`, `renamed` and `deleted` never start a walk again, or change which of two edits is the older. An edit that they drop went with its document, or is near a later one that's kept. The person's edit starts every walk again, and a pane that's closed forgets its own.
-- Back, Forward and last edit each leave the pane showing the place that they return, and change nothing if they return none. Unless that place is a preview, reporting the visit changes nothing.
-- Visits, previews, closures and commands in one pane leave the other panes' trails alone, and never change where the last-edit command goes in them.
-- A pane that has a stop, and is closed and reopened straight away, has the history that it had. It shows what it showed, or nothing if that was a brief preview at closing. It isn't previewing, has no walk, and reporting the visit changes nothing.
-- The last ten panes that were closed with a stop are reopened latest first, each once. Reopening is refused just when there's none, or else when the given pane has a stop or shows a place, and a refusal changes nothing.
-- A closed pane's stops, and what it showed, are carried through each edit, rename and deletion by the same rules as an open pane's. Visits, previews, closures of documents, Back, Forward and last edit leave it alone.
-- Closing or reopening a pane never changes another open pane's trail, or where the last-edit command goes in it.
-- With the same options, and identifiers that are written as decimals and read back, what was saved is always restored. Each pane has the history that it had, and shows what it showed, or nothing if that was a brief preview. The edits are the same, in the same order. `save` can't change the navigator, since it only reads it.
-- No text makes `restore` panic, with `within_lines` as the measure. The navigator that it gives has no preview, no walk, no pane to reopen, and no document or pane that you said was gone. All of the above holds of it, as of any other.
+- **They're about the stops that `history` lists.** That list leaves out a neighboring stop while the cursor is near it. Small steps away bring the stop back. But it's lost for good if a preview, a jump, a closure, Back or Forward comes first, or a change that moves one of the pane's stops.
+- **They're about calls that return.** That a correct call never panics is only tested, except for `restore`.
+
+**Visits, Back and Forward**
+
+- No two neighboring stops are ever near each other, and a pane never has more than `max_stops`.
+- A navigator starts with the options that you gave. With `within_lines`, near means at most that many lines apart in one document.
+- A jump from a place that wasn't a preview discards the forward stops. It keeps the others in order, except the oldest at `max_stops`. Back then returns to exactly the place that was left.
+- A small step from a place that wasn't a preview moves the current stop. It only loses another stop by ending near it.
+- Back goes to the latest reached stop that isn't near what's shown, and gives none only if there's no such stop. Forward goes to the first such stop ahead. Neither adds, drops or reorders a stop. The exception is a Forward that returns to a brief preview.
+- If Back leaves a place that the pane showed, Forward returns exactly there, however long the wait.
+- Back, Forward and last edit leave the pane showing the place that they return, and change nothing if they return none. Reporting that visit changes nothing, unless the place is a preview.
+- Visits, previews, commands, closing a document, and closing or reopening a pane never change another open pane's trail, or where the last-edit command goes in it.
+
+**Previews**
+
+- A new preview leaves the history as it was until the person has lingered. From then on it's the current stop.
+- A brief preview adds no stop and costs none when it's left by Back, Forward, another brief preview or closing its document. A visit that ends it adds only its own stop, and drops only those that it would have anyway.
+- A preview that has lingered is still a stop after it's left in any of those ways, unless that's by a visit or a preview near it.
+- Any number of previews in a row, starting with a new one, leave the history as it was, unless they stay near one place for the whole lingering time. A visit after them does just what it would after one brief preview.
+
+**Changes: edits, renames and deletions**
+
+The person's edit in a previewed document counts here as a visit to the preview, and then the edit. So it can discard the forward stops.
+
+- After a document is deleted, Back, Forward, last edit and reopening a pane never go there. That lasts until you use its identifier again for a visit, a preview, the person's edit or a rename.
+- After a rename, nothing is remembered under the old name.
+- Each stop goes where the change takes it, unless its document is gone or it collapses into a stop that's near it. The current stop is never the one that collapses, and no stop is made up. If the change removes no stop and brings no two together, they all keep their order.
+- `changed`, `renamed` and `deleted` carry the places of the person's edits in the same way.
+- A change that moves or removes nothing that a pane remembers leaves its trail exactly as it was, so Forward still undoes Back.
+- A replacement leaves positions before it alone, and never swaps two positions. Undoing it brings back those after it.
+- A position in replaced text ends up in the new text. If the new text reaches that far, the position keeps its line, and its column too if the new text is within one line.
+- Moving a block takes its start along, and never makes two positions one.
+- An edit fails if it would push a stop, an edit's place or what's shown past line or column 2^56, and then nothing changes. No edit fails while all lines and columns are at most 2^54.
+
+**The last edit**
+
+A walk is one pane's run of last-edit commands. These rules are about the edits that are still remembered. That a new edit keeps the earlier ones is only tested.
+
+- Straight after the person's edit, the command goes there from any pane that isn't exactly there.
+- After that, it goes to the next older edit each time, passing over any that the pane is exactly at. It gives none only if there are no more. So a walk repeats no edit and skips none.
+- `changed`, `renamed` and `deleted` never start a walk again, or reorder the edits. They only drop an edit whose document is gone, or that's near a later one that they keep.
+- The person's edit starts every walk again, and a pane that's closed forgets its own.
+
+**Reopening a pane**
+
+- A pane that has a stop, and is closed and reopened straight away, has the history that it had. It shows what it showed, or nothing if that was a brief preview.
+- A reopened pane isn't previewing and has no walk. Reporting its visit changes nothing.
+- The last ten panes that were closed with a stop are reopened latest first, each once.
+- Reopening is refused if there's no such pane, or else if the given pane has a stop or shows a place, and at no other time. A refusal changes nothing.
+- A closed pane's stops, and what it showed, follow changes as an open pane's do. Visits, previews, closing a document, Back, Forward and last edit leave them alone.
+
+**Saving and restoring**
+
+- Saving changes nothing.
+- With the same options, and identifiers that are written as decimals, a saved text is always restored. Each pane has the history that it had, and shows what it showed, or nothing if that was a brief preview. The edits are the same, in the same order.
+- With `within_lines` as the measure, no text makes `restore` panic.
+- A restored navigator has no preview, no walk, no pane to reopen, and no document or pane that you said was gone. It keeps all the rules above, whatever the text was.
 
 ## What's only tested
 

@@ -3,18 +3,29 @@
 set -eu
 . test/hosts/host.sh
 
-new_host first <<END
-$(example 'main.c:65')
-END
-release
+# A host has to prove the package's guards for its own types. If one of them needs the prover of
+# claims, it has to prove nearly all the claims too, which takes minutes and may fail for a type
+# that isn't tried here. So passing isn't enough.
+release_without_claims() {
+  release
+  grep -q '^claims: [0-9]*, not proved here' log ||
+    fail "$host had to prove the package's claims, so a guard must need one: $(cat log)"
+}
+
+new_host first "$(example 'main.c:65')"
+release_without_claims
 expect_output 'main.c:65'
 
-new_host saving <<END
-$(example 'trails.json')
-END
+new_host saving "$(example 'trails.json')"
 stet needs --fix > /dev/null 2>&1
-release
+release_without_claims
 mkdir project
 touch project/a.c project/b.c
 expect_output 'Back: a.c' a.c b.c
 expect_output 'Back: a.c'
+
+for kind in texts numbers records; do
+  new_host "$kind" "$(every_call "$kind")"
+  release_without_claims
+  expect_output "$every_call_output"
+done

@@ -17,13 +17,20 @@ example() {
   ' "$package/README.md"
 }
 
-# Makes a new project with this name, whose main program is the standard input, and goes there.
+# Prints a program that makes every call, with this kind of identifier.
+every_call() {
+  cat "$package/test/hosts/every_call.txt" "$package/test/hosts/$1.txt"
+}
+
+every_call_output='[75, 65, 65, 75, 75, 25, 25] 3 false'
+
+# Makes a new project with this name and this main program, and goes there.
 new_host() {
   host=$1
   cd "$hosts"
   stet new "$host" tool > /dev/null
   cd "$host"
-  cat > src/main.stet
+  printf '%s\n' "$2" > src/main.stet
   rm src/main.tests
   stet add "$package" me/trail > log 2>&1 || fail "$host can't add the package: $(cat log)"
 }

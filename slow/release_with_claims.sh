@@ -1,0 +1,31 @@
+#!/bin/sh
+# Releases hosts that have a claim of their own. Any claim makes a release prove the package's too,
+# for the host's types, which takes a minute or two for each. Run it from the package's folder.
+set -eu
+. test/hosts/host.sh
+
+with_claim() {
+  echo "$1" | sed 's/^fn main() {$/&\n  _ = larger(1, 2)/'
+  cat <<'END'
+
+fn larger(a: Int, b: Int) -> Int {
+  claim result >= a
+
+  max(a, b)
+}
+END
+}
+
+new_host first "$(with_claim "$(example 'main.c:65')")"
+release
+expect_output 'main.c:65'
+
+new_host saving "$(with_claim "$(example 'trails.json')")"
+stet needs --fix > /dev/null 2>&1
+release
+
+for kind in texts numbers records; do
+  new_host "$kind" "$(with_claim "$(every_call "$kind")")"
+  release
+  expect_output "$every_call_output"
+done

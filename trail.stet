@@ -7,6 +7,8 @@
 
 pub module
 
+// A host's release proves the guards again, for its own types. So none may need the prover of
+// claims: rest it on a `where`, a `require` or a claim that's only about sizes and cases.
 must only panic explicitly
 
 import ./core/changes { Change }
@@ -252,8 +254,7 @@ pub fn Navigator.visited(edit self, pane: Pane, place: Place<Doc>, now: Monotoni
   claim @differs_only_in(pane, old self)
 
   @end_walk_unless_at(pane, place)
-  @open_pane(pane)
-  @trails[pane].visit(place, now)
+  @open_pane(pane).visit(place, now)
 }
 
 // The pane shows `place` in passing, as when stepping through search results. Report moves within
@@ -262,8 +263,7 @@ pub fn Navigator.previewed(edit self, pane: Pane, place: Place<Doc>, now: Monoto
   claim @shown(pane) == place and @is_previewing(pane)
   claim @differs_only_in(pane, old self)
 
-  @open_pane(pane)
-  @trails[pane].preview(place, now)
+  @open_pane(pane).preview(place, now)
 }
 
 // The person edited a document in this pane. That's a change, as below, which also makes a last
@@ -464,8 +464,7 @@ pub fn Navigator.go_to_last_edit(edit self, pane: Pane, now: MonotonicTime) -> P
   claim identical(@edit_sites, old @edit_sites) and @differs_only_in(pane, old self)
 
   Site { place, number } = try @edit_sites.latest_before(@reached_edit(pane), @shown(pane))
-  @open_pane(pane)
-  @trails[pane].visit(place, now)
+  @open_pane(pane).visit(place, now)
   @walks[pane] = Walk { reached: number, place }
   place
 }
@@ -610,8 +609,9 @@ internal spec fn Navigator.is_restored(
   has_panes and has_trails and has_edits
 }
 
-fn Navigator.open_pane(edit self, pane: Pane) {
-  if not @trails.has(pane) { @trails[pane] = Trail.new(@nearness, @linger, @max_stops) }
+// Returns the pane's trail, which it starts if there's none.
+fn Navigator.open_pane(edit self, pane: Pane) -> edit Trail<Doc> {
+  @trails.get_or_insert_by(pane, () => Trail.new(@nearness, @linger, @max_stops))
 }
 
 // Returns the number of the edit that the pane's walk goes on from. There's none if the pane has

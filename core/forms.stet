@@ -93,6 +93,8 @@ pub fn write_places<Doc: Owned>(
   places: [Place<Doc>],
   write_doc: fn(Doc) -> Text,
 ) -> List<SavedPlace> {
+  claim result.size == places.size
+
   places.map(place => (write_doc(place.doc), place.position.line, place.position.column))
 }
 

@@ -12,11 +12,14 @@ pub fn save_trail<Doc: Key + Copy + Owned>(
   now: MonotonicTime,
 ) -> SavedPane {
   stops = trail.settled_stops(now)
+  shows_stop = trail.shows_stop(now)
+  prove if shows_stop { stops.reached > 0 }  // So the panic below is never reached.
+  if shows_stop and stops.reached == 0 { panic("a stop that's shown has been reached") }
   SavedPane {
     name,
     reached: write_places(stops.places[..stops.reached], write_doc),
     ahead: write_places(stops.places[stops.reached..], write_doc),
-    shows_stop: trail.shows_stop(now),
+    shows_stop,
   }
 }
 

@@ -12,8 +12,7 @@ pub type Stops<Doc: Key + Copy + Owned> {
   pub readonly places: List<Place<Doc>> = [],
   // How many stops come before the forward ones. The last of these is the current stop.
   pub readonly reached: Size = 0,
-}
-  claim @reached <= @places.size
+} where reached <= places.size
   claim are_apart(@places, @nearness)
   claim if @limit is some(limit) { @places.size <= limit }
 
@@ -97,6 +96,8 @@ pub fn Stops.recorded(self, place: Place<Doc>) -> Stops<Doc> {
 
 // Whether `place` is near the current stop.
 pub fn Stops.is_at(self, place: Place<Doc>) -> Bool {
+  claim if result { @reached > 0 }
+
   @reached > 0 and @nearness.joins(@places[@reached - 1], place)
 }
 
@@ -148,11 +149,15 @@ pub fn Stops.move_current(edit self, place: Place<Doc>) {
 pub fn Stops.find_behind(self, end: Size, shown: Place<Doc>?) -> Int? {
   require end <= @places.size
 
+  claim if result is some(index) { 0 <= index < end }
+
   @places[..end].find_last_where(stop => @is_elsewhere(stop, shown))
 }
 
 // Returns the index of the first forward stop that isn't near what's shown.
 pub fn Stops.find_ahead(self, shown: Place<Doc>?) -> Int? {
+  claim if result is some(index) { @reached <= index < @places.size }
+
   @reached + try @places[@reached..].find_where(stop => @is_elsewhere(stop, shown))
 }
 
@@ -170,6 +175,8 @@ fn Stops.is_elsewhere(self, stop: Place<Doc>, shown: Place<Doc>?) -> Bool {
 
 pub fn Stops.set_reached(edit self, reached: Size) {
   require reached <= @places.size
+
+  claim @reached == reached
 
   @reached = reached
 }
@@ -197,6 +204,8 @@ pub fn Stops.follow(edit self, change: Change<Doc>) {
 
   for edit place in @places { change.adjust(edit place) }
   prove every i, stop in survivors { change.carry(stop) == @places[i] }
+  prove reached <= @places.size  // So the panic below is never reached.
+  if reached > @places.size { panic("no more stops are reached than survive") }
   @reached = collapse(edit @places, reached, @nearness)
 }
 
@@ -265,7 +274,8 @@ fn collapse<Doc: Key + Copy + Owned>(
 ) -> Size {
   require reached <= places.size
 
-  claim are_apart(places, nearness) and result <= places.size <= old places.size
+  claim result <= places.size
+  claim are_apart(places, nearness) and places.size <= old places.size
   claim if reached > 0 {
     result > 0 and places[result - 1] == (old places)[reached - 1]
   }
@@ -296,8 +306,8 @@ fn extend_apart<Doc: Key + Copy + Owned>(
   nearness: Nearness<Doc>,
 ) {
   claim if are_apart(old kept, nearness) { are_apart(kept, nearness) }
-  claim old kept.size <= kept.size <= old kept.size + places.size
-    and kept[..old kept.size] == old kept
+  claim old kept.size <= kept.size
+  claim kept.size <= old kept.size + places.size and kept[..old kept.size] == old kept
   claim if (old kept).is_empty() and not places.is_empty() { kept.first() == places[0] }
   claim every place in places { covers(kept, place, nearness) }
   claim every place in kept { (old kept).has(place) or places.has(place) }

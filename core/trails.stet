@@ -28,8 +28,9 @@ pub type Trail<Doc: Key + Copy + Owned> {
   view: View<Doc> = :nothing,
   left_preview: LeftPreview<Doc>? = none,
 }
+  where if view is :cursor(_, _) { stops.reached > 0 },
+    if left_preview is some(left) { left.reached <= stops.places.size }
   claim if @view is :cursor(place, _) { @stops.places.get(@stops.reached - 1)?.doc == place.doc }
-  claim if @left_preview is some(left) { left.reached <= @stops.places.size }
 
 // Whether the trail remembers any place in this document.
 pub spec fn Trail.mentions(self, doc: Doc) -> Bool {
@@ -279,6 +280,8 @@ pub fn Trail.follow(edit self, change: Change<Doc>, now: MonotonicTime) {
   if @shown() is some(place) and change.removes(place.doc) { @show(:nothing) }
   if edit @view is :cursor(place, _) | :preview(place, _, _) { change.adjust(edit place) }
   @stops.follow(change)
+  prove if @view is :cursor(_, _) { @stops.reached > 0 }  // So the panic below is never reached.
+  if @view is :cursor(_, _) and @stops.reached == 0 { panic("a cursor keeps its stop") }
   prove @is_settled(now)
 }
 
@@ -410,7 +413,8 @@ fn Trail.settle(edit self, now: MonotonicTime) {
 
   claim @shown() == (old self).shown() and @back_target() == (old self).back_target()
   claim if old @left_preview is none { @stops.ahead(@shown()) == (old self).forward_target(now) }
-  claim @left_preview is none and identical(@stops.nearness, old @stops.nearness)
+  claim @left_preview is none
+  claim identical(@stops.nearness, old @stops.nearness)
   claim if @view is :cursor(place, _) { @stops.places[@stops.reached - 1] == place }
 
   @catch_up()
@@ -418,12 +422,16 @@ fn Trail.settle(edit self, now: MonotonicTime) {
 }
 
 fn Trail.keep_lingered(edit self, now: MonotonicTime) {
+  claim if old @left_preview is none { @left_preview is none }
+
   if @lingered_at(now) is some(place) and @view is :preview(_, anchor, _) {
     @stop_at(place, :lingered(anchor))
   }
 }
 
 fn Trail.stop_at(edit self, place: Place<Doc>, origin: Origin) {
+  claim @left_preview is none
+
   @left_preview = none
   @stops.record(place)
   @view = :cursor(place, origin)
@@ -432,6 +440,8 @@ fn Trail.stop_at(edit self, place: Place<Doc>, origin: Origin) {
 // Moves the current stop to the cursor. This comes before every change to the stops, so it's also
 // where a left preview, whose count of stops would go stale, is forgotten.
 fn Trail.catch_up(edit self) {
+  claim @left_preview is none
+
   @left_preview = none
   if @view is :cursor(place, _) { @stops.move_current(place) }
 }
@@ -456,9 +466,12 @@ fn Trail.land_on(edit self, index: Size) -> Place<Doc> {
 }
 
 fn Trail.show(edit self, take view: View<Doc>) {
+  require if view is :cursor(_, _) { @stops.reached > 0 }
   proved require if view is :cursor(place, _) {
     @stops.places.get(@stops.reached - 1)?.doc == place.doc
   }
+
+  claim @left_preview is none
 
   @view = view
   @left_preview = none

@@ -20,6 +20,7 @@
 14. What any release has saved can be restored by every later one.
 15. A pane that I close and reopen straight away has the history that it had. One that's closed with no stops doesn't count.
 16. Closing or reopening a pane never changes another open pane's trail, or where the last-edit command goes in it.
+17. A program that uses the package as README.md shows can be released, whether its identifiers are texts, whole numbers or records.
 
 ## Other rules that a user would notice
 - "The place already shown" is anywhere near what the pane shows, by the host's measure.

@@ -2,7 +2,7 @@
 
 Back, forward and last-edit navigation through documents that keep changing. You report visits, edits, renames and closures, with your own identifiers for documents and panes. The package keeps a trail for each pane, merges nearby stops, and keeps each stop with its content. It can save all of that as one text, for the next run. It uses no clock, files or timers.
 
-Add it with `stet add DIR me/trail`, where DIR is this folder.
+Add it with `stet add DIR me/trail`, where DIR is this folder. Releasing your program takes no extra steps. If it has claims of its own, `stet release` also proves the package's for your identifiers, which took about half a minute.
 
 ```stet
 import me/trail { Edit, Navigator, Place, Position, within_lines }
@@ -233,6 +233,8 @@ Long random sessions are compared with a plain model, on real text and with five
 - Which stops and edits are restored when documents are gone or joined, when the measure or the limit is new, or when the text was written by hand, and what a pane then shows.
 
 Counting columns from 1 is tested on real text too, but one edit at a time. Examples test the three refusals to restore, a text that's cut at each byte, a sample of version 1 of the form, and identifiers that are any text.
+
+test/release.sh releases this page's two programs in new projects, and one that makes every call with texts, whole numbers and records as identifiers. slow/release_with_claims.sh does the same for hosts that have claims.
 
 ## What's checked at run time
 

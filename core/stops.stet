@@ -140,9 +140,21 @@ pub fn Stops.move_current(edit self, place: Place<Doc>) {
   var first = @reached - 1, last = @reached - 1
   while first > 0 and @nearness.joins(@places[first - 1], place) { first -= 1 }
   while last + 1 < @places.size and @nearness.joins(place, @places[last + 1]) { last += 1 }
+
+  // Back and Forward passed over just the stops from `first` to `last`, which become one.
+  spec (behind, ahead) = (@places.get(first - 1), @places.get(last + 1))
+  prove @find_behind(@reached - 1, place) == if first > 0 { some(first - 1) } else { none }
+  prove @find_ahead(place) == if last + 1 < @places.size { some(last + 1) } else { none }
+  prove @behind(@reached - 1, place) == behind and @ahead(place) == ahead
+
   @places[last] = place
   @places.remove_range(first, last)
   @reached = first + 1
+
+  // So the same two stops are next.
+  prove @places.get(first - 1) == behind and @places.get(first + 1) == ahead
+  prove @find_behind(first, place) == if first > 0 { some(first - 1) } else { none }
+  prove @find_ahead(place) == if first + 1 < @places.size { some(first + 1) } else { none }
 }
 
 // Returns the index of the latest stop before `end` that isn't near what's shown.
@@ -206,7 +218,39 @@ pub fn Stops.follow(edit self, change: Change<Doc>) {
   prove every i, stop in survivors { change.carry(stop) == @places[i] }
   prove reached <= @places.size  // So the panic below is never reached.
   if reached > @places.size { panic("no more stops are reached than survive") }
+
+  // The parts of `has_followed`, one at a time, since a host has to find this proof for its types.
+  spec (before, carried) = (old @places, @places)
+  prove every stop in before {
+    if change.carry(stop) is some(place) { carried.has(place) }
+  }
+
+  prove every place in carried {
+    any stop in before { change.carry(stop) == place }
+  }
+
+  prove if every stop in before { change.carry(stop) is not none } {
+    survivors == before and reached == old @reached
+  }
+
   @reached = collapse(edit @places, reached, @nearness)
+
+  // Collapsing keeps each of those, and does nothing unless two stops have come together.
+  prove every stop in before {
+    if change.carry(stop) is some(place) { covers(@places, place, @nearness) }
+  }
+
+  prove every kept in @places {
+    any stop in before { change.carry(stop) == kept }
+  }
+
+  prove if survivors == before and not are_apart(carried, @nearness) {
+    any i in 1..before.size {
+      change.carry(before[i - 1]) is some(a)
+        and change.carry(before[i]) is some(b)
+        and @nearness.joins(a, b)
+    }
+  }
 }
 
 // Stops as claims see them, whether they're in a trail or in the history that a host is given.
@@ -294,7 +338,11 @@ fn collapse<Doc: Key + Copy + Owned>(
   extend_apart(edit kept, places[..reached].reversed(), nearness)
   kept.reverse()
   kept_reached = kept.size
+
+  // These two steps keep the proof quick, for a host's types too.
+  prove every place in places[..reached] { covers(kept, place, nearness) }
   extend_apart(edit kept, places[reached..], nearness)
+  prove every place in places[..reached] { covers(kept, place, nearness) }
   places = kept
   kept_reached
 }

@@ -109,7 +109,7 @@ pub fn Trail.of(take stops: Stops<Doc>, linger: Duration, shows_stop: Bool) -> T
 
   var trail = Trail { stops, linger }
   if shows_stop and trail.stops.places.get(trail.stops.reached - 1) is some(place) {
-    trail.show(:cursor(place, :visited))
+    trail.view = :cursor(place, :visited)
   }
 
   trail
@@ -180,7 +180,12 @@ pub fn Trail.visit(edit self, place: Place<Doc>, now: MonotonicTime) {
 
   @keep_lingered(now)
   is_small_step = @view is :cursor(cursor, _) and @stops.nearness.joins(cursor, place)
-  if is_small_step { return @show(:cursor(place, :visited)) }
+  if is_small_step {
+    @view = :cursor(place, :visited)
+    @left_preview = none
+    return
+  }
+
   @catch_up()
   @stop_at(place, :visited)
 }
@@ -209,7 +214,7 @@ pub fn Trail.preview(edit self, place: Place<Doc>, now: MonotonicTime) {
   }
 
   @catch_up()
-  @show(:preview(place, place.position, now + @linger))
+  @view = :preview(place, place.position, now + @linger)
 }
 
 pub fn Trail.close(edit self, doc: Doc, now: MonotonicTime) {
@@ -224,7 +229,7 @@ pub fn Trail.close(edit self, doc: Doc, now: MonotonicTime) {
 
   if @shown() is some(place) and place.doc == doc {
     @settle(now)
-    @show(:nothing)
+    @view = :nothing
   }
 }
 
@@ -238,7 +243,7 @@ pub fn Trail.put_away(edit self, now: MonotonicTime) {
   }
 
   @settle(now)
-  @show(if @view is :cursor(place, _) { :cursor(place, :visited) } else { :nothing })
+  @view = if @view is :cursor(place, _) { :cursor(place, :visited) } else { :nothing }
 }
 
 pub fn Trail.has_room_for(self, change: Change<Doc>) -> Bool {
@@ -277,7 +282,10 @@ pub fn Trail.follow(edit self, change: Change<Doc>, now: MonotonicTime) {
   }
 
   @settle(now)
-  if @shown() is some(place) and change.removes(place.doc) { @show(:nothing) }
+
+  // This step keeps the proof quick, for a host's types too.
+  prove if (old self).settled_stops(now) returns settled { identical(settled, @stops) }
+  if @shown() is some(place) and change.removes(place.doc) { @view = :nothing }
   if edit @view is :cursor(place, _) | :preview(place, _, _) { change.adjust(edit place) }
   @stops.follow(change)
   prove if @view is :cursor(_, _) { @stops.reached > 0 }  // So the panic below is never reached.
@@ -463,16 +471,4 @@ fn Trail.land_on(edit self, index: Size) -> Place<Doc> {
   @view = :cursor(place, :visited)
   @left_preview = none
   place
-}
-
-fn Trail.show(edit self, take view: View<Doc>) {
-  require if view is :cursor(_, _) { @stops.reached > 0 }
-  proved require if view is :cursor(place, _) {
-    @stops.places.get(@stops.reached - 1)?.doc == place.doc
-  }
-
-  claim @left_preview is none
-
-  @view = view
-  @left_preview = none
 }

@@ -1,6 +1,7 @@
 #!/bin/sh
 # Releases hosts that have a claim of their own. Any claim makes a release prove the package's too,
-# for the host's types, which takes a minute or two for each. Run it from the package's folder.
+# for the host's types, which takes a minute or two for each. `--fresh` keeps the proofs in this
+# machine's cache from helping. Run it from the package's folder.
 set -eu
 . test/hosts/host.sh
 
@@ -17,15 +18,15 @@ END
 }
 
 new_host first "$(with_claim "$(example 'main.c:65')")"
-release
+release --fresh
 expect_output 'main.c:65'
 
 new_host saving "$(with_claim "$(example 'trails.json')")"
 stet needs --fix > /dev/null 2>&1
-release
+release --fresh
 
 for kind in texts numbers records; do
   new_host "$kind" "$(with_claim "$(every_call "$kind")")"
-  release
+  release --fresh
   expect_output "$every_call_output"
 done

@@ -36,7 +36,7 @@ new_host() {
 }
 
 release() {
-  stet release -v > log 2>&1 || fail "$host can't be released: $(cat log)"
+  stet release -v "$@" > log 2>&1 || fail "$host can't be released: $(cat log)"
 }
 
 # Runs the released program on the other arguments, and compares what it prints with the first.

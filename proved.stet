@@ -58,6 +58,39 @@ pub fn visit_then_look(
   Histories { before, after: editor.history(pane, later) }
 }
 
+// Saying where the cursor landed moves the current stop there. It adds no other, and only costs the
+// stops that it comes near.
+pub fn land_then_look(
+  edit editor: Editor,
+  pane: Int,
+  position: Position,
+  now: MonotonicTime,
+  later: MonotonicTime,
+) -> Histories {
+  spec start = if (old editor).is_previewing(pane) { none } else { (old editor).shown(pane) }
+
+  claim if start is some(place) {
+    next = Place { ..place, position }
+    result.after.reached.last() == next and every i, stop in stops_in(result.before) {
+      i == result.before.reached.size - 1
+        or editor.is_near(stop, next)
+        or stops_in(result.after).has(stop)
+    }
+  }
+
+  // This is about all of the trail's stops, since one that the cursor was near is listed again.
+  claim if start is some(place) and (old editor).trails.get(pane) is some(trail) {
+    every stop in stops_in(result.after) {
+      stop == Place { ..place, position }
+        or any i, other in trail.stops.places { i != trail.stops.reached - 1 and other == stop }
+    }
+  }
+
+  before = editor.history(pane, now)
+  if editor.shown(pane) is some(shown) { editor.visited(pane, Place { ..shown, position }, now) }
+  Histories { before, after: editor.history(pane, later) }
+}
+
 // Back and Forward only change which stop is current. This returns none if the command has nowhere
 // to go, or returns to a preview.
 pub fn retrace_then_look(

@@ -65,3 +65,35 @@ test "a paste that leaves the cursor at its start keeps the forward stops" {
   expect stops(editor) == "a:100 | b:1"
   expect editor.go_to_last_edit(:left, now()) == at("a:130")
 }
+
+type Line = Int where 0 <= it < 200
+type Route = List<(Bool, Line)> where it.size <= 30
+
+// Wherever the cursor lands each time, a command that's repeated runs out of places to go.
+test "no command gets stuck" (route: Route, landings: List<Line>) {
+  var editor = after_visits("")
+  for (is_in_a, line) in route {
+    place = Place<Text>(if is_in_a { "a" } else { "b" }, line)
+    editor.visited(:left, place, now())
+    editor.edited(:left, place.doc, add_lines(line, 0), now())
+  }
+
+  var turn = 0
+  for command in ["Back", "Forward", "last edit"] {
+    var places_given = 0
+    while go(edit editor, command) is not none {
+      places_given += 1
+      expect places_given <= route.size
+      if landings.get(turn % max(landings.size, 1)) is some(line) { land(edit editor, line) }
+      turn += 1
+    }
+  }
+}
+
+fn go(edit editor: Editor, command: Str) -> Place<Text>? {
+  match command {
+    "Back" => editor.go_back(:left, now())
+    "Forward" => editor.go_forward(:left, now())
+    else => editor.go_to_last_edit(:left, now())
+  }
+}

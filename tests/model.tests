@@ -101,6 +101,12 @@ pub fn ModelPane.visit(edit self, spot: Spot) {
   @arrive(spot)
 }
 
+pub fn ModelPane.land(edit self, spot: Spot) {
+  if @here is none or @started_at is not none or @here == spot { return }
+  @here = spot
+  @undo = none
+}
+
 pub fn ModelPane.preview(edit self, spot: Spot) {
   if not @ruler.is_near(@started_at, spot) {
     @leave()
@@ -243,6 +249,11 @@ pub fn ModelEdits.restored(self, found: fn(Spot) -> Spot?, ruler: Ruler, limit: 
 
 pub fn ModelEdits.arrive(edit self, pane: Bool, spot: Spot) {
   if @left_at[Int(pane)] != spot { @end_walk(pane) }
+}
+
+// The pane's cursor went from `start` to `end` by itself, and its walk goes along.
+pub fn ModelEdits.land(edit self, pane: Bool, start: Spot?, end: Spot?) {
+  if @left_at[Int(pane)] == start { @left_at[Int(pane)] = end }
 }
 
 pub fn ModelEdits.end_walk(edit self, pane: Bool) {

@@ -24,6 +24,7 @@ data Restart { docs: [Doc?; 3], panes: [Bool?; 2], ruler: Ruler, limit: Limit? }
 type Action =
   | visit(Doc, Line, Column)
   | step(Line, Column)
+  | land(Line, Column)
   | preview(Doc, Line, Column)
   | peek(Line, Column)
   | insert(Doc, Line, Line, Bool)
@@ -112,6 +113,10 @@ fn Session.act(edit self, pane: Bool, action: Action) {
       @visit(pane, spot)
     }
     :step(pick, column) => if @nearby(pane, pick, column) is some(spot) { @visit(pane, spot) }
+    :land(line, column) => {
+      spot = @spot(@panes[slot].here?.doc else 0, line, column)
+      @land(pane, spot)
+    }
     :preview(doc, line, column) => {
       spot = @spot(doc, line, column)
       @preview(pane, spot)
@@ -265,6 +270,13 @@ fn Session.visit(edit self, pane: Bool, spot: Spot) {
   @real.visited(pane, place_of(spot), @now())
   @edits.arrive(pane, spot)
   @panes[Int(pane)].visit(spot)
+}
+
+fn Session.land(edit self, pane: Bool, spot: Spot) {
+  start = @panes[Int(pane)].here
+  if start is not none { @real.visited(pane, place_of(spot), @now()) }
+  @panes[Int(pane)].land(spot)
+  @edits.land(pane, start, @panes[Int(pane)].here)
 }
 
 fn Session.preview(edit self, pane: Bool, spot: Spot) {
@@ -476,11 +488,12 @@ fn random_restart(edit rng: random.Rng) -> Restart {
 }
 
 fn random_walk_step(edit rng: random.Rng) -> Action {
-  match rng.below(16) {
+  match rng.below(20) {
     0..=8 => :last_edit
     9..=11 => :cut(rng.below(3), rng.below(16), rng.below(12), false)
     12 => :rename(rng.below(3), rng.below(3))
     13 => :delete(rng.below(3))
+    14..=17 => :land(rng.below(16), rng.below(5))
     else => random_action(edit rng)
   }
 }
@@ -507,7 +520,7 @@ fn random_command(edit rng: random.Rng) -> Action {
 fn random_action(edit rng: random.Rng) -> Action {
   (doc, line, column, is_own) = (rng.below(3), rng.below(16), rng.below(5), rng.below(2) == 0)
   span = Span { doc, line, column, size: rng.below(32) }
-  match rng.below(118) {
+  match rng.below(126) {
     0..=24 => :visit(doc, line, column)
     25..=36 => :step(line, column)
     37..=48 => :preview(doc, line, column)
@@ -525,6 +538,7 @@ fn random_action(edit rng: random.Rng) -> Action {
     98..=101 => :move(span, u8(rng.below(256)), is_own)
     102..=105 => :linger
     106..=107 => :reopen_pane
+    108..=115 => :land(line, column)
     else => :wait
   }
 }

@@ -21,6 +21,7 @@
 15. A pane that I close and reopen straight away has the history that it had. One that's closed with no stops doesn't count.
 16. Closing or reopening a pane never changes another open pane's trail, or where the last-edit command goes in it.
 17. A program that uses the package as README.md shows can be released, whether its identifiers are texts, whole numbers or records.
+18. Saying where the cursor landed never adds a stop, loses one that isn't near it, or starts a walk again.
 
 ## Other rules that a user would notice
 - "The place already shown" is anywhere near what the pane shows, by the host's measure.
@@ -29,6 +30,7 @@
 - A file that a rename overwrites is deleted. The package can't tell that from a save, so README.md has to tell hosts to report each rename once, and a save by way of a temporary file as a change, or not at all if the text is the same.
 - Small steps never add a stop, however far they go in all. The stop is where they ended.
 - Walking past a neighboring stop doesn't absorb it. Being near it does, at the time of a jump, a preview, a closure, Back or Forward, or a change that moves or removes a stop, what's shown, or a preview that Forward would return to.
+- A landing is a small step, so one that leaves a neighbor that the cursor was near brings that back into the history.
 - When stops collapse, the one that's closer along the trail to the current stop is kept. Stops that aren't neighbors never collapse.
 - Text that's inserted exactly at a stop pushes the stop along.
 - A stop in deleted text goes to where that text was. One in replaced text stays put if the new text is within one line, as it always is for a host with only offsets. Otherwise it goes to the start of its line, if the new text has that line. It never goes outside the new text.
@@ -36,7 +38,7 @@
 - A preview near the place where the time started is the same preview, and keeps that time. Any other is a new one, whose time starts again. Whether it's near the one before it doesn't matter.
 - The place where the time started follows its content through changes, and a change never starts the time again. Forward to a preview does, at the place that it returns to.
 - A preview is a stop from the moment that it has lingered, though the pane still counts as previewing. The stop moves with that preview, and stays at the last place shown before a new one.
-- A Forward straight after Back from a brief preview shows it again, still as a preview. Any other move in that pane forgets it, and so does a change that moves or removes a place in that pane's trail.
+- A Forward straight after Back from a brief preview shows it again, still as a preview. Any other move in that pane forgets it, even a landing, and so does a change that moves or removes a place in that pane's trail.
 - An edit anywhere in the previewed document, in that pane, makes the preview a stop. Like any visit, that discards the forward stops if it's a jump, however brief the preview was.
 - Back and Forward take a pane that shows nothing to be just after the stop that it last left, so Forward doesn't undo a Back from there.
 - The last edit is the person's, in whichever pane they made it. It's at the end of the new text, or the start of moved text. Successive edits that are near each other count as one.

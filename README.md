@@ -30,9 +30,10 @@ demo/main.stet plays a longer session.
 
 | Report | When |
 |-|-|
-| `visited(pane, place, now)` | The cursor moved. A step near the last place only moves the current stop. Anything else is a jump, which adds a stop and discards the forward ones. |
+| `visited(pane, place, now)` | The person moved the cursor. A step near the last place only moves the current stop. Anything else is a jump, which adds a stop and discards the forward ones. |
+| `landed(pane, position)` | The cursor isn't where a command or an edit put it. See **Where the cursor lands** below. |
 | `previewed(pane, place, now)` | A place is shown in passing, such as a search result. It becomes a stop only if the person lingers or edits there, or you report a visit. Lingering is staying near the place where the preview's time started, and a preview of anywhere else is a new one. |
-| `edited(pane, doc, change, now)` | The person edited a document. Report this before the cursor's move. |
+| `edited(pane, doc, change, now)` | The person edited a document. Report this first, and then where the cursor `landed`. |
 | `changed(doc, change, now)` | Something else did, such as a formatter or a reload. It doesn't count as a last edit. |
 | `renamed(old_name, new_name, now)` | A document has a new identifier. One that had it before counts as deleted, so see **Renames and saves** below. |
 | `deleted(doc, now)` | A document is gone, or an unsaved buffer was thrown away. |
@@ -41,7 +42,7 @@ demo/main.stet plays a longer session.
 
 | Ask | For |
 |-|-|
-| `go_back(pane, now)`, `go_forward(pane, now)` | The place to show, or none. You needn't report that visit. If `is_previewing(pane)` is true afterward, open it as a preview. |
+| `go_back(pane, now)`, `go_forward(pane, now)` | The place to show, or none. You needn't report that visit, but if the cursor ends up elsewhere, report where it `landed`. If `is_previewing(pane)` is true afterward, open it as a preview. |
 | `go_to_last_edit(pane, now)` | The person's latest edit in any pane. Ask again for earlier ones. Each pane keeps its own place in that walk, whatever is changed, renamed or deleted meanwhile. |
 | `reopen_pane(pane)` | The pane that was closed last, brought back as `pane`. It returns the place to show, or none, and you needn't report that visit. See **Reopening a pane** below. |
 | `back_target(pane)`, `forward_target(pane, now)` | Where those commands would go, for buttons and tooltips. |
@@ -66,6 +67,19 @@ fn is_near(doc: Text, earlier: Position, later: Position, bytes: Int) -> Bool {
 ```
 
 **Cost.** A visit, Back or Forward takes about 100 ns. An edit, a rename or a deletion looks at every stop and the place of every earlier edit, which took 1 to 3 ms with 100,000 of them. So with no `max_stops`, a replace-all that's reported as 20,000 scattered calls of `edited` takes about 5 s. That includes the stops of the panes that can be reopened, and ten of 100,000 each made it 13 ms. Closing or reopening one of those took about 1 µs. Once a pane has `max_stops` stops, a jump shifts them all, which took 0.2 ms with 100,000.
+
+## Where the cursor lands
+
+The package never sees your text, so **a place that it gives may be past the end of its document or its line, or inside a character.** Put the cursor as near as you can, and report that with `landed(pane, position)`. The position is in the document that the pane shows.
+
+Do that whenever the cursor isn't at `shown(pane)` and the person didn't move it:
+
+- **After Back, Forward, last edit, reopening or restoring,** as when a file was shortened, or the cursor can't rest after a line's last character.
+- **After `edited` or `changed`,** as when a paste leaves the cursor at the start of the new lines, or it stays with the end of a moved block.
+
+Don't report those moves with `visited` instead. That would start a walk through the edits again, and a far one is a jump, which discards the forward stops and has Back give the same place again.
+
+A landing is a small step, however far it goes. It moves the current stop, adds none and keeps the forward ones, and a neighbor that it's near merges as after any small step. A walk through the edits goes on, and the edits keep their places. It changes nothing if the pane shows nothing, is previewing or is exactly there, so it's safe to report after every command and edit. In a preview, report the move with `previewed`.
 
 ## Reopening a pane
 
@@ -104,7 +118,7 @@ A closed pane's stops go on following edits, renames and deletions, so **keep re
 2. Neighbors that are near by the new measure collapse, as after a change.
 3. A pane that's over `max_stops` loses its forward stops, farthest first, and then its oldest. The latest edits are kept.
 
-**The package can't know what happened to a file while the editor was off.** Places come back as they were saved, so report any changes and renames afterward, with `changed` and `renamed`. **Otherwise a place may lie past the end of its document.** Your measure is asked about those places during `restore`, before you can report anything, so it has to cope with them too. Don't call a renamed file gone: read it back under its old name and report the rename, or read it back under its new name.
+**The package can't know what happened to a file while the editor was off.** Places come back as they were saved, so report any changes and renames afterward, with `changed` and `renamed`. **Otherwise a place may lie past the end of its document,** and you'll have to report where the cursor `landed`. Your measure is asked about those places during `restore`, before you can report anything, so it has to cope with them too. Don't call a renamed file gone: read it back under its old name and report the rename, or read it back under its new name.
 
 This whole program is demo/restart.stet. If your package.stet limits files, `stet needs --fix` allows the two that it names.
 
@@ -159,7 +173,7 @@ The text is JSON, with no checksum. So one that was altered but is still well fo
 
 These rules hold for any measure. The proofs use Ints as identifiers, and have two gaps in common:
 
-- **They're about the stops that `history` lists.** That list leaves out a neighboring stop while the cursor is near it. Small steps away bring the stop back. But it's lost for good if a preview, a jump, a closure, Back or Forward comes first, or a change that moves one of the pane's stops.
+- **They're about the stops that `history` lists.** That list leaves out a neighboring stop while the cursor is near it. Small steps or a landing away from it bring the stop back. But it's lost for good if a preview, a jump, a closure, Back or Forward comes first, or a change that moves one of the pane's stops.
 - **They're about calls that return.** That a correct call never panics is only tested, except for `restore`.
 
 **Visits, Back and Forward**
@@ -171,7 +185,13 @@ These rules hold for any measure. The proofs use Ints as identifiers, and have t
 - Back goes to the latest reached stop that isn't near what's shown, and gives none only if there's no such stop. Forward goes to the first such stop ahead. Neither adds, drops or reorders a stop. The exception is a Forward that returns to a brief preview.
 - If Back leaves a place that the pane showed, Forward returns exactly there, however long the wait.
 - Back, Forward and last edit leave the pane showing the place that they return, and change nothing if they return none. Reporting that visit changes nothing, unless the place is a preview.
-- Visits, previews, commands, closing a document, and closing or reopening a pane never change another open pane's trail, or where the last-edit command goes in it.
+- Visits, landings, previews, commands, closing a document, and closing or reopening a pane never change another open pane's trail, or where the last-edit command goes in it.
+
+**Landings**
+
+- A landing moves the current stop and what's shown, and adds no stop. It only loses one that it's near, and the others keep their order and their side of the current one.
+- It never starts a walk through the edits again, or moves an edit's place.
+- It changes nothing if the pane shows nothing, is previewing or is exactly there.
 
 **Previews**
 
@@ -209,7 +229,7 @@ A walk is one pane's run of last-edit commands. These rules are about the edits 
 - A reopened pane isn't previewing and has no walk. Reporting its visit changes nothing.
 - The last ten panes that were closed with a stop are reopened latest first, each once.
 - Reopening is refused if there's no such pane, or else if the given pane has a stop or shows a place, and at no other time. A refusal changes nothing.
-- A closed pane's stops, and what it showed, follow changes as an open pane's do. Visits, previews, closing a document, Back, Forward and last edit leave them alone.
+- A closed pane's stops, and what it showed, follow changes as an open pane's do. Visits, landings, previews, closing a document, Back, Forward and last edit leave them alone.
 
 **Saving and restoring**
 

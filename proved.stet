@@ -59,7 +59,7 @@ pub fn visit_then_look(
 }
 
 // Saying where the cursor landed moves the current stop there. It adds no other, and only costs the
-// stops that it comes near.
+// stops that it comes near. The rest stay in order, each on its own side of the current one.
 pub fn land_then_look(
   edit editor: Editor,
   pane: Int,
@@ -70,24 +70,30 @@ pub fn land_then_look(
   spec start = if (old editor).is_previewing(pane) { none } else { (old editor).shown(pane) }
 
   claim if start is some(place) {
+    (earlier, after) = (result.before, result.after)
     next = Place { ..place, position }
-    result.after.reached.last() == next and every i, stop in stops_in(result.before) {
-      i == result.before.reached.size - 1
-        or editor.is_near(stop, next)
-        or stops_in(result.after).has(stop)
+    keeps_behind = every i, stop in earlier.reached {
+      i == earlier.reached.size - 1 or editor.is_near(stop, next) or after.reached.get(i) == stop
     }
+
+    keeps_ahead = every i, stop in earlier.ahead {
+      editor.is_near(stop, next)
+        or after.ahead.get(i + after.ahead.size - earlier.ahead.size) == stop
+    }
+
+    after.reached.last() == next and keeps_behind and keeps_ahead
   }
 
   // This is about all of the trail's stops, since one that the cursor was near is listed again.
-  claim if start is some(place) and (old editor).trails.get(pane) is some(trail) {
-    every stop in stops_in(result.after) {
-      stop == Place { ..place, position }
-        or any i, other in trail.stops.places { i != trail.stops.reached - 1 and other == stop }
-    }
+  claim if start is not none and (old editor).trails.get(pane) is some(trail) {
+    (places, reached) = (trail.stops.places, trail.stops.reached)
+    (behind, ahead) = (result.after.reached, result.after.ahead)
+    places[..reached - 1].first_items(behind.size - 1) == behind[..behind.size - 1]
+      and places[reached..].last_items(ahead.size) == ahead
   }
 
   before = editor.history(pane, now)
-  if editor.shown(pane) is some(shown) { editor.visited(pane, Place { ..shown, position }, now) }
+  editor.landed(pane, position)
   Histories { before, after: editor.history(pane, later) }
 }
 
@@ -462,6 +468,7 @@ pub fn nearness_by_lines(lines: Size, a: Place<Int>, b: Place<Int>) -> Editor {
 
 pub type Call =
   | visited(Place<Int>)
+  | landed(Position)
   | previewed(Place<Int>)
   | edited(Int, Edit)
   | changed(Int, Edit)
@@ -491,6 +498,7 @@ fn perform(edit editor: Editor, step: Step) -> Place<Int>? {
   Step { pane, call, now } = step
   match call {
     :visited(place) => editor.visited(pane, place, now)
+    :landed(position) => editor.landed(pane, position)
     :previewed(place) => editor.previewed(pane, place, now)
     :edited(doc, change) => editor.edited(pane, doc, change, now) catch _ {}
     :changed(doc, change) => editor.changed(doc, change, now) catch _ {}

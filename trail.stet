@@ -2,6 +2,7 @@
 //
 // The host tells a Navigator what has happened, by the methods whose names are in the past tense.
 // `reopen_pane` and those that begin with `go_` return the place to show, and take it as shown.
+// That may be past its document's end or inside a character, so say where the cursor `landed`.
 // The package reads no clock and sets no timer, so the host passes in `Clock.monotonic()` as `now`.
 // Even a change to a document needs that, to tell whether a preview had become a stop by then.
 
@@ -240,8 +241,8 @@ pub fn Navigator.new(
   Navigator { nearness, linger, max_stops, edit_sites: Sites.new(nearness, max_stops) }
 }
 
-// The person is now at `place`. Report every move of the cursor: one that's near the last only
-// moves the current stop, and any other is a jump, which adds a stop and discards the forward ones.
+// The person is now at `place`. Report each of their moves: one that's near the last only moves the
+// current stop, and any other is a jump, which adds a stop and discards the forward ones.
 pub fn Navigator.visited(edit self, pane: Pane, place: Place<Doc>, now: MonotonicTime) {
   // After a jump, Back returns to exactly where the person was.
   claim if (old self).shown(pane) is some(start)
@@ -257,6 +258,28 @@ pub fn Navigator.visited(edit self, pane: Pane, place: Place<Doc>, now: Monotoni
   @open_pane(pane).visit(place, now)
 }
 
+// The cursor really landed at `position`, in the document that the pane shows. Report this in place
+// of a visit when it isn't where a command or an edit put it. It's a small step however far it
+// goes, and a walk through the edits goes on. It does nothing to a preview.
+pub fn Navigator.landed(edit self, pane: Pane, position: Position) {
+  claim if (old self).shown(pane) is some(start)
+      and not (old self).is_previewing(pane)
+      and start.position != position {
+    @shown(pane) == Place { ..start, position } and not @is_previewing(pane)
+  } else {
+    identical(self, old self)
+  }
+
+  claim @has_kept_walks(old self) and identical(@edit_sites, old @edit_sites)
+  claim @differs_only_in(pane, old self)
+
+  edit trail = @trails.get(pane) else return
+  start = trail.shown() else return
+  if trail.is_previewing() or start.position == position { return }
+  trail.step_to(position)
+  if edit @walks.get(pane) is some(walk) and walk.place == start { walk.place = trail.shown() }
+}
+
 // The pane shows `place` in passing, as when stepping through search results. Report moves within
 // a preview this way too, and `visited` once the person accepts it or returns to where they were.
 pub fn Navigator.previewed(edit self, pane: Pane, place: Place<Doc>, now: MonotonicTime) {
@@ -267,7 +290,7 @@ pub fn Navigator.previewed(edit self, pane: Pane, place: Place<Doc>, now: Monoto
 }
 
 // The person edited a document in this pane. That's a change, as below, which also makes a last
-// edit and keeps a preview of the document. If the cursor jumps too, report that afterward.
+// edit and keeps a preview of the document. Afterward, report where the cursor `landed`.
 pub fn Navigator.edited(edit self, pane: Pane, doc: Doc, change: Edit, now: MonotonicTime)
     fails OutOfRange {
   claim fails == (old self).would_overflow(doc, change)

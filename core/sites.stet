@@ -190,7 +190,7 @@ pub data Walk<Doc: Key + Copy + Owned> {
   // The number of the edit that it has reached, which may be gone by now.
   reached: Int,
   // Where that left the pane, unless the document is gone. It isn't looked up by the number, since
-  // the edit may have collapsed into one at another place.
+  // the cursor may have landed elsewhere, or the edit collapsed into one at another place.
   place: Place<Doc>?,
 }
 

@@ -117,6 +117,20 @@ pub spec fn Stops.has_moved_current(self, before: Stops<Doc>, place: Place<Doc>)
   @places.get(@reached - 1) == place and invents_none and loses_none
 }
 
+// Whether the stops on each side of the current one are those that were there in `before`, in
+// order, apart from some next to it that are near `place`.
+pub spec fn Stops.has_kept_sides(self, before: Stops<Doc>, place: Place<Doc>) -> Bool {
+  opaque
+
+  dropped = before.places.size - @places.size
+  0 < @reached <= before.reached <= @reached + dropped
+    and (every i in 0..@reached - 1 { @places[i] == before.places[i] })
+    and (every i in @reached..@places.size { @places[i] == before.places[i + dropped] })
+    and every i in @reached - 1..@reached + dropped {
+      i == before.reached - 1 or @nearness.joins(before.places[i], place)
+    }
+}
+
 // Moves the current stop, which absorbs the neighbors that it's then near.
 pub fn Stops.move_current(edit self, place: Place<Doc>) {
   require @reached > 0
@@ -130,6 +144,7 @@ pub fn Stops.move_current(edit self, place: Place<Doc>) {
     i == old @reached - 1 or @nearness.joins(stop, place) or @places.has(stop)
   }
 
+  claim @has_kept_sides(old self, place)
   claim @behind(@reached - 1, place) == (old self).behind(old @reached - 1, place)
   claim @ahead(place) == (old self).ahead(place)
   claim if place == (old @places)[old @reached - 1] { identical(self, old self) }

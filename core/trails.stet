@@ -180,14 +180,17 @@ pub fn Trail.visit(edit self, place: Place<Doc>, now: MonotonicTime) {
 
   @keep_lingered(now)
   is_small_step = @view is :cursor(cursor, _) and @stops.nearness.joins(cursor, place)
-  if is_small_step {
-    @view = :cursor(place, :visited)
-    @left_preview = none
-    return
-  }
-
+  if is_small_step { return @step_to(place.position) }
   @catch_up()
   @stop_at(place, :visited)
+}
+
+// Takes a small step, however far it goes. It does nothing unless the person is at a stop.
+pub fn Trail.step_to(edit self, position: Position) {
+  if @view is :cursor(place, _) {
+    @view = :cursor(Place { ..place, position }, :visited)
+    @left_preview = none
+  }
 }
 
 pub fn Trail.preview(edit self, place: Place<Doc>, now: MonotonicTime) {
@@ -406,10 +409,15 @@ pub fn Trail.settled_stops(self, now: MonotonicTime) -> Stops<Doc> {
   claim identical(result.nearness, @stops.nearness) and result.limit == @stops.limit
   claim if @is_settled(now) { identical(result, @stops) }
   claim if @view is :cursor(place, _) { result.has_moved_current(@stops, place) }
+  claim if @view is :cursor(place, _) { result.has_kept_sides(@stops, place) }
   claim if @lingered_at(now) is some(place) { identical(result, @stops.recorded(place)) }
 
   var trail = copy self
   trail.settle(now)
+
+  // Back passes over the stop that the cursor is at. This step keeps the proof quick.
+  prove trail.stops.find_behind(trail.stops.reached, @shown())
+    == trail.stops.find_behind(trail.count_behind(), @shown())
   trail.stops
 }
 

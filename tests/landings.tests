@@ -1,11 +1,5 @@
 import trail { Edit, Place, Position, within_lines }
-import ./helpers { Editor, Pane, add_lines, after_visits, at, now, stops }
-
-// Says where the left pane's cursor really is, in the only way that a host can.
-fn land(edit editor: Editor, line: Size, column: Size = 0) {
-  shown = editor.shown(:left) else return
-  editor.visited(:left, Place(shown.doc, line, column), now())
-}
+import ./helpers { Editor, Pane, add_lines, after_visits, at, now, stops, type_at }
 
 test "Back goes on past a place that's beyond the end of its file" {
   var before = after_visits("z:1 a:500 b:1 c:1")
@@ -14,7 +8,7 @@ test "Back goes on past a place that's beyond the end of its file" {
   var editor = Editor.restore(text, doc => doc, Pane.from_name, within_lines(10))
 
   expect editor.go_back(:left, now()) == at("a:500")
-  land(edit editor, 50)
+  editor.landed(:left, Position { line: 50 })
   expect stops(editor) == "z:1 a:50 | b:1 c:1" and editor.shown(:left) == at("a:50")
   expect editor.go_back(:left, now()) == at("z:1")
   for place in ["a:50", "b:1", "c:1"] { expect editor.go_forward(:left, now()) == at(place) }
@@ -23,12 +17,12 @@ test "Back goes on past a place that's beyond the end of its file" {
 test "a landing merges with a neighbor that it's near, and changes nothing in a preview" {
   var editor = after_visits("z:1 a:45 a:500 b:1")
   expect editor.go_back(:left, now()) == at("a:500")
-  land(edit editor, 50)
+  editor.landed(:left, Position { line: 50 })
   expect stops(editor) == "z:1 a:50 | b:1"
   expect editor.go_back(:left, now()) == at("z:1")
 
   editor.previewed(:left, at("c:1"), now())
-  land(edit editor, 300)
+  editor.landed(:left, Position { line: 300 })
   expect editor.is_previewing(:left) and editor.shown(:left) == at("c:1")
   expect stops(editor) == "z:1 | a:50 b:1"
 }
@@ -42,9 +36,9 @@ test "the last-edit command goes on when the cursor rests a column short" {
 
   editor.visited(:left, at("c:1"), now())
   expect editor.go_to_last_edit(:left, now()) == Place("b", 20, 5)
-  land(edit editor, 20, 4)
+  editor.landed(:left, Position { line: 20, column: 4 })
   expect editor.go_to_last_edit(:left, now()) == Place("a", 10, 5)
-  land(edit editor, 10, 4)
+  editor.landed(:left, Position { line: 10, column: 4 })
   expect editor.go_to_last_edit(:left, now()) is none
 
   history = editor.history(:left, now())
@@ -61,9 +55,42 @@ test "a paste that leaves the cursor at its start keeps the forward stops" {
   var editor = after_visits("a:100 b:1")
   _ = editor.go_back(:left, now())
   editor.edited(:left, "a", add_lines(100, 30), now())
-  land(edit editor, 100)
+  editor.landed(:left, Position { line: 100 })
   expect stops(editor) == "a:100 | b:1"
   expect editor.go_to_last_edit(:left, now()) == at("a:130")
+}
+
+test "a landing where the pane already is, or in one that shows nothing, changes nothing" {
+  var editor = after_visits("a:0 b:0")
+  editor.previewed(:left, at("c:0"), now())
+  expect editor.go_back(:left, now()) == at("b:0")
+  editor.landed(:left, Position { line: 0 })
+  expect editor.go_forward(:left, now()) == at("c:0")
+
+  editor.closed(:left, "c", now())
+  for pane in [Pane.left, :right] {
+    editor.landed(pane, Position { line: 300 })
+    expect editor.shown(pane) is none
+  }
+
+  expect stops(editor) == "a:0 b:0" and stops(editor, :right) == ""
+}
+
+test "a landing changes nothing in a preview that has lingered" {
+  var editor = after_visits("a:0")
+  editor.previewed(:left, at("b:0"), now() - 1h)
+  editor.previewed(:left, at("b:5"), now())
+  editor.landed(:left, Position { line: 300 })
+  expect editor.is_previewing(:left) and stops(editor) == "a:0 b:5"
+}
+
+test "a walk goes on if the host also reports a visit to where the cursor landed" {
+  var editor = after_visits("")
+  type_at(edit editor, "a:10,b:500")
+  expect editor.go_to_last_edit(:left, now()) == Place("b", 500, 1)
+  editor.landed(:left, Position { line: 50 })
+  editor.visited(:left, at("b:50"), now())
+  expect editor.go_to_last_edit(:left, now()) == Place("a", 10, 1)
 }
 
 type Line = Int where 0 <= it < 200
@@ -84,7 +111,10 @@ test "no command gets stuck" (route: Route, landings: List<Line>) {
     while go(edit editor, command) is not none {
       places_given += 1
       expect places_given <= route.size
-      if landings.get(turn % max(landings.size, 1)) is some(line) { land(edit editor, line) }
+      if landings.get(turn % max(landings.size, 1)) is some(line) {
+        editor.landed(:left, Position { line })
+      }
+
       turn += 1
     }
   }

@@ -274,7 +274,7 @@ fn Session.visit(edit self, pane: Bool, spot: Spot) {
 
 fn Session.land(edit self, pane: Bool, spot: Spot) {
   start = @panes[Int(pane)].here
-  if start is not none { @real.visited(pane, place_of(spot), @now()) }
+  @real.landed(pane, place_of(spot).position)
   @panes[Int(pane)].land(spot)
   @edits.land(pane, start, @panes[Int(pane)].here)
 }

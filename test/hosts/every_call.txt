@@ -30,6 +30,7 @@ fn main() {
   var lines: List<Int> = [line(editor.reopen_pane(right))]
   lines.push(line(editor.back_target(right)))
   lines.push(line(editor.go_back(right, now)))
+  editor.landed(right, Position { line: 30 })
   lines.push(line(editor.forward_target(right, now)))
   lines.push(line(editor.go_forward(right, now)))
   lines.push(line(editor.go_to_last_edit(right, now)))

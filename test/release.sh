@@ -24,6 +24,19 @@ touch project/a.c project/b.c
 expect_output 'Back: a.c' a.c b.c
 expect_output 'Back: a.c'
 
+mv project away
+expect_output 'Back: a.c'
+mv away project
+expect_output 'Back: a.c'
+
+# The same program, with a rename reported where it says to.
+sed '/Here an editor would report/a\
+  navigator.renamed("a.c", "z.c", Clock.monotonic())' src/main.stet > renaming
+mv renaming src/main.stet
+release
+mv project/a.c project/z.c
+expect_output 'Back: z.c'
+
 for kind in texts numbers records; do
   new_host "$kind" "$(every_call "$kind")"
   release_without_claims

@@ -43,6 +43,50 @@ test "the stops outlast a run without the project's folder" {
   expect run([]) == (0, "Back: a.c\n")
 }
 
+type Start = in_project | absolute | outside
+type Detour = dot | extra_slash | down_and_up | out_and_in
+type Detours = List<Detour> where it.size <= 4
+type Trouble = no_trouble | folder_away | file_for_folder | access_denied
+
+// Each of these names leads to the same a.c, in project/ or else in other/.
+fn spell(start: Start, detours: [Detour]) -> Text {
+  (prefix, folder) = match start {
+    :in_project => ("./", "project")
+    :absolute => ("/here/project/", "project")
+    :outside => ("../other/", "other")
+  }
+
+  steps = detours.map(detour => match detour {
+    :dot => "./"
+    :extra_slash => "/"
+    :down_and_up => "src/../"
+    :out_and_in => "../{folder}/"
+  })
+
+  if start == :in_project and detours.is_empty() { "a.c" } else { "{prefix}{steps.join("")}a.c" }
+}
+
+test "no run forgets a file that exists" (start: Start, detours: Detours, trouble: Trouble) {
+  for folder in ["project", "other"] {
+    create(["{folder}/a.c", "{folder}/b.c", "{folder}/src/m.c"])
+  }
+
+  name = spell(start, detours)
+  expected = (0, "Back: {name}\n")
+  expect run([name, "b.c"]) == expected
+
+  is_moved = trouble is :folder_away | :file_for_folder
+  if is_moved { io.rename("project", "away") }
+  if trouble == :file_for_folder { io.save("project", "") }
+  if trouble == :access_denied { Fs.denied = ["project", "project/a.c"] }
+  expect run([]) == expected
+
+  Fs.denied = []
+  if trouble == :file_for_folder { io.remove("project") }
+  if is_moved { io.rename("away", "project") }
+  expect run([]) == expected
+}
+
 test "damaged trails start afresh, and a later version's are left alone" {
   io.save("trails.json", "hello")
   expect run(["a.c"]) == (0, "Back: nowhere to go\n")

@@ -114,13 +114,13 @@ A closed pane's stops go on following edits, renames and deletions, so **keep re
 
 `Navigator.restore(text, read_doc, read_pane, measure, linger, max_stops)` takes that text, or a file's bytes, and the same options as `new`. It does these in order:
 
-1. It calls your two functions once for each identifier. They return none for a document or a pane that's gone, which counts as deleted, or as closed for good. Documents that are read back as the same identifier become one.
+1. It calls your two functions once for each identifier. They return none for a document or a pane that you know is gone, which counts as deleted, or as closed for good. Documents that are read back as the same identifier become one.
 2. Neighbors that are near by the new measure collapse, as after a change.
 3. A pane that's over `max_stops` loses its forward stops, farthest first, and then its oldest. The latest edits are kept.
 
 **The package can't know what happened to a file while the editor was off.** Places come back as they were saved, so report any changes and renames afterward, with `changed` and `renamed`. **Otherwise a place may lie past the end of its document,** and you'll have to report where the cursor `landed`. Your measure is asked about those places during `restore`, before you can report anything, so it has to cope with them too. Don't call a renamed file gone: read it back under its old name and report the rename, or read it back under its new name.
 
-This whole program is demo/restart.stet. If your package.stet limits files, `stet needs --fix` allows the two that it names.
+This whole program is demo/restart.stet. It only drops a file's stops when it knows that the file is gone, so a name that's outside the project's folder or has `..` in it is always kept. If your package.stet limits files, `stet needs --fix` allows the two that it names.
 
 ```stet
 import io
@@ -134,16 +134,35 @@ type Trails = Navigator<Text, Pane>
 fn load_trails() -> Trails {
   if not io.exists("trails.json") { return Trails.new(within_lines(10)) }
   text = io.read("trails.json")
-  Trails.restore(text, find_file, Pane.from_name, within_lines(10)) catch :damaged {
+
+  // Every file is read back, since one that's missing may only have been renamed.
+  Trails.restore(text, name => name, Pane.from_name, within_lines(10)) catch :damaged {
     Log.line("trails.json is damaged, so the trails start afresh")
     Trails.new(within_lines(10))
   }
 }
 
-// A file that can't be checked just now may still be there, so it keeps its stops.
-fn find_file(name: Str) -> Text? {
-  path = try project.inside(name)
-  if io.exists(path) catch _ { true } { name } else { none }
+fn as_text(navigator: Trails) -> Text {
+  navigator.save(doc => doc, pane => pane.name, Clock.monotonic())
+}
+
+// Restoring asks about each file that's remembered, under the name that it has by now.
+fn without_gone_files(navigator: Trails) -> Trails {
+  Trails.restore(
+    as_text(navigator),
+    name => if is_gone(name) { none } else { name },
+    Pane.from_name,
+    within_lines(10),
+    navigator.linger,
+    navigator.max_stops,
+  )
+}
+
+// A file may still be there if its name can't be checked, or if the project's folder is away.
+fn is_gone(name: Str) -> Bool {
+  (not io.exists(project.resolve_inside(name)) and io.stat(project)?.kind == :folder) catch _ {
+    false
+  }
 }
 
 fn main() {
@@ -151,13 +170,17 @@ fn main() {
   var navigator = load_trails()
 
   // Here an editor would report what changed while it was off, by `changed` and `renamed`.
+
+  // Only after that is a missing file known to be gone.
+  navigator = without_gone_files(navigator)
+
   for name in Env.args() {
     navigator.visited(:left, Place("{name}", 1), Clock.monotonic())
   }
 
   Console.print("Back: {navigator.back_target(:left)?.doc else "nowhere to go"}")
 
-  io.save("trails.json", navigator.save(doc => doc, pane => pane.name, Clock.monotonic()))
+  io.save("trails.json", as_text(navigator))
 }
 ```
 

@@ -34,6 +34,14 @@ test "a file keeps its stops however its name is written" {
   expect run([]) == (0, "Back: {name}\n")
 }
 
+test "a deleted file is dropped under any name that can be checked" {
+  create(["project/src/m.c", "project/b.c"])
+  name = each("src/m.c", "./src/m.c", "src//m.c", "/here/project/src/m.c")
+  expect run([name, "b.c"]) == (0, "Back: {name}\n")
+  io.remove_tree(each<Path>("project/src/m.c", "project/src"))
+  expect run([]) == (0, "Back: nowhere to go\n")
+}
+
 test "the stops outlast a run without the project's folder" {
   create(["project/a.c", "project/b.c"])
   expect run(["a.c", "b.c"]) == (0, "Back: a.c\n")

@@ -39,7 +39,13 @@ sed '/Here an editor would report/a\
 mv renaming src/main.stet
 release
 mv project/a.c project/z.c
+cp trails.json before.json
 expect_output 'Back: z.c'
+
+# A file that was renamed and then deleted is gone.
+mv before.json trails.json
+rm project/z.c
+expect_output 'Back: nowhere to go'
 
 for kind in texts numbers records; do
   new_host "$kind" "$(every_call "$kind")"

@@ -54,9 +54,11 @@ demo/main.stet plays a longer session.
 
 **An edit** is `Edit.insert(start, end)`, `Edit.delete(start, end)`, `Edit.replace(start, old_end, new_end)` or `Edit.move_text(start, end, new_start)`. Report several one at a time, each with positions in the document as the one before left it.
 
+**A replace-all,** or any one action that makes many edits, should count as one of the person's edits, and the package can't tell that they belong together. So **report all but the last with `changed`, and the last with `edited`.** Stops follow them just the same. If each is reported with `edited`, each is remembered, which gets slow and buries the earlier edits, or pushes them out at `max_stops`.
+
 **Renames and saves.** A file that a rename overwrites is deleted, with its stops and edits, and the package can't tell that from a save. So report each rename once. Report a save by way of a temporary file as a change, with `changed`, or not at all if the text is the same.
 
-**Options.** `Navigator.new(measure, linger: 500ms, max_stops: 100)` sets how long lingering takes (2 seconds by default) and how many stops each pane keeps (all by default).
+**Options.** `Navigator.new(measure, linger: 500ms, max_stops: 100)` sets how long lingering takes (2 seconds by default) and how many stops each pane keeps (all by default). `max_stops` also limits how many of the person's edits are remembered, in all panes together. It has to be at least 2, and a smaller one panics, so check a number from someone's settings with `StopLimit.of`.
 
 **Your own measure** is a named function. It's only asked about two different positions in one document, with the earlier one first. To give it settings, store them with it, as in `Navigator.new(is_near(_, _, _, 500))` for this one:
 
@@ -66,7 +68,7 @@ fn is_near(doc: Text, earlier: Position, later: Position, bytes: Int) -> Bool {
 }
 ```
 
-**Cost.** A visit, Back or Forward takes about 100 ns. An edit, a rename or a deletion looks at every stop and the place of every earlier edit, which took 1 to 3 ms with 100,000 of them. So with no `max_stops`, a replace-all that's reported as 20,000 scattered calls of `edited` takes about 5 s. That includes the stops of the panes that can be reopened, and ten of 100,000 each made it 13 ms. Closing or reopening one of those took about 1 µs. Once a pane has `max_stops` stops, a jump shifts them all, which took 0.2 ms with 100,000.
+**Cost.** A visit, a landing, Back or Forward takes about 100 ns. An edit, a rename or a deletion looks at every stop and the place of every earlier edit, which took 1 to 3 ms with 100,000 of them. That includes the stops of the panes that can be reopened, and ten of 100,000 each made it 13 ms. Closing or reopening one of those took about 1 µs. Once a pane has `max_stops` stops, a jump shifts them all, which took 0.2 ms with 100,000. With only a few stops, a replace-all of 100,000 matches took 6 ms when it was reported as above, and about a minute with `edited` for each.
 
 ## Where the cursor lands
 

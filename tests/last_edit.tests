@@ -1,5 +1,5 @@
-import trail { Edit, OutOfRange, Place, Position, within_lines }
-import ./helpers { Editor, Pane, add_lines, after_visits, at, cut_lines, now, stops }
+import trail { Edit, OutOfRange, Place, Position, StopLimit, within_lines }
+import ./helpers { Editor, Pane, add_lines, after_visits, at, cut_lines, now, stops, type_at }
 
 // Returns a navigator whose left pane has made an edit that ends at each of these places.
 fn after_edits(route: Str) -> Editor {
@@ -208,3 +208,37 @@ test "the command starts again from a preview of elsewhere, but not once the pan
   editor.previewed(:left, at("e:0"), now())
   expect_walk(edit editor, "d:40")
 }
+
+test "a replace-all that's reported as changes and then one edit keeps the earlier edits" {
+  var editor = Editor.new(within_lines(10), max_stops: each(none, some(100)))
+  type_at(edit editor, "b:20")
+  editor.visited(:left, at("c:1"), now())
+  for match_number in 0..1000 {
+    start = Position { line: match_number * 12 }
+    change = Edit.replace(start, Position { ..start, column: 3 }, Position { ..start, column: 5 })
+    if match_number < 999 {
+      editor.changed("a", change, now())
+    } else {
+      editor.edited(:left, "a", change, now())
+    }
+  }
+
+  expect editor.go_to_last_edit(:left, now()) == Place("a", 11_988, 5)
+  expect_walk(edit editor, "b:20 none")
+}
+
+test "the limit covers the edits of all panes together" {
+  var editor = Editor.new(within_lines(10), max_stops: 2)
+  for (pane, doc) in [(Pane.left, "a"), (:right, "b"), (:third, "c")] {
+    editor.edited(
+      pane,
+      doc,
+      Edit.insert(Position { line: 0 }, Position { line: 0, column: 1 }),
+      now(),
+    )
+  }
+
+  expect_walk(edit editor, "c:0 b:0 none")
+}
+
+expect StopLimit.of(1) is none and StopLimit.of(2) == 2

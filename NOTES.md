@@ -1,15 +1,15 @@
 # Notes
 
 ## Open questions
-- Should a closed pane still count once all its documents have been deleted? The ticket only leaves out one that's *closed* with no stops. So for now it keeps its turn among the ten and comes back empty, and the host never gets an older pane's trail in its place.
+- Does a landing "add a stop" if it brings back a neighbor that the history had left out while the cursor was near it? From a:45, a:500, landing at line 50 lists only a:50, and landing again at line 300 lists a:45, a:300. The ticket says that a landing counts as a small step, and those bring the neighbor back, so for now a landing does too.
 
 ## Rules that must always hold
 1. Back never takes me to a deleted document.
 2. Back never takes me to where I already am, and it works whenever there's somewhere else to go back to.
 3. Back and then Forward puts me exactly where I was, if nothing changed in between.
 4. Two neighboring stops are never near each other, even after an edit brings them together.
-5. A stop stays with its content, and no edit or rename loses it, except into a stop that's near it.
-6. A preview leaves no stop, and costs me no forward stop, unless I edit there, accept it, or stay near one place for the whole lingering time.
+5. A stop that the history lists stays with its content, and no edit or rename loses it, except into a stop that's near it.
+6. A preview leaves no stop, and costs me no forward stop that the history lists, unless I edit there, accept it, or stay near one place for the whole lingering time.
 7. Moving around in one pane never changes another pane's trail.
 8. A change that moves nothing in a pane's trail leaves that trail exactly as it was.
 9. Moving around in one pane never changes where the last-edit command goes in another.
@@ -30,7 +30,6 @@
 - A file that a rename overwrites is deleted. The package can't tell that from a save, so README.md has to tell hosts to report each rename once, and a save by way of a temporary file as a change, or not at all if the text is the same.
 - Small steps never add a stop, however far they go in all. The stop is where they ended.
 - Walking past a neighboring stop doesn't absorb it. Being near it does, at the time of a jump, a preview, a closure, Back or Forward, or a change that moves or removes a stop, what's shown, or a preview that Forward would return to.
-- A landing is a small step, so one that leaves a neighbor that the cursor was near brings that back into the history.
 - When stops collapse, the one that's closer along the trail to the current stop is kept. Stops that aren't neighbors never collapse.
 - Text that's inserted exactly at a stop pushes the stop along.
 - A stop in deleted text goes to where that text was. One in replaced text stays put if the new text is within one line, as it always is for a host with only offsets. Otherwise it goes to the start of its line, if the new text has that line. It never goes outside the new text.
@@ -46,7 +45,7 @@
 - Each pane has its own walk through the edits, which is forgotten when the pane is closed. A reopened pane's starts from the latest, whatever walk its identifier had. An edit by the person starts every pane's walk again from the latest. A visit, Back or Forward to anywhere else starts that pane's again. So does using the command while the pane previews somewhere else, or has closed the document that the walk reached.
 - A change that isn't the person's edit, a rename or a deletion never starts a walk again. It goes on with the latest remaining edit that's older than the one that it had reached, even if that one is gone. Edits that have collapsed count as the later of them.
 - A brief preview isn't saved or reopened, and nor is one that Forward would return to. Whether a closed pane's preview had lingered is decided at the moment of closing.
-- The ten most recently closed panes can be reopened, latest first, each once and under any identifier. They aren't saved.
+- The ten most recently closed panes can be reopened, latest first, each once and under any identifier. They aren't saved. One whose documents were all deleted keeps its turn, and comes back empty.
 - A closed pane's trail follows edits, renames and deletions as an open one's does, since rules 1, 4 and 5 hold of it when it's reopened. So an edit that would push one of its stops out of range fails.
 - Reopening is refused if there's no pane to reopen, or else if the given pane has a stop, even a forward one, or shows a place, even a brief preview. A refusal changes nothing.
 - Restoring collapses neighbors once, after all the documents that are gone have been dropped and those that are read back as one have been joined.

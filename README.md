@@ -2,7 +2,7 @@
 
 Back, forward and last-edit navigation through documents that keep changing. You report visits, edits, renames and closures, with your own identifiers for documents and panes. The package keeps a trail for each pane, merges nearby stops, and keeps each stop with its content. It can save all of that as one text, for the next run. It uses no clock, files or timers.
 
-Add it with `stet add DIR me/trail`, where DIR is this folder. Releasing your program takes no extra steps. If it has claims of its own, `stet release` also proves the package's for your identifiers, which took about half a minute.
+Add it with `stet add DIR me/trail`, where DIR is this folder. Releasing your program takes no extra steps. If it has claims of its own, `stet release` also proves the package's for your identifiers, which took under a minute.
 
 ```stet
 import me/trail { Edit, Navigator, Place, Position, within_lines }

@@ -156,20 +156,26 @@ pub fn Stops.move_current(edit self, place: Place<Doc>) {
   while first > 0 and @nearness.joins(@places[first - 1], place) { first -= 1 }
   while last + 1 < @places.size and @nearness.joins(place, @places[last + 1]) { last += 1 }
 
-  // Back and Forward passed over just the stops from `first` to `last`, which become one.
   spec (behind, ahead) = (@places.get(first - 1), @places.get(last + 1))
-  prove @find_behind(@reached - 1, place) == if first > 0 { some(first - 1) } else { none }
-  prove @find_ahead(place) == if last + 1 < @places.size { some(last + 1) } else { none }
-  prove @behind(@reached - 1, place) == behind and @ahead(place) == ahead
+
+  // Back and Forward passed over just the stops from `first` to `last`, which become one. A host
+  // has to find this proof for its own types, so it's spelled out.
+  proof {
+    prove @find_behind(@reached - 1, place) == if first > 0 { some(first - 1) } else { none }
+    prove @find_ahead(place) == if last + 1 < @places.size { some(last + 1) } else { none }
+    prove @behind(@reached - 1, place) == behind and @ahead(place) == ahead
+  }
 
   @places[last] = place
   @places.remove_range(first, last)
   @reached = first + 1
 
   // So the same two stops are next.
-  prove @places.get(first - 1) == behind and @places.get(first + 1) == ahead
-  prove @find_behind(first, place) == if first > 0 { some(first - 1) } else { none }
-  prove @find_ahead(place) == if first + 1 < @places.size { some(first + 1) } else { none }
+  proof {
+    prove @places.get(first - 1) == behind and @places.get(first + 1) == ahead
+    prove @find_behind(first, place) == if first > 0 { some(first - 1) } else { none }
+    prove @find_ahead(place) == if first + 1 < @places.size { some(first + 1) } else { none }
+  }
 }
 
 // Returns the index of the latest stop before `end` that isn't near what's shown.

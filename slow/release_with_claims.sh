@@ -1,6 +1,6 @@
 #!/bin/sh
 # Releases hosts that have a claim of their own. Any claim makes a release prove the package's too,
-# for the host's types, which takes a minute or two for each. `--fresh` keeps the proofs in this
+# for the host's types, which takes most of a minute for each. `--fresh` keeps the proofs in this
 # machine's cache from helping. Run it from the package's folder.
 set -eu
 . test/hosts/host.sh

@@ -17,8 +17,8 @@ release_without_claims
 expect_output 'main.c:65'
 
 # The tests of demo/restart.stet only cover what hosts copy if it's the same program.
-[ "$(example 'trails.json')" = "$(sed '1,/^$/d; s|^import trail|import me/trail|' "$package/demo/restart.stet")" ] ||
-  fail "README.md's example of saving isn't demo/restart.stet"
+demo=$(sed '1,/^$/d; s|^import trail|import me/trail|' "$package/demo/restart.stet")
+[ "$(example 'trails.json')" = "$demo" ] || fail "README.md's example of saving isn't demo/restart.stet"
 
 new_host saving "$(example 'trails.json')"
 stet needs --fix > /dev/null 2>&1

@@ -1,6 +1,6 @@
 import sim
 import trail { Edit, OutOfRange, Place, Position }
-import ./helpers { add_lines, after_visits, at, cut_lines, now, stops }
+import ./helpers { add_lines, after_visits, at, cut_lines, new_editor, now, stops }
 
 test "stops follow their content, in every pane and in that document only" {
   var editor = after_visits("a:10 b:50 a:50 a:90")
@@ -134,7 +134,7 @@ test "walking past a stop doesn't lose it, though a log is growing" {
 }
 
 test "a host whose columns count from 1 is never sent to column 0" {
-  var editor = after_visits("")
+  var editor = new_editor()
   for place in [Place("a", 40, 5), Place("b", 1, 1)] { editor.visited(:left, place, now()) }
   formatted = Edit.replace(line_start(1), line_start(100), line_start(100), first_column: 1)
   editor.changed("a", formatted, now())

@@ -1,11 +1,13 @@
-import trail { Edit, Place, Position, within_lines }
-import ./helpers { Editor, Pane, add_lines, after_visits, at, now, stops, type_at }
+import trail { Edit, Place, Position }
+import ./helpers {
+  Editor, Pane, add_lines, after_typing, after_visits, at, expect_walk, new_editor, now, restored,
+  saved, stops,
+}
 
 test "Back goes on past a place that's beyond the end of its file" {
   var before = after_visits("z:1 a:500 b:1 c:1")
   _ = before.go_back(:left, now())
-  text = before.save(doc => doc, pane => pane.name, now())
-  var editor = Editor.restore(text, doc => doc, Pane.from_name, within_lines(10))
+  var editor = restored(saved(before))
 
   expect editor.go_back(:left, now()) == at("a:500")
   editor.landed(:left, Position { line: 50 })
@@ -28,7 +30,7 @@ test "a landing merges with a neighbor that it's near, and changes nothing in a 
 }
 
 test "the last-edit command goes on when the cursor rests a column short" {
-  var editor = after_visits("")
+  var editor = new_editor()
   for place in [at("a:10"), at("b:20")] {
     word = Edit.insert(place.position, Position { ..place.position, column: 5 })
     editor.edited(:left, place.doc, word, now())
@@ -46,9 +48,7 @@ test "the last-edit command goes on when the cursor rests a column short" {
   expect history.ahead.is_empty()
 
   // The edits are where they were.
-  for place in [Place("b", 20, 5), Place("a", 10, 5)] {
-    expect editor.go_to_last_edit(:right, now()) == place
-  }
+  expect_walk(edit editor, "b:20:5 a:10:5", :right)
 }
 
 test "a paste that leaves the cursor at its start keeps the forward stops" {
@@ -85,8 +85,7 @@ test "a landing changes nothing in a preview that has lingered" {
 }
 
 test "a walk goes on if the host also reports a visit to where the cursor landed" {
-  var editor = after_visits("")
-  type_at(edit editor, "a:10,b:500")
+  var editor = after_typing("a:10 b:500")
   expect editor.go_to_last_edit(:left, now()) == Place("b", 500, 1)
   editor.landed(:left, Position { line: 50 })
   editor.visited(:left, at("b:50"), now())
@@ -98,7 +97,7 @@ type Route = List<(Bool, Line)> where it.size <= 30
 
 // Wherever the cursor lands each time, a command that's repeated runs out of places to go.
 test "no command gets stuck" (route: Route, landings: List<Line>) {
-  var editor = after_visits("")
+  var editor = new_editor()
   for (is_in_a, line) in route {
     place = Place<Text>(if is_in_a { "a" } else { "b" }, line)
     editor.visited(:left, place, now())

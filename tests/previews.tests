@@ -1,6 +1,6 @@
 import sim
 import trail { OutOfRange, Place, within_lines }
-import ./helpers { Editor, add_lines, after_visits, at, now, stops }
+import ./helpers { Editor, add_lines, after_visits, at, new_editor, now, stops }
 
 test "brief previews leave no stop, and keep the forward ones" {
   var editor = after_visits("a:0 b:0")
@@ -169,7 +169,7 @@ test "a change that moves only where a preview started doesn't absorb the stop t
 }
 
 test "an edit that would push where a preview started out of range changes nothing" {
-  var editor = after_visits("")
+  var editor = new_editor()
   for line in [1 << 56, (1 << 56) - 5] { editor.previewed(:left, Place("a", line), now()) }
   expect editor.changed("a", add_lines(0, 1), now()) fails OutOfRange {}
   expect editor.shown(:left) == Place("a", (1 << 56) - 5)

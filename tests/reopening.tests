@@ -1,6 +1,9 @@
 import sim
 import trail { Navigator, OutOfRange, Place, within_lines }
-import ./helpers { Editor, Pane, add_lines, after_visits, at, cut_lines, now, stops, type_at }
+import ./helpers {
+  Editor, add_lines, after_typing, after_visits, at, cut_lines, expect_walk, new_editor, now,
+  restored, saved, stops, type_at,
+}
 
 fn after_closing(route: Str) -> Editor {
   var editor = after_visits(route)
@@ -69,32 +72,28 @@ test "the last ten panes that had stops can be reopened" {
 }
 
 test "a reopened pane's walk starts from the latest edit" {
-  var editor = after_visits("")
-  type_at(edit editor, "a:10,b:20,c:30")
-  expect editor.go_to_last_edit(:left, now()) == Place("c", 30, 1)
-  expect editor.go_to_last_edit(:left, now()) == Place("b", 20, 1)
+  var editor = after_typing("a:10 b:20 c:30")
+  expect_walk(edit editor, "c:30:1 b:20:1")
   editor.pane_closed(:left, now())
   expect editor.reopen_pane(:left) == Place("b", 20, 1)
-  for (doc, line) in [("c", 30), ("b", 20), ("a", 10)] {
-    expect editor.go_to_last_edit(:left, now()) == Place("{doc}", line, 1)
-  }
+  expect_walk(edit editor, "c:30:1 b:20:1 a:10:1")
 }
 
 test "closed panes aren't saved, and one that showed nothing comes back so" {
   var editor = after_visits("d:1 e:50")
   editor.closed(:left, "e", now())
   editor.pane_closed(:left, now())
-  text = editor.save(doc => doc, pane => pane.name, now())
+  text = saved(editor)
   expect text == `{"form":"trail","version":1,"panes":[],"edits":[]}`
 
-  var restored = Editor.restore(text, doc => doc, Pane.from_name, within_lines(10))
-  expect restored.reopen_pane(:left) fails :no_closed_pane
+  var restarted = restored(text)
+  expect restarted.reopen_pane(:left) fails :no_closed_pane
   expect editor.reopen_pane(:left) is none and stops(editor) == "d:1 e:50"
   expect editor.go_back(:left, now()) == at("e:50")
 }
 
 test "a pane whose only stop is a preview that has lingered counts" {
-  var editor = after_visits("")
+  var editor = new_editor()
   editor.previewed(:left, at("a:1"), now())
   sim.sleep(3s)
   editor.pane_closed(:left, now())
@@ -125,7 +124,7 @@ test "a pane that a deletion has emptied is free, and its walk isn't inherited" 
   var editor = after_visits("d:1")
   editor.closed(:left, "d", now())
   editor.pane_closed(:left, now())
-  type_at(edit editor, "a:10,b:20")
+  type_at(edit editor, "a:10 b:20")
   expect editor.go_to_last_edit(:right, now()) == Place("b", 20, 1)
   editor.deleted("b", now())
   expect editor.reopen_pane(:right) is none and stops(editor, :right) == "d:1"

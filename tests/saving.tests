@@ -1,5 +1,8 @@
-import trail { Edit, Navigator, Place, Position, StopLimit, within_lines }
-import ./helpers { Editor, Pane, add_lines, after_visits, at, now, stops, type_at }
+import trail { Navigator, Place, within_lines }
+import ./helpers {
+  Editor, Pane, add_lines, after_typing, after_visits, at, expect_walk, new_editor, now, restored,
+  saved, stops, type_at,
+}
 
 // What version 1 of the form holds for `sample_session`. Every release has to restore this text, so
 // add a sample for a new version, and leave this one as it is.
@@ -7,32 +10,6 @@ const sample_1 = `{"form":"trail","version":1,"panes":[`
   + `{"name":"left","reached":[["a",100,0],["b",200,0]],"ahead":[["c",300,0]],"shows_stop":true},`
   + `{"name":"right","reached":[["d",1,0],["e",50,0]],"ahead":[],"shows_stop":false}],`
   + `"edits":[["a",500,1],["é \"1\"",7,1]]}`
-
-fn saved(editor: Editor, later: Duration = 0s) -> Text {
-  editor.save(doc => doc, pane => pane.name, now() + later)
-}
-
-// Restores a text, with the documents and panes that are named in `gone` left out.
-fn restored(text: [u8], gone: Str = "", near: Size = 10, max_stops: StopLimit? = none) -> Editor {
-  Editor.restore(
-    text,
-    doc => if gone.words().has(doc) { none } else { doc },
-    pane => if gone.words().has(pane) { none } else { Pane.from_name(pane) },
-    within_lines(near),
-    max_stops: max_stops,
-  )
-}
-
-// Uses the last-edit command until it gives none, and lists where it went.
-fn walk(take editor: Editor) -> Text {
-  var places = List<Text>()
-  while editor.go_to_last_edit(:left, now()) is some(place) {
-    expect place.position.column == 1
-    places.push("{place.doc}:{place.position.line}")
-  }
-
-  places.join(" ")
-}
 
 fn two_panes() -> Editor {
   var editor = after_visits("a:100 b:200 c:300")
@@ -45,7 +22,8 @@ fn two_panes() -> Editor {
 
 fn sample_session() -> Editor {
   var editor = two_panes()
-  type_at(edit editor, `a:500,é "1":7`)
+  type_at(edit editor, "a:500 x:7")
+  editor.renamed("x", `é "1"`, now())
   editor
 }
 
@@ -67,10 +45,11 @@ test "a preview that has lingered is saved as if it were a visit" {
 }
 
 test "the sample of version 1 is restored" {
-  editor = restored(sample_1)
+  var editor = restored(sample_1)
   expect stops(editor) == "a:100 b:200 | c:300" and editor.shown(:left) == at("b:200")
   expect stops(editor, :right) == "d:1 e:50" and editor.shown(:right) is none
-  expect walk(editor) == `é "1":7 a:500`
+  expect editor.go_to_last_edit(:left, now()) == Place(`é "1"`, 7, 1)
+  expect_walk(edit editor, "a:500:1 none")
 }
 
 test "each pane comes back with its history and what it showed" {
@@ -89,18 +68,20 @@ test "restored stops follow changes and renames" {
 }
 
 test "a walk goes on after saving, and starts again after restoring" {
-  var editor = after_visits("")
-  type_at(edit editor, "a:10,b:20,c:30")
-  expect editor.go_to_last_edit(:left, now()) == Place("c", 30, 1)
-  expect editor.go_to_last_edit(:left, now()) == Place("b", 20, 1)
+  var editor = after_typing("a:10 b:20 c:30")
+  expect_walk(edit editor, "c:30:1 b:20:1")
   text = saved(editor)
-  expect walk(editor) == "a:10"
-  expect walk(restored(text)) == "c:30 b:20 a:10"
-  expect walk(restored(text, max_stops: 2)) == "c:30 b:20"
+  expect_walk(edit editor, "a:10:1 none")
+
+  var restarted = restored(text)
+  expect_walk(edit restarted, "c:30:1 b:20:1 a:10:1 none")
+
+  var limited = restored(text, max_stops: 2)
+  expect_walk(edit limited, "c:30:1 b:20:1 none")
 
   var typed_in = restored(text)
   type_at(edit typed_in, "d:40")
-  expect walk(typed_in) == "d:40 c:30 b:20 a:10"
+  expect_walk(edit typed_in, "d:40:1 c:30:1 b:20:1 a:10:1 none")
 }
 
 test "a preview is only restored if it had lingered, and then as a visit" {
@@ -134,9 +115,9 @@ test "a document that's gone counts as deleted, and a pane as closed" {
   editor.visited(:right, at("d:1"), now())
   text = saved(editor)
 
-  without_b = restored(text, gone: "b right")
+  var without_b = restored(text, gone: "b right")
   expect stops(without_b) == "a:105 c:300" and stops(without_b, :right) == ""
-  expect walk(without_b) == ""
+  expect_walk(edit without_b, "none")
 
   var without_c = restored(text, gone: "c")
   expect without_c.history(:left, now()).reached == [at("a:100"), Place("b", 200, 1), at("a:105")]
@@ -153,23 +134,27 @@ test "stops collapse by the new measure, and are then cut to the new limit" {
 }
 
 test "edits collapse into the later one, before the limit is applied" {
-  var editor = after_visits("")
-  type_at(edit editor, "b:1,a:10,a:40,c:1,a:70")
-  expect walk(restored(saved(editor), near: 30)) == "a:70 c:1 a:40 b:1"
-  expect walk(restored(saved(editor), gone: "c", near: 30, max_stops: 3)) == "a:70 a:10 b:1"
+  var editor = after_typing("b:1 a:10 a:40 c:1 a:70")
+
+  var collapsed = restored(saved(editor), near: 30)
+  expect_walk(edit collapsed, "a:70:1 c:1:1 a:40:1 b:1:1 none")
+
+  var limited = restored(saved(editor), gone: "c", near: 30, max_stops: 3)
+  expect_walk(edit limited, "a:70:1 a:10:1 b:1:1 none")
 }
 
 test "documents that are read back as one have the stops and edits of both" {
   var editor = after_visits("x:10 y:15 c:1")
-  type_at(edit editor, "x:100,y:200")
-  joined = Editor.restore(
+  type_at(edit editor, "x:100 y:200")
+  var joined = Editor.restore(
     saved(editor),
     doc => if doc == "c" { doc } else { "a" },
     Pane.from_name,
     within_lines(10),
   )
 
-  expect stops(joined) == "a:15 c:1" and walk(joined) == "a:200 a:100"
+  expect stops(joined) == "a:15 c:1"
+  expect_walk(edit joined, "a:200:1 a:100:1 none")
 }
 
 // Returns the stops that a pane has after visiting these places, saving and restoring.
@@ -210,7 +195,7 @@ test "a restored navigator has the new lingering time" {
 }
 
 test "a text that's cut anywhere is refused as damaged, even inside a character" {
-  for text in [saved(two_panes()), saved(after_visits("")), sample_1] {
+  for text in [saved(two_panes()), saved(new_editor()), sample_1] {
     for size in 0..text.size { expect restored(text.bytes[..size]) fails :damaged }
   }
 }

@@ -83,13 +83,13 @@ test "the host's measure can depend on the document, and work with offsets" {
   }
 
   editor.visited(:left, Place("b", 0, 601), now())
-  expect stops(editor) == "a.pdf:1 a.pdf:2 b:0 b:0"
+  expect stops(editor) == "a.pdf:1 a.pdf:2:900 b:0:100 b:0:601"
   editor.changed(
     "b",
     Edit.delete(Position { line: 0, column: 200 }, Position { line: 0, column: 201 }),
     now(),
   )
-  expect stops(editor) == "a.pdf:1 a.pdf:2 b:0" and editor.shown(:left) == Place("b", 0, 600)
+  expect stops(editor) == "a.pdf:1 a.pdf:2:900 b:0:600" and editor.shown(:left) == at("b:0:600")
 }
 
 test "a host that has only offsets keeps its stops when a formatter rewrites the file" {

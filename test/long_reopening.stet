@@ -2,15 +2,10 @@
 // between, and prints what each kind of call costs.
 
 import trail { Edit, Navigator, Place, Position, within_lines }
+import ./support/timing { time }
 
 const panes = 10
 const stops = 100_000
-
-fn time(label: Str, count: Int, work: fn(Int)) {
-  start = Clock.monotonic()
-  for i in 0..count { work(i) }
-  Console.print("{label}: {(Clock.monotonic() - start).micros() * 1000 / count} ns each")
-}
 
 fn place_of(pane: Int, jump: Int) -> Place<Text> {
   Place("src/file_{jump / 1000}.c", jump % 1000 * 20 + pane)

@@ -2,16 +2,11 @@
 // prints what each kind of call costs.
 
 import trail { Edit, Navigator, Place, Position, StopLimit, within_lines }
+import ./support/timing { time }
 
 const jumps = 100_000
 const keystrokes = 200
 const matches = 100_000
-
-fn time(label: Str, count: Int, work: fn(Int)) {
-  start = Clock.monotonic()
-  for i in 0..count { work(i) }
-  Console.print("{label}: {(Clock.monotonic() - start).micros() * 1000 / count} ns each")
-}
 
 fn place_of(jump: Int) -> Place<Text> { Place("src/file_{jump / 1000}.c", jump % 1000 * 20) }
 

@@ -1,6 +1,6 @@
 import sim
 import trail { Edit, OutOfRange, Place, Position }
-import ./helpers { add_lines, after_visits, at, cut_lines, new_editor, now, stops }
+import ./helpers { add_lines, after_visits, at, cut_lines, new_editor, now, stops, type_at }
 
 test "stops follow their content, in every pane and in that document only" {
   var editor = after_visits("a:10 b:50 a:50 a:90")
@@ -73,6 +73,17 @@ test "stops follow a rename, and those in a document that it overwrites go" {
   expect stops(editor) == "a:10 b:50 c:0 a:90"
   editor.renamed("a", "b", now())
   expect stops(editor) == "b:10 c:0 b:90" and editor.shown(:left) == at("b:90")
+}
+
+test "stops and edits follow two files that are swapped" {
+  var editor = after_visits("a:10")
+  type_at(edit editor, "a:10")
+  for place in ["b:20", "c:30"] { editor.visited(:left, at(place), now()) }
+  editor.renamed("a", "t", now())
+  editor.renamed("b", "a", now())
+  editor.renamed("t", "b", now())
+  expect stops(editor) == "b:10:1 a:20 c:30"
+  expect editor.go_to_last_edit(:left, now()) == at("b:10:1")
 }
 
 test "an edit that would push a place out of range changes nothing" {

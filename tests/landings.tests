@@ -92,6 +92,35 @@ test "a walk goes on if the host also reports a visit to where the cursor landed
   expect editor.go_to_last_edit(:left, now()) == Place("a", 10, 1)
 }
 
+test "a neighbor comes back when the cursor lands away from it" {
+  var editor = after_visits("a:45 a:500")
+  editor.landed(:left, Position { line: 50 })
+  expect stops(editor) == "a:50"
+  editor.landed(:left, Position { line: 300 })
+  expect stops(editor) == "a:45 a:300"
+  expect editor.go_back(:left, now()) == at("a:45")
+}
+
+test "a landing forgets the preview that Forward would have returned to" {
+  var editor = after_visits("a:1 b:1")
+  editor.previewed(:left, at("c:10"), now())
+  expect editor.go_back(:left, now()) == at("b:1")
+  expect editor.forward_target(:left, now()) == at("c:10")
+  editor.landed(:left, Position { line: 3 })
+  expect editor.go_forward(:left, now()) is none and stops(editor) == "a:1 b:3"
+}
+
+test "a landing in a reopened pane keeps its forward stops, and is saved" {
+  var editor = after_visits("a:100 b:500 c:1")
+  _ = editor.go_back(:left, now())
+  editor.pane_closed(:left, now())
+  expect editor.reopen_pane(:right) == at("b:500")
+  editor.landed(:right, Position { line: 40 })
+  for navigator in [restored(saved(editor)), editor] {
+    expect stops(navigator, :right) == "a:100 b:40 | c:1" and navigator.shown(:right) == at("b:40")
+  }
+}
+
 type Line = Int where 0 <= it < 200
 type Route = List<(Bool, Line)> where it.size <= 30
 

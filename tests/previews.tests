@@ -42,6 +42,15 @@ test "the host chooses how long lingering takes" {
   expect stops(editor) == "b:0"
 }
 
+test "with a lingering time of zero every preview is a stop, and Forward visits it" {
+  var editor = Editor.new(within_lines(10), linger: 0s)
+  editor.visited(:left, at("a:1"), now())
+  for place in ["b:1", "c:1"] { editor.previewed(:left, at(place), now()) }
+  expect stops(editor) == "a:1 b:1 c:1" and editor.is_previewing(:left)
+  expect editor.go_back(:left, now()) == at("b:1")
+  expect editor.go_forward(:left, now()) == at("c:1") and not editor.is_previewing(:left)
+}
+
 test "accepting a preview is a visit" {
   var editor = after_visits("a:0")
   editor.previewed(:left, at("b:0"), now())

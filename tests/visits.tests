@@ -102,3 +102,25 @@ test "a host that has only offsets keeps its stops when a formatter rewrites the
   expect editor.go_back(:left, now()) == Place("a", 0, 4000)
   expect editor.go_back(:left, now()) == Place("a", 0, 1000)
 }
+
+test "Forward doesn't undo a Back from a pane that showed nothing" {
+  var editor = after_visits("a:100 b:200")
+  editor.closed(:left, "b", now())
+  expect editor.go_back(:left, now()) == at("b:200")
+  expect editor.go_forward(:left, now()) is none
+  expect editor.go_back(:left, now()) == at("a:100")
+}
+
+test "a stop that the cursor is near comes back after a small step away, but not after a preview" {
+  var editor = after_visits("a:100 a:115 b:1")
+  for _ in 0..2 { _ = editor.go_back(:left, now()) }
+  editor.visited(:left, at("a:106"), now())
+  expect stops(editor) == "a:106 | b:1"
+  editor.visited(:left, at("a:100"), now())
+  expect stops(editor) == "a:100 | a:115 b:1"
+
+  editor.visited(:left, at("a:106"), now())
+  editor.previewed(:left, at("c:1"), now())
+  editor.visited(:left, at("a:100"), now())
+  expect stops(editor) == "a:100 | b:1"
+}

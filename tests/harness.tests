@@ -1,14 +1,14 @@
 // Plays a session on both the package and the model, and compares them after every step.
 
 import trail { Edit, Measure, Navigator, Place, Position, within_lines }
-import ./actions { Action, Column, Limit, Line, Restart, Span }
+import ./actions { Action, Author, Column, Limit, Line, Restart, Span, Step }
 import ./helpers { add_lines, cut_lines }
-import ./model { ModelEdits, ModelPane, Ruler, Spot, linger_seconds, near_lines }
+import ./model { ModelEdits, ModelPane, Pane, Ruler, Spot, linger_seconds, near_lines }
 import ./pages { Page, Revision, ragged_lines }
 
 pub data Session {
   ruler: Ruler,
-  real: Navigator<Int, Bool>,
+  real: Navigator<Int, Pane>,
   panes: List<ModelPane>,
   // The latest is first.
   closed_panes: List<ModelPane> = [],
@@ -31,12 +31,12 @@ fn measure_for(ruler: Ruler) -> Measure<Int> {
 
 pub fn Session.new(ruler: Ruler, is_limited: Bool) -> Session {
   linger = Duration.from_seconds(linger_seconds)
-  limit = if is_limited { 3 } else { Int.max_value() }
+  limit: Limit? = if is_limited { 3 } else { none }
   Session {
     ruler,
-    real: Navigator.new(measure_for(ruler), linger, if is_limited { 3 } else { none }),
+    real: Navigator.new(measure_for(ruler), linger, limit),
     panes: List.filled(2, ModelPane { ruler, limit }),
-    edits: ModelEdits { ruler, limit: min(limit, 1 << 40) },
+    edits: ModelEdits { ruler, limit },
   }
 }
 
@@ -61,12 +61,12 @@ pub fn Session.spot(edit self, doc: Int, line: Int, column: Int) -> Spot {
 }
 
 // Returns a spot within three lines of what the pane shows.
-fn Session.nearby(edit self, pane: Bool, pick: Line, column: Column) -> Spot? {
+fn Session.nearby(edit self, pane: Pane, pick: Line, column: Column) -> Spot? {
   here = try @panes[Int(pane)].here
   @spot(here.doc, max(here.point.0 + pick % 7 - 3, 0), column)
 }
 
-fn Session.act(edit self, pane: Bool, action: Action) {
+fn Session.act(edit self, pane: Pane, action: Action) {
   (now, slot) = (@now(), Int(pane))
   match action {
     :visit(doc, line, column) => {
@@ -83,18 +83,18 @@ fn Session.act(edit self, pane: Bool, action: Action) {
       @preview(pane, spot)
     }
     :peek(pick, column) => if @nearby(pane, pick, column) is some(spot) { @preview(pane, spot) }
-    :insert(doc, first, count, is_own) => {
+    :insert(doc, first, count, author) => {
       start = @pages[doc].reach(first, 0)
       revision = @pages[doc].replaced(start, start, ragged_lines(count))
-      @revise(pane, is_own, doc, add_lines(first, count), revision, revision.new_end)
+      @revise(pane, author, doc, add_lines(first, count), revision, revision.new_end)
     }
-    :cut(doc, first, count, is_own) => {
+    :cut(doc, first, count, author) => {
       start = @pages[doc].reach(first, 0)
       end = @pages[doc].reach(first + count, 0)
       revision = @pages[doc].replaced(start, end, [])
-      @revise(pane, is_own, doc, cut_lines(first, count), revision, start)
+      @revise(pane, author, doc, cut_lines(first, count), revision, start)
     }
-    :replace(span, added, is_own) => {
+    :replace(span, added, author) => {
       (start, end) = @offsets(span)
       revision = @pages[span.doc].replaced(start, end, added)
       change = Edit.replace(
@@ -103,9 +103,9 @@ fn Session.act(edit self, pane: Bool, action: Action) {
         position_in(revision.after, revision.new_end),
       )
 
-      @revise(pane, is_own, span.doc, change, revision, revision.new_end)
+      @revise(pane, author, span.doc, change, revision, revision.new_end)
     }
-    :move(span, pick, is_own) => {
+    :move(span, pick, author) => {
       (start, end) = @offsets(span)
       new_start = Int(pick) % (@pages[span.doc].letters.size - (end - start) + 1)
       revision = @pages[span.doc].moved(start, end, new_start)
@@ -115,7 +115,7 @@ fn Session.act(edit self, pane: Bool, action: Action) {
         position_in(revision.after, new_start),
       )
 
-      @revise(pane, is_own, span.doc, change, revision, new_start)
+      @revise(pane, author, span.doc, change, revision, new_start)
     }
     :rename(before, after) => {
       @real.renamed(before, after, now)
@@ -168,8 +168,8 @@ fn Session.act(edit self, pane: Bool, action: Action) {
     :restart_as_before => {
       before = copy @real
       limit = @real.max_stops.map(limit => Limit(limit))
-      @restore(@saved(), Restart { docs: [0, 1, 2], panes: [false, true], ruler: @ruler, limit })
-      expect [false, true].all(
+      @restore(@saved(), Restart { docs: [0, 1, 2], panes: [:left, :right], ruler: @ruler, limit })
+      expect Pane.all.all(
         each_pane => @real.history(each_pane, now) == before.history(each_pane, now)
       )
     }
@@ -182,7 +182,7 @@ fn Session.act(edit self, pane: Bool, action: Action) {
   }
 }
 
-fn Session.reopen(edit self, pane: Bool) {
+fn Session.reopen(edit self, pane: Pane) {
   slot = Int(pane)
   if @closed_panes.is_empty() {
     expect @real.reopen_pane(pane) fails :no_closed_pane
@@ -200,7 +200,7 @@ fn Session.saved(self) -> Text { @real.save(doc => "{doc}", pane => "{Int(pane)}
 // Restores the package from `text`, and the model from what it holds now.
 pub fn Session.restore(edit self, text: Str, restart: Restart) {
   Restart { docs, panes, ruler, limit } = restart
-  @real = Navigator<Int, Bool>.restore(
+  @real = Navigator<Int, Pane>.restore(
     text,
     name => docs[try name.to_int()],
     name => panes[try name.to_int()],
@@ -210,15 +210,14 @@ pub fn Session.restore(edit self, text: Str, restart: Restart) {
   )
 
   before = copy self
-  room = limit else (1 << 40)
   @ruler = ruler
   @closed_panes.clear()
-  @edits = before.edits.restored(spot => Spot { ..spot, doc: try docs[spot.doc] }, ruler, room)
-  @panes = List.filled(2, ModelPane { ruler, limit: room })
+  @edits = before.edits.restored(spot => Spot { ..spot, doc: try docs[spot.doc] }, ruler, limit)
+  @panes = List.filled(2, ModelPane { ruler, limit })
   for slot, model in before.panes {
     if panes[slot] is some(pane) {
       @panes[Int(pane)] =
-        model.restored(spot => Spot { ..spot, doc: try docs[spot.doc] }, ruler, room)
+        model.restored(spot => Spot { ..spot, doc: try docs[spot.doc] }, ruler, limit)
     }
   }
 
@@ -227,20 +226,20 @@ pub fn Session.restore(edit self, text: Str, restart: Restart) {
   }
 }
 
-fn Session.visit(edit self, pane: Bool, spot: Spot) {
+fn Session.visit(edit self, pane: Pane, spot: Spot) {
   @real.visited(pane, place_of(spot), @now())
   @edits.arrive(pane, spot)
   @panes[Int(pane)].visit(spot)
 }
 
-fn Session.land(edit self, pane: Bool, spot: Spot) {
+fn Session.land(edit self, pane: Pane, spot: Spot) {
   start = @panes[Int(pane)].here
   @real.landed(pane, place_of(spot).position)
   @panes[Int(pane)].land(spot)
   @edits.land(pane, start, @panes[Int(pane)].here)
 }
 
-fn Session.preview(edit self, pane: Bool, spot: Spot) {
+fn Session.preview(edit self, pane: Pane, spot: Spot) {
   @real.previewed(pane, place_of(spot), @now())
   @panes[Int(pane)].preview(spot)
 }
@@ -253,16 +252,20 @@ fn Session.offsets(edit self, span: Span) -> (Int, Int) {
 // Tells the package of the `change`, and the model of the same `revision`.
 fn Session.revise(
   edit self,
-  pane: Bool,
-  is_own: Bool,
+  pane: Pane,
+  author: Author,
   doc: Int,
   change: Edit,
   revision: Revision,
   site: Int,
 ) {
-  if is_own { @real.edited(pane, doc, change, @now()) } else { @real.changed(doc, change, @now()) }
+  if author == :person {
+    @real.edited(pane, doc, change, @now())
+  } else {
+    @real.changed(doc, change, @now())
+  }
 
-  if is_own and @panes[Int(pane)].here is some(spot) and spot.doc == doc {
+  if author == :person and @panes[Int(pane)].here is some(spot) and spot.doc == doc {
     @panes[Int(pane)].visit(spot)
   }
 
@@ -273,7 +276,7 @@ fn Session.revise(
     spot
   })
 
-  if is_own {
+  if author == :person {
     @edits.add(Spot { doc, point: revision.after.point_at(site) })
   }
 }
@@ -284,7 +287,7 @@ fn Session.change_model(edit self, moved: fn(Spot) -> Spot?) {
   @edits.change(moved)
 }
 
-fn Session.compare(self, pane: Bool) {
+fn Session.compare(self, pane: Pane) {
   model = @panes[Int(pane)]
   expect @real.shown(pane).map(spot_of) == model.here
   expect @real.is_previewing(pane) == (model.started_at is not none)
@@ -299,7 +302,7 @@ fn Session.compare(self, pane: Bool) {
 }
 
 // The spec's own promises, which don't depend on the model being right.
-fn Session.check_promises(self, pane: Bool) {
+fn Session.check_promises(self, pane: Pane) {
   history = @real.history(pane, @now())
   stops = (history.reached + history.ahead).map(spot_of)
   expect every i in 1..stops.size { not @ruler.is_near(stops[i - 1], stops[i]) }
@@ -311,17 +314,17 @@ fn Session.check_promises(self, pane: Bool) {
   }
 }
 
-pub fn Session.play(edit self, steps: [(Bool, Action)]) {
+pub fn Session.play(edit self, steps: [Step]) {
   for (pane, action) in steps {
     @act(pane, action)
-    for each_pane in [false, true] {
+    for each_pane in Pane.all {
       @compare(each_pane)
       @check_promises(each_pane)
     }
   }
 }
 
-pub fn run(steps: [(Bool, Action)], ruler: Ruler, is_limited: Bool) {
+pub fn run(steps: [Step], ruler: Ruler, is_limited: Bool) {
   var session = Session.new(ruler, is_limited)
   session.play(steps)
 }

@@ -4,6 +4,8 @@
 
 import ./pages { Point }
 
+pub type Pane = left | right
+
 pub data Spot { doc: Int, point: Point }
 
 pub const near_lines = 3
@@ -41,7 +43,7 @@ pub fn Ruler.is_near(self, a: Spot?, b: Spot?) -> Bool {
 // The nearest stop is last on both stacks. While `here` is a stop, it's on neither.
 pub data ModelPane {
   ruler: Ruler,
-  limit: Int,
+  limit: Int?,
   back: List<Spot> = [],
   here: Spot? = none,
   // Where the preview's time started, if `here` came as a preview.
@@ -190,12 +192,12 @@ pub fn ModelPane.has_stop(self) -> Bool { @stop() is not none or not (@back + @f
 pub fn ModelPane.closed(self) -> ModelPane { @restored(spot => spot, @ruler, @limit) }
 
 // The pane after it's saved and restored, where `found` says what has become of each spot.
-pub fn ModelPane.restored(self, found: fn(Spot) -> Spot?, ruler: Ruler, limit: Int) -> ModelPane {
+pub fn ModelPane.restored(self, found: fn(Spot) -> Spot?, ruler: Ruler, limit: Int?) -> ModelPane {
   var listed = copy self
   listed.leave()
   var back = ruler.thinned(listed.back.filter_map(found), none)
   var forward = ruler.thinned(listed.forward.filter_map(found), back.last())
-  while back.size + forward.size > limit {
+  while limit is some(room) and back.size + forward.size > room {
     _ = if forward.is_empty() { back.remove(0) } else { forward.remove(0) }
   }
 
@@ -214,11 +216,11 @@ fn Ruler.thinned(self, stack: [Spot], start: Spot?) -> List<Spot> {
 }
 
 // An edit, and the panes whose walks have got to it or past it.
-pub data ModelEdit { spot: Spot, passed_by: List<Bool> = [] }
+pub data ModelEdit { spot: Spot, passed_by: List<Pane> = [] }
 
 pub data ModelEdits {
   ruler: Ruler,
-  limit: Int,
+  limit: Int?,
   edits: List<ModelEdit> = [],
   // Where each pane's walk left it, unless that's gone.
   left_at: List<Spot?> = [none, none],
@@ -226,8 +228,12 @@ pub data ModelEdits {
 
 pub fn ModelEdits.add(edit self, spot: Spot) {
   while @ruler.is_near(@edits.last()?.spot, spot) { _ = @edits.pop() }
-  @edits = (@edits + [ModelEdit { spot }]).last_items(@limit)
-  for pane in [false, true] { @end_walk(pane) }
+  @edits = latest(@edits + [ModelEdit { spot }], @limit)
+  for pane in Pane.all { @end_walk(pane) }
+}
+
+fn latest(edits: [ModelEdit], limit: Int?) -> List<ModelEdit> {
+  edits.last_items(limit else edits.size)
 }
 
 pub fn ModelEdits.change(edit self, moved: fn(Spot) -> Spot?) {
@@ -242,26 +248,31 @@ pub fn ModelEdits.change(edit self, moved: fn(Spot) -> Spot?) {
   @edits = kept
 }
 
-pub fn ModelEdits.restored(self, found: fn(Spot) -> Spot?, ruler: Ruler, limit: Int) -> ModelEdits {
+pub fn ModelEdits.restored(
+  self,
+  found: fn(Spot) -> Spot?,
+  ruler: Ruler,
+  limit: Int?,
+) -> ModelEdits {
   spots = ruler.thinned(@edits.filter_map(made => found(made.spot)), none)
-  ModelEdits { ruler, limit, edits: spots.last_items(limit).map(spot => ModelEdit { spot }) }
+  ModelEdits { ruler, limit, edits: latest(spots.map(spot => ModelEdit { spot }), limit) }
 }
 
-pub fn ModelEdits.arrive(edit self, pane: Bool, spot: Spot) {
+pub fn ModelEdits.arrive(edit self, pane: Pane, spot: Spot) {
   if @left_at[Int(pane)] != spot { @end_walk(pane) }
 }
 
 // The pane's cursor went from `start` to `end` by itself, and its walk goes along.
-pub fn ModelEdits.land(edit self, pane: Bool, start: Spot?, end: Spot?) {
+pub fn ModelEdits.land(edit self, pane: Pane, start: Spot?, end: Spot?) {
   if @left_at[Int(pane)] == start { @left_at[Int(pane)] = end }
 }
 
-pub fn ModelEdits.end_walk(edit self, pane: Bool) {
+pub fn ModelEdits.end_walk(edit self, pane: Pane) {
   @left_at[Int(pane)] = none
   for edit made in @edits { made.passed_by.retain(walker => walker != pane) }
 }
 
-pub fn ModelEdits.next(edit self, pane: Bool, shown: Spot?) -> Spot? {
+pub fn ModelEdits.next(edit self, pane: Pane, shown: Spot?) -> Spot? {
   start = copy self
   if @left_at[Int(pane)] != shown { @end_walk(pane) }
   for index in reverse 0..@edits.size {

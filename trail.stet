@@ -5,12 +5,16 @@
 // That may be past its document's end or inside a character, so say where the cursor `landed`.
 // The package reads no clock and sets no timer, so the host passes in `Clock.monotonic()` as `now`.
 // Even a change to a document needs that, to tell whether a preview had become a stop by then.
+//
+// The terms that the claims use, such as `mentions` and `has_followed`, are defined in terms.stet.
 
 pub module
 
 // A host's release proves the guards again, for its own types. So none may need the prover of
 // claims: rest it on a `where`, a `require` or a claim that's only about sizes and cases.
 must only panic explicitly
+
+part terms, proofs/histories
 
 import ./core/changes { Change }
 import ./core/edits
@@ -60,172 +64,6 @@ pub type Navigator<Doc: Key + Copy + Owned, Pane: Key + Copy + Owned> {
   }
   claim @closed_trails.size <= max_closed_panes
   claim identical(@edit_sites.nearness, @nearness) and @edit_sites.limit == @max_stops
-
-// A pane's stops, oldest first, as a history menu would list them.
-pub data History<Doc: Owned> {
-  // These end with the stop that the pane is at, or else the one that it last left.
-  reached: List<Place<Doc>> = [],
-  ahead: List<Place<Doc>> = [],
-}
-
-spec fn History.row<Doc: Key + Copy + Owned>(self) -> Row<Doc> {
-  Row { places: @reached + @ahead, reached: @reached.size }
-}
-
-// An edit would have pushed a remembered place past line or column 2^56. Nothing was changed.
-pub data OutOfRange {}
-
-OutOfRange is Shown {
-  fn text(self) -> Text {
-    "the edit would move a place past the largest line or column"
-  }
-}
-
-// Why a pane wasn't reopened. Nothing was changed.
-pub type ReopenError =
-  // There's no pane to reopen.
-  | no_closed_pane
-  // There is one, but the given pane has a stop or shows a place.
-  | pane_in_use
-
-ReopenError is Shown {
-  fn text(self) -> Text {
-    match self {
-      :no_closed_pane => "there's no pane to reopen"
-      :pane_in_use => "the pane is in use"
-    }
-  }
-}
-
-// Whether the navigator remembers any place in this document. It's only for claims.
-pub spec fn Navigator.mentions(self, doc: Doc) -> Bool {
-  @edit_sites.mentions(doc)
-    or (any _, walk in @walks { walk.place?.doc == doc })
-    or @closed_panes_mention(doc)
-    or any _, trail in @trails { trail.mentions(doc) }
-}
-
-spec fn Navigator.closed_panes_mention(self, doc: Doc) -> Bool {
-  any trail in @closed_trails { trail.mentions(doc) }
-}
-
-// Whether two places are near each other by the host's measure. It's only for claims.
-pub spec fn Navigator.is_near(self, a: Place<Doc>, b: Place<Doc>) -> Bool { @nearness.joins(a, b) }
-
-// The places of the person's edits, oldest first.
-internal spec fn Navigator.edit_places(self) -> [Place<Doc>] { @edit_sites.row().places }
-
-// Whether the pane shows a preview that hasn't lingered by `now`.
-internal spec fn Navigator.shows_brief_preview(self, pane: Pane, now: MonotonicTime) -> Bool {
-  @trails.get(pane) is some(trail) and trail.lingers_at() is some(time) and now < time
-}
-
-// Where the time of the pane's preview started.
-internal spec fn Navigator.anchor(self, pane: Pane) -> Place<Doc>? {
-  (try @trails.get(pane)).anchor()
-}
-
-// Whether the pane shows a preview that's still brief at `now`, over exactly these stops.
-internal spec fn Navigator.is_glancing(
-  self,
-  pane: Pane,
-  now: MonotonicTime,
-  history: History<Doc>,
-) -> Bool {
-  @trails.get(pane) is some(trail)
-    and trail.lingers_at() is some(time)
-    and now < time
-    and trail.stops.places[..trail.stops.reached] == history.reached
-    and trail.stops.places[trail.stops.reached..] == history.ahead
-}
-
-// Whether the edit would push a remembered place past the largest line or column.
-spec fn Navigator.would_overflow(self, doc: Doc, change: Edit) -> Bool {
-  (any site in @edit_sites.all { overflows(site.place, doc, change) })
-    or (any _, walk in @walks { walk.place is some(place) and overflows(place, doc, change) })
-    or (any trail in @closed_trails {
-      any stop in trail.stops.places { overflows(stop, doc, change) }
-    })
-    or any _, trail in @trails {
-      (any stop in trail.stops.places { overflows(stop, doc, change) })
-        or (trail.shown() is some(shown) and overflows(shown, doc, change))
-        or (trail.anchor() is some(anchor) and overflows(anchor, doc, change))
-    }
-}
-
-spec fn overflows<Doc: Key + Copy + Owned>(place: Place<Doc>, doc: Doc, change: Edit) -> Bool {
-  place.doc == doc and change.follow(place.position) is none
-}
-
-// Whether each pane's history is what it was in `before`, with its stops carried through the
-// change.
-spec fn Navigator.has_followed(
-  self,
-  before: Navigator<Doc, Pane>,
-  change: Change<Doc>,
-  now: MonotonicTime,
-) -> Bool {
-  opaque
-
-  every pane: Pane {
-    if before.history(pane, now) returns earlier and @history(pane, now) returns later {
-      later.row().has_followed(earlier.row(), change, @nearness)
-    }
-  }
-}
-
-// Whether the same panes can be reopened as in `before`, each carried through the change.
-spec fn Navigator.has_carried_closed_panes(
-  self,
-  before: Navigator<Doc, Pane>,
-  change: Change<Doc>,
-) -> Bool {
-  @closed_trails.size == before.closed_trails.size
-    and every i, trail in @closed_trails { trail.has_carried(before.closed_trails[i], change) }
-}
-
-spec fn Navigator.has_carried_edits(
-  self,
-  before: Navigator<Doc, Pane>,
-  change: Change<Doc>,
-) -> Bool {
-  @edit_sites.row().has_followed(before.edit_sites.row(), change, @nearness)
-    and @edit_sites.has_kept_numbers(before.edit_sites, change)
-}
-
-// Whether each walk through the edits goes on from the one that it had reached in `before`.
-spec fn Navigator.has_kept_walks(self, before: Navigator<Doc, Pane>) -> Bool {
-  every pane: Pane {
-    if before.reached_edit(pane) is some(number) { @reached_edit(pane) == number }
-  }
-}
-
-// Whether each trail in which the change moves nothing is exactly as it was in `before`.
-spec fn Navigator.has_spared(self, before: Navigator<Doc, Pane>, change: Change<Doc>) -> Bool {
-  every pane, trail in before.trails {
-    if trail.is_clear_of(change) { @trails.has(pane) and identical(@trails[pane], trail) }
-  }
-}
-
-// The navigator as it would be if the person had accepted the pane's preview of this document, if
-// it has one. It's only for claims.
-fn Navigator.accepting(self, pane: Pane, doc: Doc, now: MonotonicTime) -> Navigator<Doc, Pane> {
-  var accepted = copy self
-  if @is_previewing(pane) and @shown(pane) is some(place) and place.doc == doc {
-    accepted.visited(pane, place, now)
-  }
-
-  accepted
-}
-
-spec fn Navigator.differs_only_in(self, pane: Pane, before: Navigator<Doc, Pane>) -> Bool {
-  every other: Pane {
-    if other != pane {
-      identical(@trails.get(other), before.trails.get(other))
-        and @walks.get(other) == before.walks.get(other)
-    }
-  }
-}
 
 // A preview becomes a stop once it has stayed near where it started for `linger`. With `max_stops`,
 // each pane keeps only that many of its latest stops, and the navigator that many edit sites.
@@ -287,6 +125,15 @@ pub fn Navigator.previewed(edit self, pane: Pane, place: Place<Doc>, now: Monoto
   claim @differs_only_in(pane, old self)
 
   @open_pane(pane).preview(place, now)
+}
+
+// An edit would have pushed a remembered place past line or column 2^56. Nothing was changed.
+pub data OutOfRange {}
+
+OutOfRange is Shown {
+  fn text(self) -> Text {
+    "the edit would move a place past the largest line or column"
+  }
 }
 
 // The person edited a document in this pane. That's a change, as below, which also makes a last
@@ -386,6 +233,22 @@ pub fn Navigator.pane_closed(edit self, pane: Pane, now: MonotonicTime) {
   if trail.is_empty() { return }
   if @closed_trails.size == max_closed_panes { _ = @closed_trails.remove(0) }
   @closed_trails.push(trail)
+}
+
+// Why a pane wasn't reopened. Nothing was changed.
+pub type ReopenError =
+  // There's no pane to reopen.
+  | no_closed_pane
+  // There is one, but the given pane has a stop or shows a place.
+  | pane_in_use
+
+ReopenError is Shown {
+  fn text(self) -> Text {
+    match self {
+      :no_closed_pane => "there's no pane to reopen"
+      :pane_in_use => "the pane is in use"
+    }
+  }
 }
 
 // Brings back the pane that was closed last, as `pane`, and returns the place that it shows, if
@@ -509,6 +372,13 @@ pub fn Navigator.is_previewing(self, pane: Pane) -> Bool {
   @trails.get(pane) is some(trail) and trail.is_previewing()
 }
 
+// A pane's stops, oldest first, as a history menu would list them.
+pub data History<Doc: Owned> {
+  // These end with the stop that the pane is at, or else the one that it last left.
+  reached: List<Place<Doc>> = [],
+  ahead: List<Place<Doc>> = [],
+}
+
 pub fn Navigator.history(self, pane: Pane, now: MonotonicTime) -> History<Doc> {
   // Back goes to the latest of these that isn't near what's shown, if there is one.
   claim @back_target(pane) == result.reached.last_where(stop => {
@@ -606,49 +476,6 @@ fn Navigator.of(
   Navigator { nearness, linger, max_stops, trails, edit_sites }
 }
 
-// Whether it has the panes that were read back, with their trails and the edits just as they were
-// saved wherever none has to be dropped.
-internal spec fn Navigator.is_restored(
-  self,
-  saved: Saved,
-  docs: Map<Text, Doc>,
-  panes: [Pane?],
-) -> Bool {
-  opaque
-
-  has_panes = every pane: Pane { @trails.has(pane) == panes.has(pane) }
-  has_trails = every i, saved_pane in saved.panes {
-    if panes.get(i) is some(some(pane)) and @trails.get(pane) is some(trail) {
-      is_as_saved(trail, saved_pane, docs) and every now: MonotonicTime { trail.is_settled(now) }
-    }
-  }
-
-  has_edits = every places: List<Place<Doc>> {
-    if forms.reads_as(saved.edits, places, docs) and stops.are_apart(places, @nearness) {
-      @edit_places() == places.last_items(@max_stops else places.size)
-    }
-  }
-
-  has_panes and has_trails and has_edits
-}
-
-// Returns the pane's trail, which it starts if there's none.
-fn Navigator.open_pane(edit self, pane: Pane) -> edit Trail<Doc> {
-  @trails.get_or_insert_by(pane, () => Trail.new(@nearness, @linger, @max_stops))
-}
-
-// Returns the number of the edit that the pane's walk goes on from. There's none if the pane has
-// since closed that document or is previewing elsewhere, but coming back resumes the walk.
-fn Navigator.reached_edit(self, pane: Pane) -> Int? {
-  walk = try @walks.get(pane)
-  if walk.place == @shown(pane) { walk.reached } else { none }
-}
-
-// Going anywhere else makes the last-edit command start again from the latest edit.
-fn Navigator.end_walk_unless_at(edit self, pane: Pane, place: Place<Doc>) {
-  if @walks.get(pane) is some(walk) and walk.place != place { _ = @walks.swap_remove(pane) }
-}
-
 fn Navigator.check_room(self, change: Change<Doc>) fails OutOfRange {
   if not @trails.all((_, trail) => trail.has_room_for(change)) { fail OutOfRange {} }
   if not @closed_trails.all(trail => trail.has_room_for(change)) { fail OutOfRange {} }
@@ -714,35 +541,19 @@ fn Navigator.follow_in_closed_panes(edit self, change: Change<Doc>, now: Monoton
   for edit trail in @closed_trails { trail.follow(change, now) }
 }
 
-proof fn histories_follow_trails<Doc: Key + Copy + Owned, Pane: Key + Copy + Owned>(
-  before: Navigator<Doc, Pane>,
-  after: Navigator<Doc, Pane>,
-  change: Change<Doc>,
-  now: MonotonicTime,
-) {
-  require every pane: Pane { after.trails.has(pane) == before.trails.has(pane) }
-  require every pane, trail in after.trails {
-    if before.trails[pane].settled_stops(now) returns _ {
-      trail.has_followed(before.trails[pane], change, now)
-    }
-  }
+// Returns the pane's trail, which it starts if there's none.
+fn Navigator.open_pane(edit self, pane: Pane) -> edit Trail<Doc> {
+  @trails.get_or_insert_by(pane, () => Trail.new(@nearness, @linger, @max_stops))
+}
 
-  claim after.has_followed(before, change, now)
+// Returns the number of the edit that the pane's walk goes on from. There's none if the pane has
+// since closed that document or is previewing elsewhere, but coming back resumes the walk.
+fn Navigator.reached_edit(self, pane: Pane) -> Int? {
+  walk = try @walks.get(pane)
+  if walk.place == @shown(pane) { walk.reached } else { none }
+}
 
-  prove every pane: Pane {
-    if before.history(pane, now) returns earlier and after.history(pane, now) returns later {
-      later.row().has_followed(earlier.row(), change, after.nearness)
-    }
-  } by {
-    if after.trails.get(pane) is some(trail) {
-      spec settled = before.trails[pane].settled_stops(now)
-      prove trail.has_followed(before.trails[pane], change, now)
-      prove trail.settled_stops(now).row().has_followed(settled.row(), change, after.nearness)
-      prove identical(after.history(pane, now).row(), trail.settled_stops(now).row())
-      prove identical(before.history(pane, now).row(), settled.row())
-    } else {
-      prove after.history(pane, now).row().places.size == 0
-      prove before.history(pane, now).row().places.size == 0
-    }
-  }
+// Going anywhere else makes the last-edit command start again from the latest edit.
+fn Navigator.end_walk_unless_at(edit self, pane: Pane, place: Place<Doc>) {
+  if @walks.get(pane) is some(walk) and walk.place != place { _ = @walks.swap_remove(pane) }
 }

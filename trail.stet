@@ -93,7 +93,7 @@ pub fn Navigator.visited(edit self, pane: Pane, place: Place<Doc>, now: Monotoni
   claim @differs_only_in(pane, old self)
 
   @end_walk_unless_at(pane, place)
-  @open_pane(pane).visit(place, now)
+  @get_or_start_trail(pane).visit(place, now)
 }
 
 // The cursor really landed at `position`, in the document that the pane shows. Report this in place
@@ -124,7 +124,7 @@ pub fn Navigator.previewed(edit self, pane: Pane, place: Place<Doc>, now: Monoto
   claim @shown(pane) == place and @is_previewing(pane)
   claim @differs_only_in(pane, old self)
 
-  @open_pane(pane).preview(place, now)
+  @get_or_start_trail(pane).preview(place, now)
 }
 
 // An edit would have pushed a remembered place past line or column 2^56. Nothing was changed.
@@ -216,12 +216,16 @@ pub fn Navigator.pane_closed(edit self, pane: Pane, now: MonotonicTime) {
   claim not @trails.has(pane) and not @walks.has(pane)
   claim @differs_only_in(pane, old self)
 
-  // A pane with a stop joins the nine that were closed last, and any other doesn't count.
+  // This is README.md's number and not `max_closed_panes`, so that a slip there fails the proof.
+  spec promised_panes = 10
+  spec kept_trails = (old @closed_trails).last_items(promised_panes - 1)
+
+  // A pane with a stop joins those that were closed last, and any other doesn't count.
   claim if (old self).history(pane, now).row().places.is_empty() {
     identical(@closed_trails, old @closed_trails)
   } else {
     @closed_trails.last() is some(trail)
-      and identical(@closed_trails[..@closed_trails.size - 1], (old @closed_trails).last_items(9))
+      and identical(@closed_trails[..@closed_trails.size - 1], kept_trails)
       and identical(trail.stops.row(), (old self).history(pane, now).row())
       and trail.shown()
         == if (old self).shows_brief_preview(pane, now) { none } else { (old self).shown(pane) }
@@ -350,7 +354,7 @@ pub fn Navigator.go_to_last_edit(edit self, pane: Pane, now: MonotonicTime) -> P
   claim identical(@edit_sites, old @edit_sites) and @differs_only_in(pane, old self)
 
   Site { place, number } = try @edit_sites.latest_before(@reached_edit(pane), @shown(pane))
-  @open_pane(pane).visit(place, now)
+  @get_or_start_trail(pane).visit(place, now)
   @walks[pane] = Walk { reached: number, place }
   place
 }
@@ -435,11 +439,12 @@ pub fn Navigator.restore(
   saved = forms.decode(text)
   docs = saved.read_docs(read_doc)
   panes = saved.panes.map(pane => read_pane(pane.name))
-  Navigator.of(saved, docs, panes, Nearness { measure }, linger, max_stops)
+  Navigator.restore_decoded(saved, docs, panes, Nearness { measure }, linger, max_stops)
 }
 
+// The second half of `restore`, once the text is decoded and the host has read its identifiers.
 // `docs` has the documents that aren't gone, and `panes` says what each pane was read back as.
-fn Navigator.of(
+fn Navigator.restore_decoded(
   saved: Saved,
   docs: Map<Text, Doc>,
   panes: [Pane?],
@@ -541,8 +546,7 @@ fn Navigator.follow_in_closed_panes(edit self, change: Change<Doc>, now: Monoton
   for edit trail in @closed_trails { trail.follow(change, now) }
 }
 
-// Returns the pane's trail, which it starts if there's none.
-fn Navigator.open_pane(edit self, pane: Pane) -> edit Trail<Doc> {
+fn Navigator.get_or_start_trail(edit self, pane: Pane) -> edit Trail<Doc> {
   @trails.get_or_insert_by(pane, () => Trail.new(@nearness, @linger, @max_stops))
 }
 

@@ -60,7 +60,7 @@ pub type Navigator<Doc: Key + Copy + Owned, Pane: Key + Copy + Owned> {
     identical(trail.stops.nearness, @nearness)
       and trail.linger == @linger
       and trail.stops.limit == @max_stops
-      and trail.is_at_rest()
+      and trail.is_settled_for_good()
   }
   claim @closed_trails.size <= max_closed_panes
   claim identical(@edit_sites.nearness, @nearness) and @edit_sites.limit == @max_stops
@@ -233,7 +233,7 @@ pub fn Navigator.pane_closed(edit self, pane: Pane, now: MonotonicTime) {
 
   _ = @walks.swap_remove(pane)
   var trail = @trails.swap_remove(pane) else return
-  trail.put_away(now)
+  trail.settle_for_good(now)
   if trail.is_empty() { return }
   if @closed_trails.size == max_closed_panes { _ = @closed_trails.remove(0) }
   @closed_trails.push(trail)

@@ -39,7 +39,7 @@ pub fn restore_trails<Doc: Key + Copy + Owned, Pane: Key + Copy + Owned>(
   }
 
   claim if succeeds {
-    every _, trail in result { is_fresh(trail, docs, blank) }
+    every _, trail in result { is_newly_restored(trail, docs, blank) }
   }
 
   claim if succeeds {
@@ -69,7 +69,7 @@ fn restore_trail<Doc: Key + Copy + Owned>(
   docs: Map<Text, Doc>,
   blank: Trail<Doc>,
 ) -> Trail<Doc> {
-  claim is_fresh(result, docs, blank) and is_as_saved(result, saved, docs)
+  claim is_newly_restored(result, docs, blank) and is_as_saved(result, saved, docs)
 
   reached = read_places(saved.reached, docs)
   ahead = read_places(saved.ahead, docs)
@@ -81,7 +81,7 @@ fn restore_trail<Doc: Key + Copy + Owned>(
 }
 
 // Whether the trail has the options of `blank`, no preview, and only documents that were read back.
-pub spec fn is_fresh<Doc: Key + Copy + Owned>(
+pub spec fn is_newly_restored<Doc: Key + Copy + Owned>(
   trail: Trail<Doc>,
   docs: Map<Text, Doc>,
   blank: Trail<Doc>,

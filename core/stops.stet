@@ -74,8 +74,9 @@ pub fn Stops.record(edit self, place: Place<Doc>) {
     @places == (old @places)[dropped..old @reached] + [place] and @is_at_end()
   }
 
-  claim @behind(@reached - 1, place) == (old self).behind(old @reached, place)
-  claim @ahead(place) == if (old self).is_at(place) { (old self).ahead(place) } else { none }
+  claim @next_behind(@reached - 1, place) == (old self).next_behind(old @reached, place)
+  claim @next_ahead(place)
+    == if (old self).is_at(place) { (old self).next_ahead(place) } else { none }
   claim every doc: Doc {
     if @mentions(doc) { (old self).mentions(doc) or doc == place.doc }
   }
@@ -145,8 +146,8 @@ pub fn Stops.move_current(edit self, place: Place<Doc>) {
   }
 
   claim @has_kept_sides(old self, place)
-  claim @behind(@reached - 1, place) == (old self).behind(old @reached - 1, place)
-  claim @ahead(place) == (old self).ahead(place)
+  claim @next_behind(@reached - 1, place) == (old self).next_behind(old @reached - 1, place)
+  claim @next_ahead(place) == (old self).next_ahead(place)
   claim if place == (old @places)[old @reached - 1] { identical(self, old self) }
   claim every doc: Doc {
     if @mentions(doc) { (old self).mentions(doc) or doc == place.doc }
@@ -163,7 +164,7 @@ pub fn Stops.move_current(edit self, place: Place<Doc>) {
   proof {
     prove @find_behind(@reached - 1, place) == if first > 0 { some(first - 1) } else { none }
     prove @find_ahead(place) == if last + 1 < @places.size { some(last + 1) } else { none }
-    prove @behind(@reached - 1, place) == behind and @ahead(place) == ahead
+    prove @next_behind(@reached - 1, place) == behind and @next_ahead(place) == ahead
   }
 
   @places[last] = place
@@ -194,13 +195,15 @@ pub fn Stops.find_ahead(self, shown: Place<Doc>?) -> Int? {
   @reached + try @places[@reached..].find_where(stop => @is_elsewhere(stop, shown))
 }
 
-pub fn Stops.behind(self, end: Size, shown: Place<Doc>?) -> Place<Doc>? {
+// Returns the stop that `find_behind` finds.
+pub fn Stops.next_behind(self, end: Size, shown: Place<Doc>?) -> Place<Doc>? {
   require end <= @places.size
 
   @places[try @find_behind(end, shown)]
 }
 
-pub fn Stops.ahead(self, shown: Place<Doc>?) -> Place<Doc>? { @places[try @find_ahead(shown)] }
+// Returns the stop that `find_ahead` finds.
+pub fn Stops.next_ahead(self, shown: Place<Doc>?) -> Place<Doc>? { @places[try @find_ahead(shown)] }
 
 fn Stops.is_elsewhere(self, stop: Place<Doc>, shown: Place<Doc>?) -> Bool {
   not (shown is some(place) and @nearness.joins(stop, place))

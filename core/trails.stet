@@ -1,4 +1,11 @@
 // One pane's trail: its stops, and what it shows now.
+//
+// The stops may lag behind what's shown in two ways, and one function mends each:
+// - The cursor has taken small steps since its stop was made (`move_stop_to_cursor`).
+// - A preview has lingered, and there's no timer to notice that (`record_lingered_preview`).
+//
+// `settle` does both, after which the trail `is_settled` until a brief preview lingers. For a pane
+// that's closed, `settle_for_good` also ends any preview, so that time makes no more difference.
 
 import ./changes { Change }
 import ./places { Nearness, Place, Position }
@@ -20,6 +27,8 @@ type Anchor = Position
 type Origin = visited | lingered(Anchor)
 
 // A brief preview that Back has just left. It isn't a stop, but Forward has to return to it.
+// Any other move forgets it, in `step_to`, `stop_at` or `go_to_stop`. So does settling, in
+// `move_stop_to_cursor`, since its count of stops could go stale.
 type LeftPreview<Doc: Owned> { place: Place<Doc>, reached: Size }
 
 pub type Trail<Doc: Key + Copy + Owned> {
@@ -56,7 +65,7 @@ pub spec fn Trail.is_settled(self, now: MonotonicTime) -> Bool {
 }
 
 // Whether the trail shows its current stop as a visit, or nothing, and remembers no preview.
-pub spec fn Trail.is_at_rest(self) -> Bool {
+pub spec fn Trail.is_settled_for_good(self) -> Bool {
   opaque
 
   @left_preview is none and match @view {
@@ -86,7 +95,7 @@ pub spec fn Trail.has_followed(
   @settled_stops(now).row().has_followed(before.settled_stops(now).row(), change, @stops.nearness)
 }
 
-// The same for a trail that's at rest, and what it shows.
+// The same for a trail that's settled for good, and what it shows.
 pub spec fn Trail.has_carried(self, before: Trail<Doc>, change: Change<Doc>) -> Bool {
   opaque
 
@@ -178,14 +187,15 @@ pub fn Trail.visit(edit self, place: Place<Doc>, now: MonotonicTime) {
   // A host may report the place that Back has just sent it to, and that isn't a change.
   if @view == :cursor(place, :visited) { return }
 
-  @keep_lingered(now)
+  @record_lingered_preview(now)
   is_small_step = @view is :cursor(cursor, _) and @stops.nearness.joins(cursor, place)
   if is_small_step { return @step_to(place.position) }
-  @catch_up()
+  @move_stop_to_cursor()
   @stop_at(place, :visited)
 }
 
-// Takes a small step, however far it goes. It does nothing unless the person is at a stop.
+// Takes a small step, for a visit that's near or a landing at any distance. It does nothing unless
+// the person is at a stop.
 pub fn Trail.step_to(edit self, position: Position) {
   if @view is :cursor(place, _) {
     @view = :cursor(Place { ..place, position }, :visited)
@@ -209,14 +219,14 @@ pub fn Trail.preview(edit self, place: Place<Doc>, now: MonotonicTime) {
     if @mentions(other) { (old self).mentions(other) or other == place.doc }
   }
 
-  @keep_lingered(now)
+  @record_lingered_preview(now)
   is_same = @anchor() is some(anchor) and @stops.nearness.joins(anchor, place)
   if is_same and edit @view is :preview(previewed, _, _) | :cursor(previewed, _) {
     previewed = place
     return
   }
 
-  @catch_up()
+  @move_stop_to_cursor()
   @view = :preview(place, place.position, now + @linger)
 }
 
@@ -238,8 +248,8 @@ pub fn Trail.close(edit self, doc: Doc, now: MonotonicTime) {
 
 // Leaves the trail as saving and restoring would. A preview that has lingered becomes a visit and a
 // brief one is forgotten, so no later time makes a difference.
-pub fn Trail.put_away(edit self, now: MonotonicTime) {
-  claim @is_at_rest() and identical(@stops, (old self).settled_stops(now))
+pub fn Trail.settle_for_good(edit self, now: MonotonicTime) {
+  claim @is_settled_for_good() and identical(@stops, (old self).settled_stops(now))
   claim @shown() == if (old self).shows_stop(now) { (old self).shown() } else { none }
   claim every other: Doc {
     if @mentions(other) { (old self).mentions(other) }
@@ -270,7 +280,9 @@ pub fn Trail.follow(edit self, change: Change<Doc>, now: MonotonicTime) {
   claim @is_previewing() == ((old self).is_previewing() and @shown() is not none)
   claim if (old self).settled_stops(now) returns _ { @has_followed(old self, change, now) }
   claim if (old self).is_clear_of(change) { identical(self, old self) }
-  claim if (old self).is_at_rest() { @is_at_rest() and @has_carried(old self, change) }
+  claim if (old self).is_settled_for_good() {
+    @is_settled_for_good() and @has_carried(old self, change)
+  }
 
   // No stop depends on the anchor, so moving that is no reason to settle.
   if edit @view is :preview(place, anchor, _) | :cursor(place, :lingered(anchor)) {
@@ -324,14 +336,14 @@ proof fn spared_trail_has_followed<Doc: Key + Copy + Owned>(
   }
 }
 
-pub fn Trail.back_target(self) -> Place<Doc>? { @stops.behind(@count_behind(), @shown()) }
+pub fn Trail.back_target(self) -> Place<Doc>? { @stops.next_behind(@count_behind(), @shown()) }
 
 pub fn Trail.forward_target(self, now: MonotonicTime) -> Place<Doc>? {
   if @left_preview is some(left) { return left.place }
 
   // Lingering somewhere new is a jump, so settling will discard the forward stops.
   if @lingered_at(now) is some(place) and not @stops.is_at(place) { return none }
-  @stops.ahead(@shown())
+  @stops.next_ahead(@shown())
 }
 
 pub fn Trail.go_back(edit self, now: MonotonicTime) -> Place<Doc>? {
@@ -365,7 +377,7 @@ pub fn Trail.go_back(edit self, now: MonotonicTime) -> Place<Doc>? {
 
   index = @stops.find_behind(@count_behind(), @shown())
   prove index is not none  // So the panic below is never reached.
-  target = @land_on(index else panic("settling keeps Back's target"))
+  target = @go_to_stop(index else panic("settling keeps Back's target"))
   @left_preview = left
   target
 }
@@ -399,13 +411,13 @@ pub fn Trail.go_forward(edit self, now: MonotonicTime) -> Place<Doc>? {
   @settle(now)
   index = @stops.find_ahead(@shown())
   prove index is not none  // So the panic below is never reached.
-  @land_on(index else panic("settling keeps Forward's target"))
+  @go_to_stop(index else panic("settling keeps Forward's target"))
 }
 
 // Returns the stops as they'd be if the person left now.
 pub fn Trail.settled_stops(self, now: MonotonicTime) -> Stops<Doc> {
-  claim result.behind(result.reached, @shown()) == @back_target()
-  claim @has_left_preview() or result.ahead(@shown()) == @forward_target(now)
+  claim result.next_behind(result.reached, @shown()) == @back_target()
+  claim @has_left_preview() or result.next_ahead(@shown()) == @forward_target(now)
   claim identical(result.nearness, @stops.nearness) and result.limit == @stops.limit
   claim if @is_settled(now) { identical(result, @stops) }
   claim if @view is :cursor(place, _) { result.has_moved_current(@stops, place) }
@@ -428,16 +440,19 @@ fn Trail.settle(edit self, now: MonotonicTime) {
   }
 
   claim @shown() == (old self).shown() and @back_target() == (old self).back_target()
-  claim if old @left_preview is none { @stops.ahead(@shown()) == (old self).forward_target(now) }
+  claim if old @left_preview is none {
+    @stops.next_ahead(@shown()) == (old self).forward_target(now)
+  }
+
   claim @left_preview is none
   claim identical(@stops.nearness, old @stops.nearness)
   claim if @view is :cursor(place, _) { @stops.places[@stops.reached - 1] == place }
 
-  @catch_up()
-  @keep_lingered(now)
+  @move_stop_to_cursor()
+  @record_lingered_preview(now)
 }
 
-fn Trail.keep_lingered(edit self, now: MonotonicTime) {
+fn Trail.record_lingered_preview(edit self, now: MonotonicTime) {
   claim if old @left_preview is none { @left_preview is none }
 
   if @lingered_at(now) is some(place) and @view is :preview(_, anchor, _) {
@@ -453,9 +468,8 @@ fn Trail.stop_at(edit self, place: Place<Doc>, origin: Origin) {
   @view = :cursor(place, origin)
 }
 
-// Moves the current stop to the cursor. This comes before every change to the stops, so it's also
-// where a left preview, whose count of stops would go stale, is forgotten.
-fn Trail.catch_up(edit self) {
+// The stop absorbs the neighbors that it's then near. A left preview is forgotten, cursor or not.
+fn Trail.move_stop_to_cursor(edit self) {
   claim @left_preview is none
 
   @left_preview = none
@@ -471,7 +485,8 @@ fn Trail.lingered_at(self, now: MonotonicTime) -> Place<Doc>? {
   if @view is :preview(place, _, lingers_at) and now >= lingers_at { place } else { none }
 }
 
-fn Trail.land_on(edit self, index: Size) -> Place<Doc> {
+// Shows the stop that Back or Forward has chosen, and makes it the current one.
+fn Trail.go_to_stop(edit self, index: Size) -> Place<Doc> {
   require index < @stops.places.size
 
   place = @stops.places[index]

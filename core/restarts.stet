@@ -13,7 +13,10 @@ pub fn save_trail<Doc: Key + Copy + Owned>(
 ) -> SavedPane {
   stops = trail.settled_stops(now)
   shows_stop = trail.shows_stop(now)
-  prove if shows_stop { stops.reached > 0 }  // So the panic below is never reached.
+
+  // The panic lets a host's release prove SavedPane's `where` without the claims of
+  // `settled_stops`. The step shows that it's never reached.
+  prove if shows_stop { stops.reached > 0 }
   if shows_stop and stops.reached == 0 { panic("a stop that's shown has been reached") }
   SavedPane {
     name,

@@ -240,7 +240,10 @@ pub fn Stops.follow(edit self, change: Change<Doc>) {
 
   for edit place in @places { change.adjust(edit place) }
   prove every i, stop in survivors { change.carry(stop) == @places[i] }
-  prove reached <= @places.size  // So the panic below is never reached.
+
+  // The panic lets a host's release prove what `collapse` requires without the prover of claims.
+  // The step shows that it's never reached.
+  prove reached <= @places.size
   if reached > @places.size { panic("no more stops are reached than survive") }
 
   // The parts of `has_followed`, one at a time, since a host has to find this proof for its types.

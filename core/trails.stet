@@ -303,7 +303,10 @@ pub fn Trail.follow(edit self, change: Change<Doc>, now: MonotonicTime) {
   if @shown() is some(place) and change.removes(place.doc) { @view = :nothing }
   if edit @view is :cursor(place, _) | :preview(place, _, _) { change.adjust(edit place) }
   @stops.follow(change)
-  prove if @view is :cursor(_, _) { @stops.reached > 0 }  // So the panic below is never reached.
+
+  // The panic lets a host's release prove Trail's `where` without the claims of `Stops.follow`.
+  // The step shows that it's never reached.
+  prove if @view is :cursor(_, _) { @stops.reached > 0 }
   if @view is :cursor(_, _) and @stops.reached == 0 { panic("a cursor keeps its stop") }
   prove @is_settled(now)
 }
@@ -375,8 +378,10 @@ pub fn Trail.go_back(edit self, now: MonotonicTime) -> Place<Doc>? {
     none
   }
 
+  // Settling may have shifted the target, so it's looked up again. The panic is only there to
+  // unwrap that answer, and the step shows that it's never reached.
   index = @stops.find_behind(@count_behind(), @shown())
-  prove index is not none  // So the panic below is never reached.
+  prove index is not none
   target = @go_to_stop(index else panic("settling keeps Back's target"))
   @left_preview = left
   target
@@ -409,8 +414,10 @@ pub fn Trail.go_forward(edit self, now: MonotonicTime) -> Place<Doc>? {
 
   if @forward_target(now) is none { return none }
   @settle(now)
+
+  // As in `go_back`, the panic only unwraps a second lookup, which the step shows can't miss.
   index = @stops.find_ahead(@shown())
-  prove index is not none  // So the panic below is never reached.
+  prove index is not none
   @go_to_stop(index else panic("settling keeps Forward's target"))
 }
 

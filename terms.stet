@@ -67,6 +67,20 @@ spec fn overflows<Doc: Key + Copy + Owned>(place: Place<Doc>, doc: Doc, change: 
   place.doc == doc and change.follow(place.position) is none
 }
 
+// Whether everything that was remembered in `before` has been carried through the change.
+spec fn Navigator.has_applied(
+  self,
+  before: Navigator<Doc, Pane>,
+  change: Change<Doc>,
+  now: MonotonicTime,
+) -> Bool {
+  @has_followed(before, change, now)
+    and @has_spared(before, change)
+    and @has_carried_closed_panes(before, change)
+    and @has_carried_edits(before, change)
+    and @has_kept_walks(before)
+}
+
 // Whether each pane's history is what it was in `before`, with its stops carried through the
 // change.
 spec fn Navigator.has_followed(

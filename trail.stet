@@ -168,12 +168,7 @@ pub fn Navigator.edited(edit self, pane: Pane, doc: Doc, change: Edit, now: Mono
 pub fn Navigator.changed(edit self, doc: Doc, change: Edit, now: MonotonicTime) fails OutOfRange {
   claim fails == (old self).would_overflow(doc, change)
   claim if fails { identical(self, old self) }
-  claim if succeeds { @has_followed(old self, :edited(doc, change), now) }
-  claim if succeeds { @has_spared(old self, :edited(doc, change)) }
-  claim if succeeds { @has_carried_closed_panes(old self, :edited(doc, change)) }
-  claim if succeeds {
-    @has_carried_edits(old self, :edited(doc, change)) and @has_kept_walks(old self)
-  }
+  claim if succeeds { @has_applied(old self, :edited(doc, change), now) }
 
   @check_room(:edited(doc, change))
   @follow(:edited(doc, change), now)
@@ -182,10 +177,7 @@ pub fn Navigator.changed(edit self, doc: Doc, change: Edit, now: MonotonicTime) 
 // If another document had the new name, it counts as deleted. So report each rename once, and a
 // save by way of a temporary file with `changed`, or not at all if the text is the same.
 pub fn Navigator.renamed(edit self, old_name: Doc, new_name: Doc, now: MonotonicTime) {
-  claim @has_followed(old self, :renamed(old_name, new_name), now)
-  claim @has_spared(old self, :renamed(old_name, new_name))
-  claim @has_carried_closed_panes(old self, :renamed(old_name, new_name))
-  claim @has_carried_edits(old self, :renamed(old_name, new_name)) and @has_kept_walks(old self)
+  claim @has_applied(old self, :renamed(old_name, new_name), now)
   claim old_name == new_name or not @mentions(old_name)
 
   @follow(:renamed(old_name, new_name), now)
@@ -193,11 +185,8 @@ pub fn Navigator.renamed(edit self, old_name: Doc, new_name: Doc, now: Monotonic
 
 // The document no longer exists, so every place in it is forgotten.
 pub fn Navigator.deleted(edit self, doc: Doc, now: MonotonicTime) {
+  claim @has_applied(old self, :deleted(doc), now)
   claim not @mentions(doc)
-  claim @has_followed(old self, :deleted(doc), now)
-  claim @has_spared(old self, :deleted(doc))
-  claim @has_carried_closed_panes(old self, :deleted(doc))
-  claim @has_carried_edits(old self, :deleted(doc)) and @has_kept_walks(old self)
 
   @follow(:deleted(doc), now)
 }
@@ -490,17 +479,10 @@ fn Navigator.check_room(self, change: Change<Doc>) fails OutOfRange {
 
 fn Navigator.follow(edit self, change: Change<Doc>, now: MonotonicTime) {
   claim every doc: Doc {
-    if @mentions(doc) { (old self).mentions(doc) or change.introduces(doc) }
+    if @mentions(doc) { change.allows_mention(doc, (old self).mentions(doc)) }
   }
 
-  claim if change is :deleted(doc) { not @mentions(doc) }
-  claim if change is :renamed(old_name, new_name) and old_name != new_name {
-    not @mentions(old_name)
-  }
-
-  claim @has_followed(old self, change, now)
-  claim @has_spared(old self, change)
-  claim @has_carried_closed_panes(old self, change)
+  claim @has_applied(old self, change, now)
   claim every pane: Pane {
     if @is_previewing(pane) {
       (old self).is_previewing(pane)
@@ -508,9 +490,6 @@ fn Navigator.follow(edit self, change: Change<Doc>, now: MonotonicTime) {
         and @shown(pane) == change.carry(place)
     }
   }
-
-  claim @has_carried_edits(old self, change)
-  claim @has_kept_walks(old self)
 
   @follow_in_closed_panes(change, now)
   for _, edit trail in @trails { trail.follow(change, now) }
@@ -534,13 +513,8 @@ fn Navigator.follow_in_closed_panes(edit self, change: Change<Doc>, now: Monoton
   claim @has_carried_closed_panes(old self, change)
   claim every doc: Doc {
     if @closed_panes_mention(doc) {
-      (old self).closed_panes_mention(doc) or change.introduces(doc)
+      change.allows_mention(doc, (old self).closed_panes_mention(doc))
     }
-  }
-
-  claim if change is :deleted(doc) { not @closed_panes_mention(doc) }
-  claim if change is :renamed(old_name, new_name) and old_name != new_name {
-    not @closed_panes_mention(old_name)
   }
 
   for edit trail in @closed_trails { trail.follow(change, now) }

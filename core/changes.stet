@@ -64,7 +64,11 @@ pub spec fn Change.spares(self, place: Place<Doc>) -> Bool {
   @has_room_for(place) and @carry(place) == place
 }
 
-// Whether a place may be in `doc` after the change, if none was before.
-pub spec fn Change.introduces(self, doc: Doc) -> Bool {
-  self is :renamed(_, new_name) and new_name == doc
+// Whether a place may be remembered in `doc` after the change, given whether one was before it.
+pub spec fn Change.allows_mention(self, doc: Doc, was_mentioned: Bool) -> Bool {
+  match self {
+    :renamed(_, new_name) if doc == new_name => true
+    :renamed(gone, _) | :deleted(gone) if doc == gone => false
+    else => was_mentioned
+  }
 }

@@ -123,12 +123,7 @@ pub fn Sites.follow(edit self, change: Change<Doc>) {
   claim @row().has_followed((old self).row(), change, @nearness)
   claim @has_kept_numbers(old self, change) and identical(@nearness, old @nearness)
   claim every doc: Doc {
-    if @mentions(doc) { (old self).mentions(doc) or change.introduces(doc) }
-  }
-
-  claim if change is :deleted(doc) { not @mentions(doc) }
-  claim if change is :renamed(old_name, new_name) and old_name != new_name {
-    not @mentions(old_name)
+    if @mentions(doc) { change.allows_mention(doc, (old self).mentions(doc)) }
   }
 
   @all.retain(site => not change.removes(site.place.doc))

@@ -267,12 +267,7 @@ pub fn Trail.has_room_for(self, change: Change<Doc>) -> Bool {
 
 pub fn Trail.follow(edit self, change: Change<Doc>, now: MonotonicTime) {
   claim every doc: Doc {
-    if @mentions(doc) { (old self).mentions(doc) or change.introduces(doc) }
-  }
-
-  claim if change is :deleted(doc) { not @mentions(doc) }
-  claim if change is :renamed(old_name, new_name) and old_name != new_name {
-    not @mentions(old_name)
+    if @mentions(doc) { change.allows_mention(doc, (old self).mentions(doc)) }
   }
 
   claim @shown() == (if (old self).shown() is some(place) { change.carry(place) } else { none })

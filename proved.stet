@@ -572,11 +572,7 @@ pub fn close_then_reopen(
   spec is_free = new_pane == pane
     or ((old editor).shown(new_pane) is none
       and stops_in((old editor).history(new_pane, now)).is_empty())
-  spec shown = if (old editor).shows_brief_preview(pane, now) {
-    none
-  } else {
-    (old editor).shown(pane)
-  }
+  spec shown = (old editor).shown_stop(pane, now)
 
   claim if not stops_in(history).is_empty() { succeeds == is_free }
   claim if not stops_in(history).is_empty() and succeeds {
@@ -607,11 +603,7 @@ pub fn save_then_restore(
 ) -> Editor fails RestoreError {
   claim succeeds
   claim if succeeds { result.history(pane, later) == editor.history(pane, now) }
-  claim if succeeds {
-    result.shown(pane)
-      == if editor.shows_brief_preview(pane, now) { none } else { editor.shown(pane) }
-  }
-
+  claim if succeeds { result.shown(pane) == editor.shown_stop(pane, now) }
   claim if succeeds { result.edit_places() == editor.edit_places() }
 
   text = save_as_decimals(editor, now)

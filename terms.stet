@@ -25,9 +25,10 @@ pub spec fn Navigator.is_near(self, a: Place<Doc>, b: Place<Doc>) -> Bool { @nea
 // The places of the person's edits, oldest first.
 internal spec fn Navigator.edit_places(self) -> [Place<Doc>] { @edit_sites.row().places }
 
-// Whether the pane shows a preview that hasn't lingered by `now`.
-internal spec fn Navigator.shows_brief_preview(self, pane: Pane, now: MonotonicTime) -> Bool {
-  @trails.get(pane) is some(trail) and trail.lingers_at() is some(time) and now < time
+// What the pane shows, or none if that's a preview that hasn't lingered by `now`.
+internal spec fn Navigator.shown_stop(self, pane: Pane, now: MonotonicTime) -> Place<Doc>? {
+  is_brief = @trails.get(pane) is some(trail) and trail.lingers_at() is some(time) and now < time
+  if is_brief { none } else { @shown(pane) }
 }
 
 // Where the time of the pane's preview started.

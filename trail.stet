@@ -216,8 +216,7 @@ pub fn Navigator.pane_closed(edit self, pane: Pane, now: MonotonicTime) {
     @closed_trails.last() is some(trail)
       and identical(@closed_trails[..@closed_trails.size - 1], kept_trails)
       and identical(trail.stops.row(), (old self).history(pane, now).row())
-      and trail.shown()
-        == if (old self).shows_brief_preview(pane, now) { none } else { (old self).shown(pane) }
+      and trail.shown() == (old self).shown_stop(pane, now)
   }
 
   _ = @walks.swap_remove(pane)
@@ -497,12 +496,11 @@ fn Navigator.follow(edit self, change: Change<Doc>, now: MonotonicTime) {
   prove every pane: Pane { @walks.has(pane) == (old @walks).has(pane) }
   prove every pane, walk in @walks {
     walk.reached == (old @walks)[pane].reached
-      and walk.place
-        == (if (old @walks)[pane].place is some(place) { change.carry(place) } else { none })
+      and walk.place == change.carry_optional((old @walks)[pane].place)
   }
 
   prove every pane: Pane {
-    @shown(pane) == (if (old self).shown(pane) is some(place) { change.carry(place) } else { none })
+    @shown(pane) == change.carry_optional((old self).shown(pane))
   }
 
   @edit_sites.follow(change)

@@ -60,6 +60,10 @@ pub spec fn Change.carry(self, place: Place<Doc>) -> Place<Doc>? {
   }
 }
 
+pub spec fn Change.carry_optional(self, place: Place<Doc>?) -> Place<Doc>? {
+  if place is some(present) { @carry(present) } else { none }
+}
+
 pub spec fn Change.spares(self, place: Place<Doc>) -> Bool {
   @has_room_for(place) and @carry(place) == place
 }

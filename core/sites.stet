@@ -195,7 +195,7 @@ pub fn Walk.has_room_for(self, change: Change<Doc>) -> Bool {
 
 pub fn Walk.follow(edit self, change: Change<Doc>) {
   claim @reached == old @reached
-  claim @place == (if old @place is some(place) { change.carry(place) } else { none })
+  claim @place == change.carry_optional(old @place)
 
   if @place is some(place) and change.removes(place.doc) { @place = none }
   if edit @place is some(place) { change.adjust(edit place) }

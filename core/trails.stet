@@ -100,7 +100,7 @@ pub spec fn Trail.has_carried(self, before: Trail<Doc>, change: Change<Doc>) -> 
   opaque
 
   @stops.row().has_followed(before.stops.row(), change, @stops.nearness)
-    and @shown() == (if before.shown() is some(place) { change.carry(place) } else { none })
+    and @shown() == change.carry_optional(before.shown())
     and if before.is_clear_of(change) { identical(self, before) }
 }
 
@@ -270,8 +270,8 @@ pub fn Trail.follow(edit self, change: Change<Doc>, now: MonotonicTime) {
     if @mentions(doc) { change.allows_mention(doc, (old self).mentions(doc)) }
   }
 
-  claim @shown() == (if (old self).shown() is some(place) { change.carry(place) } else { none })
-  claim @anchor() == (if (old self).anchor() is some(start) { change.carry(start) } else { none })
+  claim @shown() == change.carry_optional((old self).shown())
+  claim @anchor() == change.carry_optional((old self).anchor())
   claim @is_previewing() == ((old self).is_previewing() and @shown() is not none)
   claim if (old self).settled_stops(now) returns _ { @has_followed(old self, change, now) }
   claim if (old self).is_clear_of(change) { identical(self, old self) }

@@ -94,9 +94,7 @@ proof fn trail_comes_back(
 
   claim if editor.history(pane, now) returns before
       and restored.history(pane, later) returns after {
-    after == before
-      and restored.shown(pane)
-        == if editor.shows_brief_preview(pane, now) { none } else { editor.shown(pane) }
+    after == before and restored.shown(pane) == editor.shown_stop(pane, now)
   }
 
   if panes.find(pane) is some(i) and editor.trails[pane].settled_stops(now) returns settled {

@@ -55,7 +55,14 @@ pub fn visit_then_look(
 
   before = editor.history(pane, now)
   editor.visited(pane, next, now)
-  Histories { before, after: editor.history(pane, later) }
+  seen = Histories { before, after: editor.history(pane, later) }
+
+  // This step keeps the proof quick.
+  prove if start is some(place) and editor.is_near(place, next) {
+    seen.has_stepped_to(next, editor)
+  }
+
+  seen
 }
 
 // Saying where the cursor landed moves the current stop there. It adds no other, and only costs the
@@ -69,20 +76,7 @@ pub fn land_then_look(
 ) -> Histories {
   spec start = if (old editor).is_previewing(pane) { none } else { (old editor).shown(pane) }
 
-  claim if start is some(place) {
-    (earlier, after) = (result.before, result.after)
-    next = Place { ..place, position }
-    keeps_behind = every i, stop in earlier.reached {
-      i == earlier.reached.size - 1 or editor.is_near(stop, next) or after.reached.get(i) == stop
-    }
-
-    keeps_ahead = every i, stop in earlier.ahead {
-      editor.is_near(stop, next)
-        or after.ahead.get(i + after.ahead.size - earlier.ahead.size) == stop
-    }
-
-    after.reached.last() == next and keeps_behind and keeps_ahead
-  }
+  claim if start is some(place) { result.has_stepped_to(Place { ..place, position }, editor) }
 
   // This is about all of the trail's stops, since one that the cursor was near is listed again.
   claim if start is not none and (old editor).trails.get(pane) is some(trail) {
@@ -95,6 +89,20 @@ pub fn land_then_look(
   before = editor.history(pane, now)
   editor.landed(pane, position)
   Histories { before, after: editor.history(pane, later) }
+}
+
+// Whether the current stop is now `next`, and each other stop that isn't near it is where it was.
+spec fn Histories.has_stepped_to(self, next: Place<Int>, editor: Editor) -> Bool {
+  keeps_behind = every i, stop in @before.reached {
+    i == @before.reached.size - 1 or editor.is_near(stop, next) or @after.reached.get(i) == stop
+  }
+
+  keeps_ahead = every i, stop in @before.ahead {
+    editor.is_near(stop, next)
+      or @after.ahead.get(i + @after.ahead.size - @before.ahead.size) == stop
+  }
+
+  @after.reached.last() == next and keeps_behind and keeps_ahead
 }
 
 // Back and Forward only change which stop is current. This returns none if the command has nowhere

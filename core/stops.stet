@@ -102,29 +102,14 @@ pub fn Stops.is_at(self, place: Place<Doc>) -> Bool {
   @reached > 0 and @nearness.joins(@places[@reached - 1], place)
 }
 
-// Whether these are the stops from `before`, with the current one moved to `place`, and at most the
-// ones near it dropped.
+// Whether these are the stops from `before`, with the current one moved to `place`. The others keep
+// their order and their side of it, apart from some next to it that are near `place`.
 pub spec fn Stops.has_moved_current(self, before: Stops<Doc>, place: Place<Doc>) -> Bool {
-  opaque
-
-  invents_none = every stop in @places {
-    stop == place or any i, other in before.places { i != before.reached - 1 and other == stop }
-  }
-
-  loses_none = every i, stop in before.places {
-    i == before.reached - 1 or @nearness.joins(stop, place) or @places.has(stop)
-  }
-
-  @places.get(@reached - 1) == place and invents_none and loses_none
-}
-
-// Whether the stops on each side of the current one are those that were there in `before`, in
-// order, apart from some next to it that are near `place`.
-pub spec fn Stops.has_kept_sides(self, before: Stops<Doc>, place: Place<Doc>) -> Bool {
   opaque
 
   dropped = before.places.size - @places.size
   0 < @reached <= before.reached <= @reached + dropped
+    and @places[@reached - 1] == place
     and (every i in 0..@reached - 1 { @places[i] == before.places[i] })
     and (every i in @reached..@places.size { @places[i] == before.places[i + dropped] })
     and every i in @reached - 1..@reached + dropped {
@@ -137,15 +122,7 @@ pub fn Stops.move_current(edit self, place: Place<Doc>) {
   require @reached > 0
 
   claim @reached > 0 and @places[@reached - 1] == place and identical(@nearness, old @nearness)
-  claim every stop in @places {
-    stop == place or any i, other in old @places { i != old @reached - 1 and other == stop }
-  }
-
-  claim every i, stop in old @places {
-    i == old @reached - 1 or @nearness.joins(stop, place) or @places.has(stop)
-  }
-
-  claim @has_kept_sides(old self, place)
+  claim @has_moved_current(old self, place)
   claim @next_behind(@reached - 1, place) == (old self).next_behind(old @reached - 1, place)
   claim @next_ahead(place) == (old self).next_ahead(place)
   claim if place == (old @places)[old @reached - 1] { identical(self, old self) }

@@ -423,7 +423,6 @@ pub fn Trail.settled_stops(self, now: MonotonicTime) -> Stops<Doc> {
   claim identical(result.nearness, @stops.nearness) and result.limit == @stops.limit
   claim if @is_settled(now) { identical(result, @stops) }
   claim if @view is :cursor(place, _) { result.has_moved_current(@stops, place) }
-  claim if @view is :cursor(place, _) { result.has_kept_sides(@stops, place) }
   claim if @lingered_at(now) is some(place) { identical(result, @stops.recorded(place)) }
 
   var trail = copy self

@@ -125,27 +125,17 @@ pub fn retrace_then_look(
   Histories { before, after: editor.history(pane, later) }
 }
 
-pub type Command = back | forward | last_edit
-
 // A host needn't report the place that a command sends it to, because that changes nothing. This
 // returns the navigator as it would be without the report.
-pub fn command_then_report(
-  edit editor: Editor,
-  pane: Int,
-  command: Command,
-  now: MonotonicTime,
-  later: MonotonicTime,
-) -> Editor {
+pub fn command_then_report(edit editor: Editor, step: Step, later: MonotonicTime) -> Editor {
   claim identical(editor, result)
 
-  target = match command {
-    :back => editor.go_back(pane, now)
-    :forward => editor.go_forward(pane, now)
-    :last_edit => editor.go_to_last_edit(pane, now)
+  target = perform(edit editor, step)
+  unreported = copy editor
+  if target is some(place) and not editor.is_previewing(step.pane) {
+    editor.visited(step.pane, place, later)
   }
 
-  unreported = copy editor
-  if target is some(place) and not editor.is_previewing(pane) { editor.visited(pane, place, later) }
   unreported
 }
 

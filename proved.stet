@@ -1,5 +1,24 @@
 // Laws about several calls, each as a function that makes them. This file is only here for its
 // proofs, and the package's users can't import it.
+//
+// This is where each of NOTES.md's numbered rules is proved. A name that begins with `Navigator`
+// means that function's claims in trail.stet, or a term in terms.stet. The others are laws below.
+//
+//  1. Back avoids deleted documents        delete_then_navigate
+//  2. Back goes elsewhere if it can        Navigator.go_back, Navigator.history
+//  3. Forward undoes Back                  back_then_forward
+//  4. Neighbors are never near             Navigator.history
+//  5. A stop stays with its content        Navigator.has_followed, and the laws on `Edit.follow`
+//  6. A brief preview costs nothing        preview_then_*, skim_then_*
+//  7. A pane leaves the others alone       Navigator.differs_only_in, move_then_last_edit
+//  8. A change spares an unmoved trail     Navigator.has_spared
+//  9. A walk repeats and skips no edit     Navigator.go_to_last_edit, Navigator.has_applied
+// 10. A landing adds and loses no stop     land_then_look, Navigator.landed
+// 11. A reopened pane has its history      close_then_reopen
+// 12. A restored navigator is as saved     save_then_restore
+// 14. No text breaks restoring             restore_without, though cut texts are only tested
+//
+// Rule 13 holds because `save` only reads the navigator. Rules 15 and 16 are only tested.
 
 part proofs/round_trip
 
@@ -11,23 +30,102 @@ import ./trail {
   Edit, History, Navigator, Place, Position, ReopenError, RestoreError, StopLimit, within_lines,
 }
 
+// ---- What the laws share ----
+
 type Editor = Navigator<Int, Int>
 
-// Forward undoes Back, however long the person waits, and whether or not the host reports the
-// visit.
-pub fn back_then_forward(
-  edit editor: Editor,
-  pane: Int,
-  now: MonotonicTime,
-  later: MonotonicTime,
-  is_reported: Bool,
-) -> Bool {
-  claim result
+// A pane's history before and after the calls that a law makes.
+pub data Histories { before: History<Int>, after: History<Int> }
 
-  start = editor.shown(pane) else return true
-  target = editor.go_back(pane, now) else return true
-  if is_reported { editor.visited(pane, target, later) }
-  editor.go_forward(pane, later) == start and editor.shown(pane) == start
+spec fn stops_in(history: History<Int>) -> [Place<Int>] { history.reached + history.ahead }
+
+// Every call that can change a navigator.
+pub type Call =
+  | visited(Place<Int>)
+  | landed(Position)
+  | previewed(Place<Int>)
+  | edited(Int, Edit)
+  | changed(Int, Edit)
+  | renamed(Int, Int)
+  | deleted(Int)
+  | closed(Int)
+  | pane_closed
+  | reopen_pane
+  | go_back
+  | go_forward
+  | go_to_last_edit
+
+spec fn Call.is_change(self) -> Bool {
+  self is :edited(_, _) | :changed(_, _) | :renamed(_, _) | :deleted(_)
+}
+
+// Whether the host says by this call that a document with this name exists again.
+spec fn Call.revives(self, doc: Int) -> Bool {
+  match self {
+    :visited(place) | :previewed(place) => place.doc == doc
+    :edited(name, _) | :renamed(_, name) => name == doc
+    else => false
+  }
+}
+
+pub data Step { pane: Int, call: Call, now: MonotonicTime }
+
+// Makes one call, and returns where it sends the host.
+fn perform(edit editor: Editor, step: Step) -> Place<Int>? {
+  claim every doc: Int {
+    if not (old editor).mentions(doc) and not step.call.revives(doc) {
+      not editor.mentions(doc) and result?.doc != doc
+    }
+  }
+
+  claim step.call.is_change()
+    or step.call is :pane_closed | :reopen_pane
+    or identical(editor.closed_trails, (old editor).closed_trails)
+
+  Step { pane, call, now } = step
+  match call {
+    :visited(place) => editor.visited(pane, place, now)
+    :landed(position) => editor.landed(pane, position)
+    :previewed(place) => editor.previewed(pane, place, now)
+    :edited(doc, change) => editor.edited(pane, doc, change, now) catch _ {}
+    :changed(doc, change) => editor.changed(doc, change, now) catch _ {}
+    :renamed(old_name, new_name) => editor.renamed(old_name, new_name, now)
+    :deleted(doc) => editor.deleted(doc, now)
+    :closed(doc) => editor.closed(pane, doc, now)
+    :pane_closed => editor.pane_closed(pane, now)
+    :reopen_pane => return editor.reopen_pane(pane) catch _ { none }
+    :go_back => return editor.go_back(pane, now)
+    :go_forward => return editor.go_forward(pane, now)
+    :go_to_last_edit => return editor.go_to_last_edit(pane, now)
+  }
+
+  none
+}
+
+// ---- Nearness ----
+
+// Every claim about nearness rests on this being the measure that the host asked for.
+pub fn nearness_by_lines(lines: Size, a: Place<Int>, b: Place<Int>) -> Editor {
+  claim result.is_near(a, b)
+    == (a.doc == b.doc and (a.position.line - b.position.line).abs() <= lines)
+
+  Editor.new(within_lines(lines))
+}
+
+// ---- Visits, landings, Back and Forward ----
+
+// Whether the current stop is now `next`, and each other stop that isn't near it is where it was.
+spec fn Histories.has_stepped_to(self, next: Place<Int>, editor: Editor) -> Bool {
+  keeps_behind = every i, stop in @before.reached {
+    i == @before.reached.size - 1 or editor.is_near(stop, next) or @after.reached.get(i) == stop
+  }
+
+  keeps_ahead = every i, stop in @before.ahead {
+    editor.is_near(stop, next)
+      or @after.ahead.get(i + @after.ahead.size - @before.ahead.size) == stop
+  }
+
+  @after.reached.last() == next and keeps_behind and keeps_ahead
 }
 
 // A jump keeps the whole way back, and a small step only costs the stops that it comes near.
@@ -91,20 +189,6 @@ pub fn land_then_look(
   Histories { before, after: editor.history(pane, later) }
 }
 
-// Whether the current stop is now `next`, and each other stop that isn't near it is where it was.
-spec fn Histories.has_stepped_to(self, next: Place<Int>, editor: Editor) -> Bool {
-  keeps_behind = every i, stop in @before.reached {
-    i == @before.reached.size - 1 or editor.is_near(stop, next) or @after.reached.get(i) == stop
-  }
-
-  keeps_ahead = every i, stop in @before.ahead {
-    editor.is_near(stop, next)
-      or @after.ahead.get(i + @after.ahead.size - @before.ahead.size) == stop
-  }
-
-  @after.reached.last() == next and keeps_behind and keeps_ahead
-}
-
 // Back and Forward only change which stop is current. This returns none if the command has nowhere
 // to go, or returns to a preview.
 pub fn retrace_then_look(
@@ -125,6 +209,23 @@ pub fn retrace_then_look(
   Histories { before, after: editor.history(pane, later) }
 }
 
+// Forward undoes Back, however long the person waits, and whether or not the host reports the
+// visit.
+pub fn back_then_forward(
+  edit editor: Editor,
+  pane: Int,
+  now: MonotonicTime,
+  later: MonotonicTime,
+  is_reported: Bool,
+) -> Bool {
+  claim result
+
+  start = editor.shown(pane) else return true
+  target = editor.go_back(pane, now) else return true
+  if is_reported { editor.visited(pane, target, later) }
+  editor.go_forward(pane, later) == start and editor.shown(pane) == start
+}
+
 // A host needn't report the place that a command sends it to, because that changes nothing. This
 // returns the navigator as it would be without the report.
 pub fn command_then_report(edit editor: Editor, step: Step, later: MonotonicTime) -> Editor {
@@ -138,6 +239,8 @@ pub fn command_then_report(edit editor: Editor, step: Step, later: MonotonicTime
 
   unreported
 }
+
+// ---- One preview ----
 
 // A preview, and the time at which the person leaves it or looks at the history.
 pub data Glance { pane: Int, place: Place<Int>, shown_at: MonotonicTime, until: MonotonicTime }
@@ -154,10 +257,6 @@ spec fn Glance.is_brief(self, editor: Editor) -> Bool {
 spec fn Glance.lingers(self, editor: Editor) -> Bool {
   @is_new(editor) and @until >= @shown_at + editor.linger
 }
-
-pub data Histories { before: History<Int>, after: History<Int> }
-
-spec fn stops_in(history: History<Int>) -> [Place<Int>] { history.reached + history.ahead }
 
 // A new preview leaves the history as it was until the person has lingered, and is a stop from then
 // on. The laws after this one say that the same holds however they leave it, and for good.
@@ -238,23 +337,6 @@ pub fn preview_then_forward(
   Histories { before, after: editor.history(glance.pane, later) }
 }
 
-pub fn preview_then_visit(
-  edit editor: Editor,
-  glance: Glance,
-  next: Place<Int>,
-  later: MonotonicTime,
-) -> Histories {
-  claim if glance.is_brief(old editor) { result.has_only_visited(next, editor) }
-  claim if glance.lingers(old editor) and not editor.is_near(glance.place, next) {
-    result.after.reached.get(result.after.reached.size - 2) == glance.place
-  }
-
-  before = editor.history(glance.pane, glance.shown_at)
-  editor.previewed(glance.pane, glance.place, glance.shown_at)
-  prove if glance.is_brief(old editor) { editor.is_glancing(glance.pane, glance.until, before) }
-  leave_by_visit(edit editor, glance.pane, before, next, glance.until, later)
-}
-
 // Whether the visit added only its own stop, and either moved the current one or was a jump from
 // it.
 spec fn Histories.has_only_visited(self, next: Place<Int>, editor: Editor) -> Bool {
@@ -282,6 +364,32 @@ fn leave_by_visit(
   Histories { before, after: editor.history(pane, later) }
 }
 
+pub fn preview_then_visit(
+  edit editor: Editor,
+  glance: Glance,
+  next: Place<Int>,
+  later: MonotonicTime,
+) -> Histories {
+  claim if glance.is_brief(old editor) { result.has_only_visited(next, editor) }
+  claim if glance.lingers(old editor) and not editor.is_near(glance.place, next) {
+    result.after.reached.get(result.after.reached.size - 2) == glance.place
+  }
+
+  before = editor.history(glance.pane, glance.shown_at)
+  editor.previewed(glance.pane, glance.place, glance.shown_at)
+  prove if glance.is_brief(old editor) { editor.is_glancing(glance.pane, glance.until, before) }
+  leave_by_visit(edit editor, glance.pane, before, next, glance.until, later)
+}
+
+// ---- Several previews in a row ----
+
+// Whether the previews from `first` up to `end` are all near the first of them.
+spec fn stay_near(glances: [Glance], first: Int, end: Int, editor: Editor) -> Bool {
+  every i, glance in glances {
+    if 0 <= first <= i < end { editor.is_near(glances[first].place, glance.place) }
+  }
+}
+
 // Whether these previews come one after another in a pane, starting with a new one, and never stay
 // near one place for the whole lingering time.
 spec fn is_skim(glances: [Glance], editor: Editor) -> Bool {
@@ -296,13 +404,6 @@ spec fn is_skim(glances: [Glance], editor: Editor) -> Bool {
   }
 
   glances.size > 0 and glances[0].is_new(editor) and is_one_run and never_lingers
-}
-
-// Whether the previews from `first` up to `end` are all near the first of them.
-spec fn stay_near(glances: [Glance], first: Int, end: Int, editor: Editor) -> Bool {
-  every i, glance in glances {
-    if 0 <= first <= i < end { editor.is_near(glances[first].place, glance.place) }
-  }
 }
 
 // Skimming leaves no stop and costs none, however many previews there are and however close.
@@ -362,29 +463,7 @@ pub fn skim_then_visit(
   leave_by_visit(edit editor, glances[0].pane, before, next, glances[glances.size - 1].until, later)
 }
 
-// Straight after an edit, the command goes to it from any pane that isn't exactly there.
-pub fn edit_then_return(
-  edit editor: Editor,
-  edited_in: Int,
-  pane: Int,
-  doc: Int,
-  change: Edit,
-  now: MonotonicTime,
-  later: MonotonicTime,
-) -> Bool {
-  claim result
-
-  editor.edited(edited_in, doc, change, now) catch _ { return true }
-  site = Place {
-    doc,
-    position: match change {
-      :replacement(replacement) => replacement.new_end
-      :move(move) => move.new_start
-    },
-  }
-
-  editor.shown(pane) == site or editor.go_to_last_edit(pane, later) == site
-}
+// ---- Edits and deletions ----
 
 // The claims on changes say that each stop goes where `Edit.follow` takes it, and these say what
 // that does. A replacement leaves the text before it alone, and what came after it comes after the
@@ -456,72 +535,6 @@ pub proof fn move_loses_no_position(
   claim if a != b and change.follow(a) is some(moved) { change.follow(b) != moved }
 }
 
-// Every claim about nearness rests on this being the measure that the host asked for.
-pub fn nearness_by_lines(lines: Size, a: Place<Int>, b: Place<Int>) -> Editor {
-  claim result.is_near(a, b)
-    == (a.doc == b.doc and (a.position.line - b.position.line).abs() <= lines)
-
-  Editor.new(within_lines(lines))
-}
-
-pub type Call =
-  | visited(Place<Int>)
-  | landed(Position)
-  | previewed(Place<Int>)
-  | edited(Int, Edit)
-  | changed(Int, Edit)
-  | renamed(Int, Int)
-  | deleted(Int)
-  | closed(Int)
-  | pane_closed
-  | reopen_pane
-  | go_back
-  | go_forward
-  | go_to_last_edit
-
-pub data Step { pane: Int, call: Call, now: MonotonicTime }
-
-// Makes one call, and returns where it sends the host.
-fn perform(edit editor: Editor, step: Step) -> Place<Int>? {
-  claim every doc: Int {
-    if not (old editor).mentions(doc) and not step.call.revives(doc) {
-      not editor.mentions(doc) and result?.doc != doc
-    }
-  }
-
-  claim step.call.is_change()
-    or step.call is :pane_closed | :reopen_pane
-    or identical(editor.closed_trails, (old editor).closed_trails)
-
-  Step { pane, call, now } = step
-  match call {
-    :visited(place) => editor.visited(pane, place, now)
-    :landed(position) => editor.landed(pane, position)
-    :previewed(place) => editor.previewed(pane, place, now)
-    :edited(doc, change) => editor.edited(pane, doc, change, now) catch _ {}
-    :changed(doc, change) => editor.changed(doc, change, now) catch _ {}
-    :renamed(old_name, new_name) => editor.renamed(old_name, new_name, now)
-    :deleted(doc) => editor.deleted(doc, now)
-    :closed(doc) => editor.closed(pane, doc, now)
-    :pane_closed => editor.pane_closed(pane, now)
-    :reopen_pane => return editor.reopen_pane(pane) catch _ { none }
-    :go_back => return editor.go_back(pane, now)
-    :go_forward => return editor.go_forward(pane, now)
-    :go_to_last_edit => return editor.go_to_last_edit(pane, now)
-  }
-
-  none
-}
-
-// Whether the host says by this call that a document with this name exists again.
-spec fn Call.revives(self, doc: Int) -> Bool {
-  match self {
-    :visited(place) | :previewed(place) => place.doc == doc
-    :edited(name, _) | :renamed(_, name) => name == doc
-    else => false
-  }
-}
-
 // After a document is deleted, no command goes there, whatever else happens.
 pub fn delete_then_navigate(
   edit editor: Editor,
@@ -543,6 +556,32 @@ pub fn delete_then_navigate(
   true
 }
 
+// ---- The last edit ----
+
+// Straight after an edit, the command goes to it from any pane that isn't exactly there.
+pub fn edit_then_return(
+  edit editor: Editor,
+  edited_in: Int,
+  pane: Int,
+  doc: Int,
+  change: Edit,
+  now: MonotonicTime,
+  later: MonotonicTime,
+) -> Bool {
+  claim result
+
+  editor.edited(edited_in, doc, change, now) catch _ { return true }
+  site = Place {
+    doc,
+    position: match change {
+      :replacement(replacement) => replacement.new_end
+      :move(move) => move.new_start
+    },
+  }
+
+  editor.shown(pane) == site or editor.go_to_last_edit(pane, later) == site
+}
+
 // Moving around in one pane, closing it or reopening it never changes where the last-edit command
 // goes in another.
 pub fn move_then_last_edit(edit editor: Editor, step: Step, pane: Int, now: MonotonicTime) -> Bool {
@@ -553,9 +592,7 @@ pub fn move_then_last_edit(edit editor: Editor, step: Step, pane: Int, now: Mono
   editor.go_to_last_edit(pane, now) == unmoved.go_to_last_edit(pane, now)
 }
 
-spec fn Call.is_change(self) -> Bool {
-  self is :edited(_, _) | :changed(_, _) | :renamed(_, _) | :deleted(_)
-}
+// ---- Reopening a pane ----
 
 // A pane that has a stop, and is closed and reopened straight away, has the history that it had. It
 // may come back as itself, or as any pane that isn't in use.
@@ -591,6 +628,8 @@ pub fn reopen_then_report(edit editor: Editor, pane: Int, now: MonotonicTime) ->
   if target is some(place) { editor.visited(pane, place, now) }
   unreported
 }
+
+// ---- Saving and restoring ----
 
 // With the same options and identifiers, a restored navigator has what the saved one had.
 pub fn save_then_restore(

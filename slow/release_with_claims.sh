@@ -17,7 +17,7 @@ fn larger(a: Int, b: Int) -> Int {
 END
 }
 
-new_host first "$(with_claim "$(example 'main.c:65')")"
+new_host first "$(with_claim "$(first_program)")"
 release --fresh
 expect_output 'main.c:65'
 

@@ -12,7 +12,15 @@ release_without_claims() {
     fail "$host had to prove the package's claims, so a guard must need one: $(cat log)"
 }
 
-new_host first "$(example 'main.c:65')"
+# README.md's first commands have to work as they're written, in an empty folder.
+commands=$(example 'stet new' | sed 's|/path/to/trail|"$1"|')
+mkdir "$hosts/empty"
+cd "$hosts/empty"
+sh -ec "$commands" sh "$package" > ../log 2>&1 || fail "README.md's commands failed: $(cat ../log)"
+grep -qx 'main.c:65' ../log || fail "README.md's commands didn't print main.c:65: $(cat ../log)"
+[ "$(editor/out/main)" = 'main.c:65' ] || fail "README.md's commands didn't release the program"
+
+new_host first "$(first_program)"
 release_without_claims
 expect_output 'main.c:65'
 

@@ -17,6 +17,11 @@ example() {
   ' "$package/README.md"
 }
 
+# Prints the program that README.md's first commands write.
+first_program() {
+  example 'stet new' | sed '1,/^cat > /d; /^END$/,$d'
+}
+
 # Prints a program that makes every call, with this kind of identifier.
 every_call() {
   cat "$package/test/hosts/every_call.txt" "$package/test/hosts/$1.txt"

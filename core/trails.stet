@@ -324,6 +324,7 @@ proof fn spared_trail_has_followed<Doc: Key + Copy + Owned>(
   claim if trail.settled_stops(now) returns _ { trail.has_followed(trail, change, now) }
 
   if trail.settled_stops(now) returns settled {
+    // `is_affected_by` looks at every stop but the one that the cursor stands for.
     prove every i, stop in trail.stops.places {
       (trail.view is :cursor(_, _) and i == trail.stops.reached - 1) or change.spares(stop)
     }
@@ -373,9 +374,10 @@ pub fn Trail.go_back(edit self, now: MonotonicTime) -> Place<Doc>? {
     none
   }
 
-  // Settling may have shifted the target, so it's looked up again. The panic is only there to
-  // unwrap that answer, and the step shows that it's never reached.
+  // Settling may have shifted the target, so it's looked up again.
   index = @stops.find_behind(@count_behind(), @shown())
+
+  // The panic is only there to unwrap that answer. The step shows that it's never reached.
   prove index is not none
   target = @go_to_stop(index else panic("settling keeps Back's target"))
   @left_preview = left
@@ -409,9 +411,9 @@ pub fn Trail.go_forward(edit self, now: MonotonicTime) -> Place<Doc>? {
 
   if @forward_target(now) is none { return none }
   @settle(now)
+  index = @stops.find_ahead(@shown())
 
   // As in `go_back`, the panic only unwraps a second lookup, which the step shows can't miss.
-  index = @stops.find_ahead(@shown())
   prove index is not none
   @go_to_stop(index else panic("settling keeps Forward's target"))
 }

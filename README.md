@@ -2,7 +2,7 @@
 
 This package gives an editor, or any Stet program that shows documents, its Back, Forward and last-edit commands. Your program, the *host*, reports where the person goes and how the documents change. The package keeps a trail of *stops* for each pane, merges neighboring stops that are near each other, and keeps each stop with its content through edits and renames. It can save the trails as a text for the next run. It uses no clock, files or timers.
 
-The main rules are proved. Back never goes to a deleted document or to the place already shown, Forward undoes Back, a brief preview leaves no stop, and a saved history comes back as it was. Other things are only tested, such as that a stop stays on the very same character through an edit, and that a correct call never panics. [What's proved](#whats-proved) has the details, and two gaps that the proofs share.
+The main rules are proved. Back never goes to a deleted document or to the place already shown, Forward returns to the place that Back left, a brief preview leaves no stop, and a saved history comes back as it was. Other things are only tested, such as that a stop stays on the very same character through an edit, and that a correct call never panics. [What's proved](#whats-proved) has the details, and two gaps that the proofs share.
 
 ## A first program
 
@@ -47,7 +47,7 @@ Tell the navigator what happens, using your own identifiers for documents and pa
 |-|-|
 | `visited(pane, place, now)` | The person moved the cursor. A small step, near the last place, only moves the current stop. Anything else is a jump, which adds a stop and discards the forward ones. |
 | `landed(pane, position)` | The cursor isn't where a command or an edit put it. |
-| `previewed(pane, place, now)` | A place is shown in passing, such as a search result. It becomes a stop only if the person lingers near where the preview started, or edits that document in that pane, or you report a visit. Then it counts as a visit, so it can discard the forward stops. A preview of anywhere else is a new one. |
+| `previewed(pane, place, now)` | A place is shown in passing, such as a search result. It becomes a stop only if the person lingers near where the preview started, or edits that document in that pane, or you report a visit. If that's a jump, it discards the forward stops. A preview of anywhere else is a new one. |
 | `edited(pane, doc, change, now)` | The person edited a document. Report this first, and then where the cursor `landed`. |
 | `changed(doc, change, now)` | Something else did, such as a formatter or a reload. It doesn't count as a last edit. |
 | `renamed(old_name, new_name, now)` | A document has a new identifier. |
@@ -214,9 +214,9 @@ The proofs hold for any measure, and use Ints as identifiers. The top of proved.
 
 **Back and Forward.** Each goes to the next stop that isn't near what's shown, gives none only if there's no such stop, and adds, drops and reorders none. The exception is a Forward that returns to a brief preview. If Back leaves a place that the pane showed, Forward returns exactly there, however long the wait.
 
-**Previews.** New previews leave the history as it was, unless they stay near one place for the whole lingering time. A new preview that lingers is a stop from then on. A brief one adds no stop and costs none when it's left by Back, Forward, another brief preview or closing its document, and a visit that ends it does only what it would have anyway.
+**Previews.** A run of previews that starts with a new one leaves the history as it was, unless it stays near one place for the whole lingering time. A new preview that lingers is a stop from then on. A brief one adds no stop and costs none when it's left by Back, Forward, another brief preview or closing its document, and a visit that ends it does only what it would have anyway.
 
-**Changes.** Through an edit, a rename or a deletion, each stop of an open or closed pane goes where the change takes it, unless its document is gone or it collapses into a stop that's near it. The current stop is never the one that collapses, and no stop is made up. A position in replaced text ends up in the new text. A change that moves nothing in a trail leaves it exactly as it was, except that the person's edit first accepts a preview of that document. No command goes to a deleted document, until you use its identifier again.
+**Changes.** Through an edit, a rename or a deletion, each stop of an open or closed pane goes where the change takes it, unless its document is gone or it collapses into a stop that's near it. The current stop is never the one that collapses, and no stop is made up. A position in replaced text ends up in the new text. A change that moves nothing in a trail leaves it exactly as it was. No command goes to a deleted document, until you use its identifier again. In all of this, the person's edit in a previewed document counts as a visit to the preview, and then the edit.
 
 **The last edit.** The person's edit starts every walk again, from that edit, and `changed`, `renamed` and `deleted` never do. A walk repeats no remembered edit, and only skips one that the pane is exactly at.
 
